@@ -1,0 +1,16 @@
+# Notes
+
+## Open questions about the spec
+- **What if the ground has already twisted the frame past its limit?** Locking the jacks would leave no way out, so a jack may then move as long as the twist gets no worse.
+- **What if the floor sinks out of level while the lift is out?** The spec says that the lift runs only on a level floor, so it halts, and can't even be stowed. The jacks may then move to level the floor again. There is no hand crank.
+- **What counts as stranding the lift?** We take it to mean leaving it out on a floor that isn't level. So no jack may tip a level floor while the lift is out, and the lift isn't lowered where sinking could use up a jack's stroke.
+- **The spec gives no numbers.** The vehicle's size, weight and stiffness, the twist limit and what counts as level are our choices, and README.md lists them.
+- **Do callers share a vehicle?** We say yes, so that a test can change the ground on one connection while the tablet works on another. Tests that run side by side need a server each.
+
+## Rules that must always hold
+1. No jack moves in a way that twists the frame past its limit.
+2. The wheelchair lift runs only while the floor is level.
+3. Driving is permitted only when every jack reads exactly zero and the lift is stowed.
+4. The lift isn't stranded: no jack tips a level floor while it's out, and however the ground then settles, automatic leveling can bring the floor back.
+5. The wheels and jacks carry exactly the weight of the vehicle and its books, and none of them pulls on the ground.
+6. A command that is refused changes nothing.
