@@ -1,0 +1,50 @@
+// Where the books are shelved, and how much of the whole weight each corner bears.
+must not panic
+
+import ./corners { Corner, kg, per_corner }
+
+const empty_front_corner = 1_600 * kg
+const empty_rear_corner = 1_900 * kg
+
+pub type BayKg = Int where 0 <= it <= 500
+pub type CornerWeight = Int where empty_front_corner <= it <= 3_500 * kg
+
+// A bay's place is given by how many tenths of its weight fall on the front axle, and how many on
+// the left side.
+pub table Bay  | code: Str | front_tenths: Tenths | left_tenths: Tenths {
+  front_left   | "FL"      | 8                    | 9
+  front_right  | "FR"      | 8                    | 1
+  middle_left  | "ML"      | 5                    | 9
+  middle_right | "MR"      | 5                    | 1
+  rear_left    | "RL"      | 1                    | 9
+  rear_right   | "RR"      | 1                    | 1
+}
+
+pub type Tenths = Int where 0 <= it <= 10
+
+pub data Books { bays: [BayKg; 6] = [0; 6] }
+
+// What each corner bears while the frame isn't twisted.
+pub fn Books.corner_weights(self) -> [CornerWeight; 4] {
+  // Every kilogram of the 7-tonne vehicle and of its books rests on some corner.
+  claim result.sum() == (7_000 + @bays.sum()) * kg
+
+  per_corner(corner => @weight_on(corner))
+}
+
+fn Books.weight_on(self, corner: Corner) -> CornerWeight {
+  empty = if corner.is_front { empty_front_corner } else { empty_rear_corner }
+  empty + Bay.all.sum(bay => @bays[Int(bay)] * grams_per_kg(bay, corner))
+}
+
+// The lever rule: how much of each kilogram in the bay falls on the corner.
+fn grams_per_kg(bay: Bay, corner: Corner) -> Int {
+  along = if corner.is_front { bay.front_tenths } else { 10 - bay.front_tenths }
+  across = if corner.is_left { bay.left_tenths } else { 10 - bay.left_tenths }
+  along * across * (kg / 100)
+}
+
+expect Books {}.corner_weights() == [1_600_000, 1_600_000, 1_900_000, 1_900_000]
+
+expect Books { bays: [100, 0, 0, 0, 0, 0] }.corner_weights()
+  == [1_672_000, 1_608_000, 1_918_000, 1_902_000]

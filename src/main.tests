@@ -1,0 +1,56 @@
+// These tests run the real main on a simulated network and clock.
+import server/scenarios { checkpoint, send_sigterm, write_bytes }
+
+with scenarios
+
+fn with_server(scenario: fn()) {
+  scenarios.run(main, settings: ["--listen", "127.0.0.1:8090"], scenario)
+}
+
+// Sends a line on the named connection, which stays open, and returns the reply.
+fn send(connection: Str, line: Str) -> Text {
+  write_bytes(connection, "{line}\n", 1s).bytes().utf8_lossy().trim_end()
+}
+
+test "callers share one vehicle" {
+  with_server(() => {
+    expect send("rig", "BOOKS FL 100") == "OK load=1672,1608,1918,1902"
+    expect send("tablet", "WEIGHTS") == "OK load=1672,1608,1918,1902"
+  })
+}
+
+test "bad arguments get the command's usage, and the connection stays open" {
+  with_server(() => {
+    reply = write_bytes("rig", "BOOKS FL 501\r\n", 1s)
+    expect reply.bytes() == "ERR usage BOOKS FL|FR|ML|MR|RL|RR 0..500\n"
+    expect not reply.is_closed()
+  })
+}
+
+test "a line that isn't a command closes the connection, and the lines after it aren't run" {
+  with_server(() => {
+    before = send("tablet", "WEIGHTS")
+    reply = write_bytes("stranger", "HELLO\nBOOKS FL 100\n", 1s)
+    expect reply.bytes() == "ERR unknown_command\n"
+    expect reply.is_closed()
+    expect send("tablet", "WEIGHTS") == before
+  })
+}
+
+test "a line that is too long closes the connection" {
+  with_server(() => {
+    reply = write_bytes("rig", "BOOKS FL {"0".repeat(300)}\n", 1s)
+    expect reply.bytes() == "ERR too_long\n"
+    expect reply.is_closed()
+  })
+}
+
+test "a shutdown doesn't wait for an idle client" {
+  with_server(() => {
+    expect send("rig", "BOOKS FL 100").starts_with("OK ")
+    since = checkpoint()
+    send_sigterm()
+    expect since.exit_codes() == [0]
+    expect checkpoint().at - since.at < 1000
+  })
+}
