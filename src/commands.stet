@@ -1,14 +1,17 @@
 // Carries out a request on the vehicle. Nothing here waits.
-import ./corners { kg }
 import ./protocol { Request }
+import ./replies
 import ./vehicle { Vehicle }
 
-// Returns the reply.
+// Returns the reply, which for most requests is the status that they leave.
 pub fn run(edit vehicle: Vehicle, request: Request) -> Text {
   match request {
+    :ground(corner, support, patch) => vehicle.set_ground(corner, support, patch)
     :books(bay, weight) => vehicle.load_books(bay, weight)
-    :weights => {}
+    :reset => vehicle = Vehicle.new()
+    :status => {}
+    :supports(support) => return replies.supports(vehicle, support)
   }
 
-  "OK load={vehicle.books.corner_weights().map(weight => "{weight / kg}").join(",")}"
+  replies.status(vehicle)
 }

@@ -14,8 +14,9 @@ fn send(connection: Str, line: Str) -> Text {
 
 test "callers share one vehicle" {
   with_server(() => {
-    expect send("rig", "BOOKS FL 100") == "OK load=1672,1608,1918,1902"
-    expect send("tablet", "WEIGHTS") == "OK load=1672,1608,1918,1902"
+    reply = send("rig", "GROUND FL wheel 185")
+    expect reply.contains(" twist=25.0")
+    expect send("tablet", "STATUS") == reply
   })
 }
 
@@ -29,11 +30,11 @@ test "bad arguments get the command's usage, and the connection stays open" {
 
 test "a line that isn't a command closes the connection, and the lines after it aren't run" {
   with_server(() => {
-    before = send("tablet", "WEIGHTS")
+    before = send("tablet", "STATUS")
     reply = write_bytes("stranger", "HELLO\nBOOKS FL 100\n", 1s)
     expect reply.bytes() == "ERR unknown_command\n"
     expect reply.is_closed()
-    expect send("tablet", "WEIGHTS") == before
+    expect send("tablet", "STATUS") == before
   })
 }
 

@@ -1,7 +1,14 @@
 // Turns a line into a request. Every number's range is checked here.
 import ./books { Bay, BayKg }
+import ./corners { Corner }
+import ./ground { HeightMm, Patch, Support }
 
-pub type Request = books(bay: Bay, weight: BayKg) | weights
+pub type Request =
+  | ground(corner: Corner, support: Support, patch: Patch)
+  | books(bay: Bay, weight: BayKg)
+  | reset
+  | status
+  | supports(Support)
 
 pub type BadLine = unknown_command | bad_arguments(usage: Text)
 
@@ -15,16 +22,27 @@ pub fn parse(line: [u8]) -> Request fails BadLine {
 }
 
 table Verb | arguments: Str {
+  ground   | "FL|FR|RL|RR wheel|jack -500..500"
   books    | "FL|FR|ML|MR|RL|RR 0..500"
-  weights  | ""
+  reset    | ""
+  status   | ""
+  supports | "wheel|jack"
 }
 
 fn parse_arguments(verb: Verb, arguments: [Str]) -> Request? {
   match (verb, arguments) {
+    (:ground, [corner, support, height]) => {
+      patch = Patch.new(try HeightMm.of(try height.to_int()))
+      :ground(try parse_corner(corner), try Support.from_name(support), patch)
+    }
     (:books, [bay, weight]) => :books(try parse_bay(bay), try BayKg.of(try weight.to_int()))
-    (:weights, []) => :weights
+    (:reset, []) => :reset
+    (:status, []) => :status
+    (:supports, [support]) => :supports(try Support.from_name(support))
     else => none
   }
 }
+
+fn parse_corner(word: Str) -> Corner? { Corner.all.first_where(corner => corner.code == word) }
 
 fn parse_bay(word: Str) -> Bay? { Bay.all.first_where(bay => bay.code == word) }

@@ -1,0 +1,73 @@
+// Each command, from its line to its reply.
+import ./protocol
+
+fn send(edit vehicle: Vehicle, line: Str) -> Text { run(edit vehicle, protocol.parse(line)) }
+
+fn vehicle_after(lines: [Str]) -> Vehicle {
+  var vehicle = Vehicle.new()
+  for line in lines { expect send(edit vehicle, line).starts_with("OK ") }
+
+  vehicle
+}
+
+// Picks the named fields out of a reply. A refusal is returned whole.
+fn fields(reply: Str, names: Str) -> Text {
+  if not reply.starts_with("OK ") { return reply }
+  names.words()
+    .map(name => {
+      reply.words().first_where(word => word.starts_with("{name}=")) else panic("no such field")
+    })
+    .join(" ")
+}
+
+// ## Ground and books
+
+test "an empty vehicle on flat ground rests on its wheels, a little lower at the rear" {
+  var vehicle = Vehicle.new()
+  expect fields(send(edit vehicle, "STATUS"), "level pitch roll twist")
+    == "level=yes pitch=2.4 roll=0.0 twist=0.0"
+  expect fields(send(edit vehicle, "SUPPORTS wheel"), "contact load")
+    == "contact=yes,yes,yes,yes load=1600.0,1600.0,1900.0,1900.0"
+  expect fields(send(edit vehicle, "SUPPORTS jack"), "contact gap")
+    == "contact=no,no,no,no gap=286.0,286.0,274.0,274.0"
+}
+
+test "books on one side tip the floor that way" {
+  var vehicle = vehicle_after(["BOOKS FR 500", "BOOKS MR 500", "BOOKS RR 500"])
+  expect fields(send(edit vehicle, "STATUS"), "level roll") == "level=no roll=12.0"
+  expect send(edit vehicle, "RESET") == replies.status(Vehicle.new())
+}
+
+test "the floor is level up to 10 mm in a metre" {
+  var vehicle = vehicle_after(["GROUND FL wheel 20", "GROUND RL wheel 20"])
+  expect fields(send(edit vehicle, "STATUS"), "level roll") == "level=yes roll=10.0"
+  expect fields(send(edit vehicle, "GROUND FL wheel 21"), "level roll") == "level=no roll=10.3"
+
+  vehicle = vehicle_after(["GROUND RL wheel 62", "GROUND RR wheel 62"])
+  expect fields(send(edit vehicle, "STATUS"), "level pitch") == "level=yes pitch=-10.0"
+  expect fields(send(edit vehicle, "GROUND RL wheel 63"), "level pitch") == "level=no pitch=-10.1"
+}
+
+// Four wheels at 40 mm a tonne and the frame at 25 take up 185 mm with one tonne of warp.
+test "a bump under one wheel loads its diagonal and twists the frame" {
+  var vehicle = vehicle_after(["GROUND FL wheel 185"])
+  expect fields(send(edit vehicle, "STATUS"), "twist") == "twist=25.0"
+  expect fields(send(edit vehicle, "SUPPORTS wheel"), "load") == "load=2600.0,600.0,900.0,2900.0"
+}
+
+test "a saddle isn't level, even with no tilt" {
+  var vehicle = vehicle_after(["GROUND FL wheel 100", "GROUND RR wheel 100"])
+  expect fields(send(edit vehicle, "STATUS"), "level pitch roll twist")
+    == "level=no pitch=2.4 roll=0.0 twist=27.0"
+}
+
+test "a wheel hangs over a deep hole" {
+  var vehicle = vehicle_after(["GROUND FR wheel -400"])
+  expect fields(send(edit vehicle, "SUPPORTS wheel"), "contact load gap")
+    == "contact=yes,no,yes,yes load=3200.0,0.0,300.0,3500.0 gap=0.0,104.0,0.0,0.0"
+}
+
+test "a retracted jack can ground on a rock" {
+  var vehicle = vehicle_after(["GROUND FL jack 300"])
+  expect fields(send(edit vehicle, "SUPPORTS jack"), "contact") == "contact=yes,no,no,no"
+}

@@ -1,0 +1,42 @@
+// The text of replies. A list has one value for each corner, in the order FL, FR, RL, RR.
+import ./corners { Corner, kg, mm }
+import ./ground { Support }
+import ./vehicle { Vehicle }
+
+pub fn status(vehicle: Vehicle) -> Text {
+  stance = vehicle.chassis.stance()
+  ok([
+    "level={yes_or_no(stance.is_level())}",
+    "pitch={to_tenths(stance.pitch(), 1_000)}",
+    "roll={to_tenths(stance.roll(), 1_000)}",
+    "twist={to_tenths(stance.twist, mm)}",
+  ])
+}
+
+pub fn supports(vehicle: Vehicle, support: Support) -> Text {
+  chassis = vehicle.chassis
+  stance = chassis.stance()
+  ok([
+    "contact={list(corner => yes_or_no(stance.load(corner, support) > 0))}",
+    "load={list(corner => to_tenths(stance.load(corner, support), kg))}",
+    "gap={list(corner => to_tenths(chassis.gap(corner, support), mm))}",
+  ])
+}
+
+fn ok(fields: [Text]) -> Text { "OK {fields.join(" ")}" }
+
+fn list(value_at: fn(Corner) -> Text) -> Text { Corner.all.map(value_at).join(",") }
+
+fn yes_or_no(is_true: Bool) -> Text {
+  if is_true { "yes" } else { "no" }
+}
+
+// Writes `amount / unit` to the nearest tenth.
+fn to_tenths(amount: Int, unit: Int) -> Text {
+  tenths = (amount.abs() * 10 + unit / 2) / unit
+  sign = if amount < 0 and tenths > 0 { "-" } else { "" }
+  "{sign}{tenths / 10}.{tenths % 10}"
+}
+
+expect [1_249, 1_250, -1_250, -49].map(amount => to_tenths(amount, 1_000))
+  == ["1.2", "1.3", "-1.3", "0.0"]

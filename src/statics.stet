@@ -1,0 +1,172 @@
+// Works out how the vehicle stands: what touches the ground, what each support carries, and how the
+// floor tilts and twists.
+//
+// Each corner has a wheel and a jack side by side, which are springs that can only push. Balance
+// fixes three of the four corner loads. The fourth unknown is the *warp*: the load that is moved
+// from each corner of one diagonal to each corner of the other. Warp twists the frame, and the
+// vehicle rests at the warp whose twist matches the heights of its corners.
+must not panic
+
+import ./books { CornerWeight }
+import ./corners { Corner, kg, mm, per_corner }
+import ./ground { Support }
+
+// How far each part gives, in nanometres per gram, which is also millimetres per tonne.
+const wheel_give = 40
+const jack_give = 2
+const frame_give = 25
+
+const wheelbase_mm = 5_000
+const track_mm = 2_000
+
+pub const twist_limit = 25 * mm
+const level_limit = 10_000  // micrometres per metre, either way
+
+// A height of 0 is where an unloaded wheel just touches ground of height 0.
+pub type Height = Int where -5_000 * mm <= it <= 5_000 * mm
+pub type Load = Int where 0 <= it <= 7_000 * kg
+
+// The heights of a corner at which its wheel and its jack just touch the ground.
+pub data Footing { wheel: Height, jack: Height }
+
+pub data CornerStance { height: Int, wheel_load: Load, jack_load: Load }
+  where -50_000 * mm <= height <= 50_000 * mm
+
+// `twist` is FL + RR - FR - RL, of the corners' heights.
+pub data Stance { corners: [CornerStance; 4], twist: Int } where -100 * mm <= twist <= 100 * mm
+
+pub fn solve(footings: [Footing; 4], weights: [CornerWeight; 4]) -> Stance {
+  // The supports carry the whole weight. Each side and each axle carries its own share of it, so
+  // the vehicle is in balance.
+  claim every a: Corner {
+    every b: Corner {
+      if diagonal_sign(a) != diagonal_sign(b) {
+        result.carried(a) + result.carried(b) == weights[Int(a)] + weights[Int(b)]
+      }
+    }
+  }
+
+  // The twist that's reported is the one that the corners' heights show.
+  claim result.twist
+    == result.height(:front_left)
+      + result.height(:rear_right)
+      - result.height(:front_right)
+      - result.height(:rear_left)
+
+  warp = find_warp(footings, weights)
+  misfit = misfit_at(warp, footings, weights)
+
+  // A misfit is left if a corner has shed all its load, and then that corner hangs in the air. The
+  // same corner takes up what rounding leaves, which is under a micrometre.
+  hanging = if misfit < 0 {
+    lighter(weights, :front_left, :rear_right)
+  } else {
+    lighter(weights, :front_right, :rear_left)
+  }
+
+  Stance {
+    corners: per_corner(corner => {
+      footing = footings[Int(corner)]
+      load = weights[Int(corner)] + diagonal_sign(corner) * warp
+      wheel_load = footing.wheel_share(load)
+      CornerStance {
+        height: footing.height_under(load) + if corner == hanging { misfit.abs() } else { 0 },
+        wheel_load,
+        jack_load: load - wheel_load,
+      }
+    }),
+    twist: warp * frame_give,
+  }
+}
+
+// Raising a corner whose sign is 1 adds to the twist.
+fn diagonal_sign(corner: Corner) -> Int {
+  if corner.is_front == corner.is_left { 1 } else { -1 }
+}
+
+fn lighter(weights: [CornerWeight; 4], a: Corner, b: Corner) -> Corner {
+  if weights[Int(a)] <= weights[Int(b)] { a } else { b }
+}
+
+// Whether no corner would have to be pulled down.
+fn is_possible(warp: Int, weights: [CornerWeight; 4]) -> Bool {
+  -min(weights[0], weights[3]) <= warp <= min(weights[1], weights[2])
+}
+
+// The misfit falls as the warp grows, so this bisects for the least warp that leaves none.
+fn find_warp(footings: [Footing; 4], weights: [CornerWeight; 4]) -> Int {
+  claim is_possible(result, weights)
+
+  var low: Int = -min(weights[0], weights[3]), high: Int = min(weights[1], weights[2])
+  while low < high {
+    invariant is_possible(low, weights) and is_possible(high, weights)
+
+    middle = low + (high - low) / 2
+    if misfit_at(middle, footings, weights) <= 0 { high = middle } else { low = middle + 1 }
+  }
+
+  low
+}
+
+// The twist that the supports ask for at this warp, less the twist that the frame would have.
+fn misfit_at(warp: Int, footings: [Footing; 4], weights: [CornerWeight; 4]) -> Int {
+  require is_possible(warp, weights)
+
+  footings[0].height_under(weights[0] + warp)
+    + footings[3].height_under(weights[3] + warp)
+    - footings[1].height_under(weights[1] - warp)
+    - footings[2].height_under(weights[2] - warp)
+    - warp * frame_give
+}
+
+// How much of a corner's load is on its wheel. The jack has the rest.
+fn Footing.wheel_share(self, load: Load) -> Load {
+  claim result <= load
+
+  if @wheel - load * wheel_give >= @jack { return load }
+  if @jack - load * jack_give >= @wheel { return 0 }
+  (@wheel - @jack + load * jack_give) / (wheel_give + jack_give)
+}
+
+// A corner rests on its wheel, its jack or both, whichever holds it highest.
+fn Footing.height_under(self, load: Load) -> Int {
+  on_wheel = @wheel - load * wheel_give
+  on_jack = @jack - load * jack_give
+  on_both = (@wheel * jack_give + on_jack * wheel_give).floor_div(wheel_give + jack_give)
+  max(max(on_wheel, on_jack), on_both)
+}
+
+pub fn Footing.touches_at(self, support: Support) -> Height {
+  match support {
+    :wheel => @wheel
+    :jack => @jack
+  }
+}
+
+pub fn Stance.height(self, corner: Corner) -> Int { @corners[Int(corner)].height }
+
+pub fn Stance.load(self, corner: Corner, support: Support) -> Load {
+  match support {
+    :wheel => @corners[Int(corner)].wheel_load
+    :jack => @corners[Int(corner)].jack_load
+  }
+}
+
+spec fn Stance.carried(self, corner: Corner) -> Int { @load(corner, :wheel) + @load(corner, :jack) }
+
+// In micrometres per metre, and positive if the front is higher.
+pub fn Stance.pitch(self) -> Int {
+  (@height(:front_left) + @height(:front_right) - @height(:rear_left) - @height(:rear_right))
+    / (2 * wheelbase_mm)
+}
+
+// In micrometres per metre, and positive if the left is higher.
+pub fn Stance.roll(self) -> Int {
+  (@height(:front_left) + @height(:rear_left) - @height(:front_right) - @height(:rear_right))
+    / (2 * track_mm)
+}
+
+// A saddle can have no pitch or roll at all, so the twist counts too.
+pub fn Stance.is_level(self) -> Bool {
+  @pitch().abs() <= level_limit and @roll().abs() <= level_limit and @twist.abs() <= twist_limit
+}
