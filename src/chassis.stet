@@ -1,4 +1,4 @@
-// The loaded vehicle on its site.
+// The loaded vehicle on its site. Only this module can move a jack, and it guards the frame.
 must not panic
 
 import ./books { Bay, BayKg, Books }
@@ -9,7 +9,30 @@ import ./statics { Footing, Stance }
 // How far a retracted jack's foot is above the bottom of an unloaded wheel.
 const jack_clearance = 350 * mm
 
-pub type Chassis { pub readonly site: Site = Site.new(), pub readonly books: Books = Books {} }
+pub const stroke_mm = 550
+
+pub type Extension = Int where 0 <= it <= stroke_mm
+
+pub type Chassis {
+  pub readonly site: Site = Site.new(),
+  pub readonly books: Books = Books {},
+  pub readonly jacks: [Extension; 4] = [0; 4],
+}
+  // Jacks move one at a time, a millimetre at a time, so the frame is spared all along the way.
+  claim every method {
+    @jacks == old @jacks or (travel(old @jacks, @jacks) == 1 and spares_frame(old self, self))
+  }
+
+spec fn travel(from: [Extension; 4], to: [Extension; 4]) -> Int {
+  Corner.all.sum(corner => (to[Int(corner)] - from[Int(corner)]).abs())
+}
+
+// The frame ends within its 25 mm limit. If the ground had already twisted it further than that,
+// it ends no worse.
+pub spec fn spares_frame(before: Chassis, after: Chassis) -> Bool {
+  after.stance().twist.abs() <= 25_000_000
+    or after.stance().twist.abs() <= before.stance().twist.abs()
+}
 
 pub fn Chassis.new() -> Chassis { Chassis {} }
 
@@ -20,7 +43,7 @@ pub fn Chassis.stance(self) -> Stance {
 fn Chassis.footing(self, corner: Corner) -> Footing {
   Footing {
     wheel: @site.patch(corner, :wheel).surface(),
-    jack: @site.patch(corner, :jack).surface() - jack_clearance,
+    jack: @site.patch(corner, :jack).surface() + @jacks[Int(corner)] * mm - jack_clearance,
   }
 }
 
@@ -33,4 +56,15 @@ pub fn Chassis.load_books(edit self, bay: Bay, weight: BayKg) { @books.bays[Int(
 
 pub fn Chassis.set_ground(edit self, corner: Corner, support: Support, patch: Patch) {
   @site.patch(corner, support) = patch
+}
+
+// Moves a jack one millimetre toward `target`, or returns false if the frame can't take that.
+pub fn Chassis.nudge(edit self, corner: Corner, target: Extension) -> Bool {
+  require @jacks[Int(corner)] != target
+
+  var moved = copy self
+  moved.jacks[Int(corner)] += if target > @jacks[Int(corner)] { 1 } else { -1 }
+  if moved.stance().twist.abs() > max(statics.twist_limit, @stance().twist.abs()) { return false }
+  self = moved
+  true
 }

@@ -1,14 +1,20 @@
 // Carries out a request on the vehicle. Nothing here waits.
 import ./protocol { Request }
 import ./replies
-import ./vehicle { Vehicle }
+import ./vehicle { Refusal, Vehicle }
 
 // Returns the reply, which for most requests is the status that they leave.
 pub fn run(edit vehicle: Vehicle, request: Request) -> Text {
+  carry_out(edit vehicle, request) catch refusal { replies.refusal(refusal) }
+}
+
+fn carry_out(edit vehicle: Vehicle, request: Request) -> Text fails Refusal {
   match request {
     :ground(corner, support, patch) => vehicle.set_ground(corner, support, patch)
     :books(bay, weight) => vehicle.load_books(bay, weight)
     :reset => vehicle = Vehicle.new()
+    :jack(corner, target) => vehicle.move_jack(corner, target)
+    :retract => vehicle.retract()
     :status => {}
     :supports(support) => return replies.supports(vehicle, support)
   }

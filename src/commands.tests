@@ -71,3 +71,49 @@ test "a retracted jack can ground on a rock" {
   var vehicle = vehicle_after(["GROUND FL jack 300"])
   expect fields(send(edit vehicle, "SUPPORTS jack"), "contact") == "contact=yes,no,no,no"
 }
+
+// ## Jacks
+
+test "a jack takes load from its wheel once it reaches the ground" {
+  var vehicle = vehicle_after(["JACK FL 286"])
+  expect fields(send(edit vehicle, "SUPPORTS jack"), "contact gap")
+    == "contact=no,no,no,no gap=0.0,286.0,274.0,274.0"
+  expect fields(send(edit vehicle, "JACK FL 300"), "jacks") == "jacks=300,0,0,0"
+  expect fields(send(edit vehicle, "SUPPORTS jack"), "contact") == "contact=yes,no,no,no"
+}
+
+// At the limit the jack bears 2.6 t, so it needs 350 + 5.2 mm, plus the 81 mm that the corner is
+// at.
+test "a jack that would twist the frame past its limit doesn't move" {
+  var vehicle = Vehicle.new()
+  expect send(edit vehicle, "JACK FL 550") == "ERR twist reach=436,0,0,0"
+  expect vehicle == Vehicle.new()
+  expect fields(send(edit vehicle, "JACK FL 436"), "twist") == "twist=25.0"
+  expect send(edit vehicle, "JACK FL 437") == "ERR twist reach=436,0,0,0"
+}
+
+fn vehicle_up_on_its_jacks() -> Vehicle {
+  var vehicle = Vehicle.new()
+  for target in 280..=500 by 20 {
+    for corner in ["FL", "FR", "RL", "RR"] {
+      expect send(edit vehicle, "JACK {corner} {target}").starts_with("OK ")
+    }
+  }
+
+  vehicle
+}
+
+test "retracting one jack can twist the frame too, so RETRACT brings them down together" {
+  var vehicle = vehicle_up_on_its_jacks()
+  expect fields(send(edit vehicle, "SUPPORTS wheel"), "contact") == "contact=no,no,no,no"
+  expect send(edit vehicle, "JACK RR 0") == "ERR twist reach=500,500,500,467"
+  expect send(edit vehicle, "RETRACT") == replies.status(Vehicle.new())
+}
+
+test "where the ground has twisted the frame too far, a jack may ease it but not add to it" {
+  var vehicle = vehicle_after(["GROUND FL wheel 250", "GROUND FL jack 250"])
+  expect fields(send(edit vehicle, "STATUS"), "twist") == "twist=33.8"
+  expect send(edit vehicle, "JACK FL 300") == "ERR twist reach=231,0,0,0"
+  expect fields(send(edit vehicle, "JACK FR 360"), "twist") == "twist=30.5"
+  expect send(edit vehicle, "JACK FR 359") == "ERR twist reach=0,360,0,0"
+}

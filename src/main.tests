@@ -1,4 +1,5 @@
 // These tests run the real main on a simulated network and clock.
+import tasks
 import server/scenarios { checkpoint, send_sigterm, write_bytes }
 
 with scenarios
@@ -17,6 +18,18 @@ test "callers share one vehicle" {
     reply = send("rig", "GROUND FL wheel 185")
     expect reply.contains(" twist=25.0")
     expect send("tablet", "STATUS") == reply
+  })
+}
+
+// Either jack alone stays within the limit, but not both.
+test "when two callers extend jacks on one diagonal at once, only one succeeds" {
+  with_server(() => {
+    replies = simulate(only: [], () => {
+      tasks.map(["FL", "RR"], corner => send(corner, "JACK {corner} 400"))
+    })
+
+    expect replies.count(reply => reply.starts_with("OK ")) == 1
+    expect replies.count(reply => reply.starts_with("ERR twist ")) == 1
   })
 }
 

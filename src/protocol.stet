@@ -1,5 +1,6 @@
 // Turns a line into a request. Every number's range is checked here.
 import ./books { Bay, BayKg }
+import ./chassis { Extension }
 import ./corners { Corner }
 import ./ground { HeightMm, Patch, Support }
 
@@ -7,6 +8,8 @@ pub type Request =
   | ground(corner: Corner, support: Support, patch: Patch)
   | books(bay: Bay, weight: BayKg)
   | reset
+  | jack(corner: Corner, target: Extension)
+  | retract
   | status
   | supports(Support)
 
@@ -25,6 +28,8 @@ table Verb | arguments: Str {
   ground   | "FL|FR|RL|RR wheel|jack -500..500"
   books    | "FL|FR|ML|MR|RL|RR 0..500"
   reset    | ""
+  jack     | "FL|FR|RL|RR 0..550"
+  retract  | ""
   status   | ""
   supports | "wheel|jack"
 }
@@ -37,6 +42,10 @@ fn parse_arguments(verb: Verb, arguments: [Str]) -> Request? {
     }
     (:books, [bay, weight]) => :books(try parse_bay(bay), try BayKg.of(try weight.to_int()))
     (:reset, []) => :reset
+    (:jack, [corner, target]) => {
+      :jack(try parse_corner(corner), try Extension.of(try target.to_int()))
+    }
+    (:retract, []) => :retract
     (:status, []) => :status
     (:supports, [support]) => :supports(try Support.from_name(support))
     else => none

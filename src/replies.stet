@@ -1,7 +1,7 @@
 // The text of replies. A list has one value for each corner, in the order FL, FR, RL, RR.
 import ./corners { Corner, kg, mm }
 import ./ground { Support }
-import ./vehicle { Vehicle }
+import ./vehicle { Refusal, Vehicle }
 
 pub fn status(vehicle: Vehicle) -> Text {
   stance = vehicle.chassis.stance()
@@ -10,6 +10,7 @@ pub fn status(vehicle: Vehicle) -> Text {
     "pitch={to_tenths(stance.pitch(), 1_000)}",
     "roll={to_tenths(stance.roll(), 1_000)}",
     "twist={to_tenths(stance.twist, mm)}",
+    "jacks={numbers(vehicle.chassis.jacks)}",
   ])
 }
 
@@ -23,9 +24,17 @@ pub fn supports(vehicle: Vehicle, support: Support) -> Text {
   ])
 }
 
+pub fn refusal(reason: Refusal) -> Text {
+  match reason {
+    :twist(reach) => "ERR twist reach={numbers(reach)}"
+  }
+}
+
 fn ok(fields: [Text]) -> Text { "OK {fields.join(" ")}" }
 
 fn list(value_at: fn(Corner) -> Text) -> Text { Corner.all.map(value_at).join(",") }
+
+fn numbers<T: Shown>(values: [T; 4]) -> Text { list(corner => "{values[Int(corner)]}") }
 
 fn yes_or_no(is_true: Bool) -> Text {
   if is_true { "yes" } else { "no" }

@@ -1,12 +1,19 @@
-// The bookmobile as callers see it.
+// The bookmobile as callers see it, and the interlocks between its parts.
 must not panic
 
 import ./books { Bay, BayKg }
-import ./chassis { Chassis }
+import ./chassis { Chassis, Extension, spares_frame }
 import ./corners { Corner }
 import ./ground { Patch, Support }
 
 pub type Vehicle { pub readonly chassis: Chassis = Chassis.new() }
+  // No command that moves a jack leaves the frame twisted past its limit.
+  claim every method {
+    @chassis.jacks == old @chassis.jacks or spares_frame(old @chassis, @chassis)
+  }
+
+pub type Refusal =
+  | twist(reach: [Extension; 4])  // The jacks could have got as far as `reach`.
 
 pub fn Vehicle.new() -> Vehicle { Vehicle {} }
 
@@ -16,4 +23,53 @@ pub fn Vehicle.load_books(edit self, bay: Bay, weight: BayKg) { @chassis.load_bo
 
 pub fn Vehicle.set_ground(edit self, corner: Corner, support: Support, patch: Patch) {
   @chassis.set_ground(corner, support, patch)
+}
+
+// ## Jacks
+
+pub fn Vehicle.move_jack(edit self, corner: Corner, target: Extension) fails Refusal {
+  claim if succeeds { @chassis.jacks[Int(corner)] == target }
+  claim if fails { self == old self }
+
+  var targets = copy @chassis.jacks
+  targets[Int(corner)] = target
+  @move_jacks(targets)
+}
+
+pub fn Vehicle.retract(edit self) fails Refusal {
+  claim if succeeds { @chassis.jacks == [0; 4] }
+  claim if fails { self == old self }
+
+  @move_jacks([0; 4])
+}
+
+// The whole move is tried on a copy first, so the jacks go all the way or not at all.
+fn Vehicle.move_jacks(edit self, targets: [Extension; 4]) fails Refusal {
+  var trial = copy self
+  trial.move_toward(targets)
+  if trial.chassis.jacks != targets { fail Refusal.twist(trial.chassis.jacks) }
+  self = trial
+}
+
+// Moves the jacks until each is at its target or can't go on.
+fn Vehicle.move_toward(edit self, targets: [Extension; 4]) {
+  loop {
+    invariant spares_frame(old @chassis, @chassis)
+
+    @chassis = @next_step(targets) else return
+  }
+}
+
+// The jack with the furthest to go moves first, unless it has to wait for the others.
+fn Vehicle.next_step(self, targets: [Extension; 4]) -> Chassis? {
+  claim if result is some(next) { spares_frame(@chassis, next) }
+
+  jacks = @chassis.jacks
+  for corner in Corner.all.sorted_by(each => -(targets[Int(each)] - jacks[Int(each)]).abs()) {
+    target = targets[Int(corner)]
+    var next = copy @chassis
+    if jacks[Int(corner)] != target and next.nudge(corner, target) { return next }
+  }
+
+  none
 }
