@@ -58,6 +58,16 @@ pub fn Chassis.set_ground(edit self, corner: Corner, support: Support, patch: Pa
   @site.patch(corner, support) = patch
 }
 
+// Lets the ground sink for one second.
+pub fn Chassis.settle(edit self) {
+  stance = @stance()
+  for corner in Corner.all {
+    for support in Support.all {
+      @site.patch(corner, support).settle(stance.load(corner, support))
+    }
+  }
+}
+
 // Moves a jack one millimetre toward `target`, or returns false if the frame can't take that.
 pub fn Chassis.nudge(edit self, corner: Corner, target: Extension) -> Bool {
   require @jacks[Int(corner)] != target

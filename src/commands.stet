@@ -12,6 +12,7 @@ fn carry_out(edit vehicle: Vehicle, request: Request) -> Text fails Refusal {
   match request {
     :ground(corner, support, patch) => vehicle.set_ground(corner, support, patch)
     :books(bay, weight) => vehicle.load_books(bay, weight)
+    :wait(seconds) => vehicle.wait(seconds)
     :reset => vehicle = Vehicle.new()
     :jack(corner, target) => vehicle.move_jack(corner, target)
     :retract => vehicle.retract()

@@ -3,7 +3,7 @@ import ./protocol
 
 fn send(edit vehicle: Vehicle, line: Str) -> Text { run(edit vehicle, protocol.parse(line)) }
 
-fn vehicle_after(lines: [Str]) -> Vehicle {
+fn vehicle_after(lines: [Text]) -> Vehicle {
   var vehicle = Vehicle.new()
   for line in lines { expect send(edit vehicle, line).starts_with("OK ") }
 
@@ -39,36 +39,36 @@ test "books on one side tip the floor that way" {
 }
 
 test "the floor is level up to 10 mm in a metre" {
-  var vehicle = vehicle_after(["GROUND FL wheel 20", "GROUND RL wheel 20"])
+  var vehicle = vehicle_after(["GROUND FL wheel 20 0", "GROUND RL wheel 20 0"])
   expect fields(send(edit vehicle, "STATUS"), "level roll") == "level=yes roll=10.0"
-  expect fields(send(edit vehicle, "GROUND FL wheel 21"), "level roll") == "level=no roll=10.3"
+  expect fields(send(edit vehicle, "GROUND FL wheel 21 0"), "level roll") == "level=no roll=10.3"
 
-  vehicle = vehicle_after(["GROUND RL wheel 62", "GROUND RR wheel 62"])
+  vehicle = vehicle_after(["GROUND RL wheel 62 0", "GROUND RR wheel 62 0"])
   expect fields(send(edit vehicle, "STATUS"), "level pitch") == "level=yes pitch=-10.0"
-  expect fields(send(edit vehicle, "GROUND RL wheel 63"), "level pitch") == "level=no pitch=-10.1"
+  expect fields(send(edit vehicle, "GROUND RL wheel 63 0"), "level pitch") == "level=no pitch=-10.1"
 }
 
 // Four wheels at 40 mm a tonne and the frame at 25 take up 185 mm with one tonne of warp.
 test "a bump under one wheel loads its diagonal and twists the frame" {
-  var vehicle = vehicle_after(["GROUND FL wheel 185"])
+  var vehicle = vehicle_after(["GROUND FL wheel 185 0"])
   expect fields(send(edit vehicle, "STATUS"), "twist") == "twist=25.0"
   expect fields(send(edit vehicle, "SUPPORTS wheel"), "load") == "load=2600.0,600.0,900.0,2900.0"
 }
 
 test "a saddle isn't level, even with no tilt" {
-  var vehicle = vehicle_after(["GROUND FL wheel 100", "GROUND RR wheel 100"])
+  var vehicle = vehicle_after(["GROUND FL wheel 100 0", "GROUND RR wheel 100 0"])
   expect fields(send(edit vehicle, "STATUS"), "level pitch roll twist")
     == "level=no pitch=2.4 roll=0.0 twist=27.0"
 }
 
 test "a wheel hangs over a deep hole" {
-  var vehicle = vehicle_after(["GROUND FR wheel -400"])
+  var vehicle = vehicle_after(["GROUND FR wheel -400 0"])
   expect fields(send(edit vehicle, "SUPPORTS wheel"), "contact load gap")
     == "contact=yes,no,yes,yes load=3200.0,0.0,300.0,3500.0 gap=0.0,104.0,0.0,0.0"
 }
 
 test "a retracted jack can ground on a rock" {
-  var vehicle = vehicle_after(["GROUND FL jack 300"])
+  var vehicle = vehicle_after(["GROUND FL jack 300 0"])
   expect fields(send(edit vehicle, "SUPPORTS jack"), "contact") == "contact=yes,no,no,no"
 }
 
@@ -111,9 +111,47 @@ test "retracting one jack can twist the frame too, so RETRACT brings them down t
 }
 
 test "where the ground has twisted the frame too far, a jack may ease it but not add to it" {
-  var vehicle = vehicle_after(["GROUND FL wheel 250", "GROUND FL jack 250"])
+  var vehicle = vehicle_after(["GROUND FL wheel 250 0", "GROUND FL jack 250 0"])
   expect fields(send(edit vehicle, "STATUS"), "twist") == "twist=33.8"
   expect send(edit vehicle, "JACK FL 300") == "ERR twist reach=231,0,0,0"
   expect fields(send(edit vehicle, "JACK FR 360"), "twist") == "twist=30.5"
   expect send(edit vehicle, "JACK FR 359") == "ERR twist reach=0,360,0,0"
+}
+
+// ## Settling
+
+// Describes the ground under both the wheel and the jack at each of the corners.
+fn ground_at(corners: Str, height: Int, softness: Int) -> List<Text> {
+  var lines = List<Text>()
+  for corner in corners.words() {
+    for support in ["wheel", "jack"] { lines.push("GROUND {corner} {support} {height} {softness}") }
+  }
+
+  lines
+}
+
+test "soft ground sinks under load, most of the way in five minutes" {
+  var vehicle = vehicle_after(ground_at("FL FR RL RR", 0, 10) + ["WAIT 300"])
+  expect fields(send(edit vehicle, "SUPPORTS wheel"), "sunk") == "sunk=10.1,10.1,12.0,12.0"
+  _ = send(edit vehicle, "WAIT 86400")
+  expect fields(send(edit vehicle, "SUPPORTS wheel"), "sunk") == "sunk=16.0,16.0,19.0,19.0"
+  expect fields(send(edit vehicle, "SUPPORTS jack"), "sunk") == "sunk=0.0,0.0,0.0,0.0"
+}
+
+test "ground doesn't rise again when the books are taken out" {
+  site = ground_at("FL FR RL RR", 0, 10) + ["BOOKS RL 500", "BOOKS RR 500", "WAIT 86400"]
+  var vehicle = vehicle_after(site + ["BOOKS RL 0", "BOOKS RR 0", "WAIT 86400"])
+  expect fields(send(edit vehicle, "SUPPORTS wheel"), "sunk") == "sunk=16.5,16.5,23.5,23.5"
+}
+
+test "a soft verge takes the floor out of level" {
+  var vehicle = vehicle_after(ground_at("FR RR", 0, 20))
+  expect fields(send(edit vehicle, "WAIT 0"), "level") == "level=yes"
+  expect fields(send(edit vehicle, "WAIT 3600"), "level roll") == "level=no roll=17.5"
+}
+
+test "one long wait is the same as several short ones" {
+  site = ground_at("FL RL", 40, 70) + ["JACK FL 330"]
+  expect vehicle_after(site + ["WAIT 9000"])
+    == vehicle_after(site + ["WAIT 1", "WAIT 599", "WAIT 8400"])
 }

@@ -2,19 +2,39 @@
 must not panic
 
 import ./corners { Corner, mm }
+import ./statics { Load }
+
+// Each second, the ground sinks by this fraction of what it has left to sink.
+const settling_seconds = 300
 
 pub type Support = wheel | jack
 pub type HeightMm = Int where -500 <= it <= 500
 
-// The ground under one wheel or one jack.
-pub type Patch { height: HeightMm = 0 }
+// How far the ground sinks in the end, in millimetres per tonne, or nanometres per gram.
+pub type Softness = Int where 0 <= it <= 100
 
-pub fn Patch.new(height: HeightMm) -> Patch { Patch { height } }
+// The softest ground under the greatest load sinks this far.
+type Sinkage = Int where 0 <= it <= 700 * mm
+
+// The ground under one wheel or one jack.
+pub type Patch { height: HeightMm = 0, softness: Softness = 0, pub readonly sunk: Sinkage = 0 }
+
+pub fn Patch.new(height: HeightMm, softness: Softness) -> Patch { Patch { height, softness } }
 
 // The height of what the wheel or jack stands on.
-pub fn Patch.surface(self) -> Int { @height * mm }
+pub fn Patch.surface(self) -> Int { @height * mm - @sunk }
 
-// One stop. It's flat until a caller says otherwise.
+// Lets one second pass under a load.
+pub fn Patch.settle(edit self, load: Load) {
+  // Ground never springs back.
+  claim @sunk >= old @sunk
+
+  @sunk += (@final_sinkage(load) - @sunk).ceil_div(settling_seconds)
+}
+
+fn Patch.final_sinkage(self, load: Load) -> Sinkage { max(@sunk, load * @softness) }
+
+// One stop. It's flat and hard until a caller says otherwise.
 pub type Site { wheels: [Patch; 4] = [Patch {}; 4], jacks: [Patch; 4] = [Patch {}; 4] }
 
 pub fn Site.new() -> Site { Site {} }

@@ -15,7 +15,7 @@ fn send(connection: Str, line: Str) -> Text {
 
 test "callers share one vehicle" {
   with_server(() => {
-    reply = send("rig", "GROUND FL wheel 185")
+    reply = send("rig", "GROUND FL wheel 185 0")
     expect reply.contains(" twist=25.0")
     expect send("tablet", "STATUS") == reply
   })

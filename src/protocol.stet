@@ -2,11 +2,13 @@
 import ./books { Bay, BayKg }
 import ./chassis { Extension }
 import ./corners { Corner }
-import ./ground { HeightMm, Patch, Support }
+import ./ground { HeightMm, Patch, Softness, Support }
+import ./vehicle { Seconds }
 
 pub type Request =
   | ground(corner: Corner, support: Support, patch: Patch)
   | books(bay: Bay, weight: BayKg)
+  | wait(Seconds)
   | reset
   | jack(corner: Corner, target: Extension)
   | retract
@@ -25,8 +27,9 @@ pub fn parse(line: [u8]) -> Request fails BadLine {
 }
 
 table Verb | arguments: Str {
-  ground   | "FL|FR|RL|RR wheel|jack -500..500"
+  ground   | "FL|FR|RL|RR wheel|jack -500..500 0..100"
   books    | "FL|FR|ML|MR|RL|RR 0..500"
+  wait     | "0..86400"
   reset    | ""
   jack     | "FL|FR|RL|RR 0..550"
   retract  | ""
@@ -36,11 +39,13 @@ table Verb | arguments: Str {
 
 fn parse_arguments(verb: Verb, arguments: [Str]) -> Request? {
   match (verb, arguments) {
-    (:ground, [corner, support, height]) => {
-      patch = Patch.new(try HeightMm.of(try height.to_int()))
+    (:ground, [corner, support, height, softness]) => {
+      patch =
+        Patch.new(try HeightMm.of(try height.to_int()), try Softness.of(try softness.to_int()))
       :ground(try parse_corner(corner), try Support.from_name(support), patch)
     }
     (:books, [bay, weight]) => :books(try parse_bay(bay), try BayKg.of(try weight.to_int()))
+    (:wait, [seconds]) => :wait(try Seconds.of(try seconds.to_int()))
     (:reset, []) => :reset
     (:jack, [corner, target]) => {
       :jack(try parse_corner(corner), try Extension.of(try target.to_int()))

@@ -21,6 +21,7 @@ pub fn supports(vehicle: Vehicle, support: Support) -> Text {
     "contact={list(corner => yes_or_no(stance.load(corner, support) > 0))}",
     "load={list(corner => to_tenths(stance.load(corner, support), kg))}",
     "gap={list(corner => to_tenths(chassis.gap(corner, support), mm))}",
+    "sunk={list(corner => to_tenths(chassis.site.patch(corner, support).sunk, mm))}",
   ])
 }
 

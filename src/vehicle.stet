@@ -12,6 +12,8 @@ pub type Vehicle { pub readonly chassis: Chassis = Chassis.new() }
     @chassis.jacks == old @chassis.jacks or spares_frame(old @chassis, @chassis)
   }
 
+pub type Seconds = Int where 0 <= it <= 86_400
+
 pub type Refusal =
   | twist(reach: [Extension; 4])  // The jacks could have got as far as `reach`.
 
@@ -24,6 +26,17 @@ pub fn Vehicle.load_books(edit self, bay: Bay, weight: BayKg) { @chassis.load_bo
 pub fn Vehicle.set_ground(edit self, corner: Corner, support: Support, patch: Patch) {
   @chassis.set_ground(corner, support, patch)
 }
+
+pub fn Vehicle.wait(edit self, seconds: Seconds) {
+  for _ in 0..seconds {
+    before = self
+    @tick()
+    if self == before { return }  // Everything has come to rest.
+  }
+}
+
+// Lets one second pass.
+fn Vehicle.tick(edit self) { @chassis.settle() }
 
 // ## Jacks
 
