@@ -3,7 +3,7 @@ must not panic
 
 import ./books { Bay, BayKg, Books }
 import ./corners { Corner, mm, per_corner }
-import ./ground { Patch, Site, Support }
+import ./ground { Blocks, Patch, Site, Support }
 import ./statics { Footing, Stance }
 
 // How far a retracted jack's foot is above the bottom of an unloaded wheel.
@@ -56,6 +56,10 @@ pub fn Chassis.load_books(edit self, bay: Bay, weight: BayKg) { @books.bays[Int(
 
 pub fn Chassis.set_ground(edit self, corner: Corner, support: Support, patch: Patch) {
   @site.patch(corner, support) = patch
+}
+
+pub fn Chassis.set_blocks(edit self, corner: Corner, support: Support, blocks: Blocks) {
+  @site.patch(corner, support).blocks = blocks
 }
 
 // Lets the ground sink for one second.

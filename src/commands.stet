@@ -14,6 +14,7 @@ fn carry_out(edit vehicle: Vehicle, request: Request) -> Text fails Refusal {
     :books(bay, weight) => vehicle.load_books(bay, weight)
     :wait(seconds) => vehicle.wait(seconds)
     :reset => vehicle = Vehicle.new()
+    :blocks(corner, support, count) => vehicle.set_blocks(corner, support, count)
     :jack(corner, target) => vehicle.move_jack(corner, target)
     :retract => vehicle.retract()
     :status => {}

@@ -155,3 +155,39 @@ test "one long wait is the same as several short ones" {
   expect vehicle_after(site + ["WAIT 9000"])
     == vehicle_after(site + ["WAIT 1", "WAIT 599", "WAIT 8400"])
 }
+
+// ## Blocks
+
+test "blocks go in only where there's room, and come out only when they bear nothing" {
+  var vehicle = vehicle_after(["JACK FL 180", "BLOCKS FL jack 2"])
+  expect fields(send(edit vehicle, "SUPPORTS jack"), "gap blocks")
+    == "gap=6.0,286.0,274.0,274.0 blocks=2,0,0,0"
+  expect send(edit vehicle, "BLOCKS FL jack 3") == "ERR no_room"
+  expect send(edit vehicle, "BLOCKS FL wheel 1") == "ERR no_room"
+
+  _ = send(edit vehicle, "JACK FL 200")
+  expect send(edit vehicle, "BLOCKS FL jack 1") == "ERR under_load"
+  expect send(edit vehicle, "BLOCKS FL jack 2").starts_with("OK ")
+  _ = send(edit vehicle, "RETRACT")
+  expect send(edit vehicle, "BLOCKS FL jack 0").starts_with("OK ")
+  expect vehicle == Vehicle.new()
+}
+
+test "a block spreads the load, so the ground sinks a quarter as far" {
+  var vehicle = vehicle_after(ground_at("FL FR", 0, 20) + ["BLOCKS FL jack 1", "BLOCKS FR jack 1"])
+  for target in 240..=400 by 20 {
+    for corner in ["FL", "FR"] { _ = send(edit vehicle, "JACK {corner} {target}") }
+  }
+
+  _ = send(edit vehicle, "WAIT 86400")
+  expect fields(send(edit vehicle, "SUPPORTS jack"), "load sunk")
+    == "load=1600.0,1600.0,0.0,0.0 sunk=8.0,8.0,0.0,0.0"
+}
+
+test "if the wheels' ground would twist the frame, the jacks stay down until a wheel is blocked" {
+  var vehicle = vehicle_up_on_its_jacks()
+  _ = send(edit vehicle, "GROUND FR wheel -220 0")
+  expect send(edit vehicle, "RETRACT").starts_with("ERR twist ")
+  _ = send(edit vehicle, "BLOCKS FR wheel 1")
+  expect fields(send(edit vehicle, "RETRACT"), "twist jacks") == "twist=23.0 jacks=0,0,0,0"
+}

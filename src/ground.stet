@@ -7,6 +7,13 @@ import ./statics { Load }
 // Each second, the ground sinks by this fraction of what it has left to sink.
 const settling_seconds = 300
 
+pub const block_height = 50 * mm
+pub const max_blocks = 4
+
+// A block, or a stack of them, spreads its load over this many times as much ground.
+const block_spread = 4
+
+pub type Blocks = Int where 0 <= it <= max_blocks
 pub type Support = wheel | jack
 pub type HeightMm = Int where -500 <= it <= 500
 
@@ -16,13 +23,18 @@ pub type Softness = Int where 0 <= it <= 100
 // The softest ground under the greatest load sinks this far.
 type Sinkage = Int where 0 <= it <= 700 * mm
 
-// The ground under one wheel or one jack.
-pub type Patch { height: HeightMm = 0, softness: Softness = 0, pub readonly sunk: Sinkage = 0 }
+// The ground under one wheel or one jack, and the blocks on it.
+pub type Patch {
+  height: HeightMm = 0,
+  softness: Softness = 0,
+  pub readonly sunk: Sinkage = 0,
+  pub blocks: Blocks = 0,
+}
 
 pub fn Patch.new(height: HeightMm, softness: Softness) -> Patch { Patch { height, softness } }
 
 // The height of what the wheel or jack stands on.
-pub fn Patch.surface(self) -> Int { @height * mm - @sunk }
+pub fn Patch.surface(self) -> Int { @height * mm - @sunk + @blocks * block_height }
 
 // Lets one second pass under a load.
 pub fn Patch.settle(edit self, load: Load) {
@@ -32,7 +44,10 @@ pub fn Patch.settle(edit self, load: Load) {
   @sunk += (@final_sinkage(load) - @sunk).ceil_div(settling_seconds)
 }
 
-fn Patch.final_sinkage(self, load: Load) -> Sinkage { max(@sunk, load * @softness) }
+fn Patch.final_sinkage(self, load: Load) -> Sinkage {
+  spread = if @blocks > 0 { block_spread } else { 1 }
+  max(@sunk, load * @softness / spread)
+}
 
 // One stop. It's flat and hard until a caller says otherwise.
 pub type Site { wheels: [Patch; 4] = [Patch {}; 4], jacks: [Patch; 4] = [Patch {}; 4] }

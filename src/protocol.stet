@@ -2,7 +2,7 @@
 import ./books { Bay, BayKg }
 import ./chassis { Extension }
 import ./corners { Corner }
-import ./ground { HeightMm, Patch, Softness, Support }
+import ./ground { Blocks, HeightMm, Patch, Softness, Support }
 import ./vehicle { Seconds }
 
 pub type Request =
@@ -10,6 +10,7 @@ pub type Request =
   | books(bay: Bay, weight: BayKg)
   | wait(Seconds)
   | reset
+  | blocks(corner: Corner, support: Support, count: Blocks)
   | jack(corner: Corner, target: Extension)
   | retract
   | status
@@ -31,6 +32,7 @@ table Verb | arguments: Str {
   books    | "FL|FR|ML|MR|RL|RR 0..500"
   wait     | "0..86400"
   reset    | ""
+  blocks   | "FL|FR|RL|RR wheel|jack 0..4"
   jack     | "FL|FR|RL|RR 0..550"
   retract  | ""
   status   | ""
@@ -47,6 +49,10 @@ fn parse_arguments(verb: Verb, arguments: [Str]) -> Request? {
     (:books, [bay, weight]) => :books(try parse_bay(bay), try BayKg.of(try weight.to_int()))
     (:wait, [seconds]) => :wait(try Seconds.of(try seconds.to_int()))
     (:reset, []) => :reset
+    (:blocks, [corner, support, count]) => {
+      blocks = try Blocks.of(try count.to_int())
+      :blocks(try parse_corner(corner), try Support.from_name(support), blocks)
+    }
     (:jack, [corner, target]) => {
       :jack(try parse_corner(corner), try Extension.of(try target.to_int()))
     }

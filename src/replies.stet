@@ -22,12 +22,15 @@ pub fn supports(vehicle: Vehicle, support: Support) -> Text {
     "load={list(corner => to_tenths(stance.load(corner, support), kg))}",
     "gap={list(corner => to_tenths(chassis.gap(corner, support), mm))}",
     "sunk={list(corner => to_tenths(chassis.site.patch(corner, support).sunk, mm))}",
+    "blocks={list(corner => "{chassis.site.patch(corner, support).blocks}")}",
   ])
 }
 
 pub fn refusal(reason: Refusal) -> Text {
   match reason {
     :twist(reach) => "ERR twist reach={numbers(reach)}"
+    :no_room => "ERR no_room"
+    :under_load => "ERR under_load"
   }
 }
 

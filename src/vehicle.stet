@@ -4,7 +4,7 @@ must not panic
 import ./books { Bay, BayKg }
 import ./chassis { Chassis, Extension, spares_frame }
 import ./corners { Corner }
-import ./ground { Patch, Support }
+import ./ground { Blocks, Patch, Support }
 
 pub type Vehicle { pub readonly chassis: Chassis = Chassis.new() }
   // No command that moves a jack leaves the frame twisted past its limit.
@@ -16,6 +16,8 @@ pub type Seconds = Int where 0 <= it <= 86_400
 
 pub type Refusal =
   | twist(reach: [Extension; 4])  // The jacks could have got as far as `reach`.
+  | no_room
+  | under_load
 
 pub fn Vehicle.new() -> Vehicle { Vehicle {} }
 
@@ -37,6 +39,19 @@ pub fn Vehicle.wait(edit self, seconds: Seconds) {
 
 // Lets one second pass.
 fn Vehicle.tick(edit self) { @chassis.settle() }
+
+// ## Blocks
+
+// Blocks are slid in and out by hand, so they never lift the vehicle or drop it.
+pub fn Vehicle.set_blocks(edit self, corner: Corner, support: Support, blocks: Blocks)
+    fails Refusal {
+  claim if fails { self == old self }
+
+  added = blocks - @chassis.site.patch(corner, support).blocks
+  if added < 0 and @chassis.stance().load(corner, support) > 0 { fail Refusal.under_load }
+  if added * ground.block_height > @chassis.gap(corner, support) { fail Refusal.no_room }
+  @chassis.set_blocks(corner, support, blocks)
+}
 
 // ## Jacks
 
