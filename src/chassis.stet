@@ -1,13 +1,13 @@
 // The loaded vehicle on its site. Only this module can move a jack, and it guards the frame.
 must not panic
 
-import ./books { Bay, BayKg, Books }
+import ./books { Bay, BayKg, Books, CornerWeight }
 import ./corners { Corner, mm, per_corner }
 import ./ground { Blocks, Patch, Site, Support }
 import ./statics { Footing, Stance }
 
 // How far a retracted jack's foot is above the bottom of an unloaded wheel.
-const jack_clearance = 350 * mm
+pub const jack_clearance = 350 * mm
 
 pub const stroke_mm = 550
 
@@ -40,10 +40,14 @@ pub fn Chassis.stance(self) -> Stance {
   statics.solve(per_corner(corner => @footing(corner)), @books.corner_weights())
 }
 
-fn Chassis.footing(self, corner: Corner) -> Footing {
+pub fn Chassis.weight(self, corner: Corner) -> CornerWeight { @books.corner_weights()[Int(corner)] }
+
+fn Chassis.footing(self, corner: Corner) -> Footing { @footing_at(corner, @jacks[Int(corner)]) }
+
+pub fn Chassis.footing_at(self, corner: Corner, extension: Extension) -> Footing {
   Footing {
     wheel: @site.patch(corner, :wheel).surface(),
-    jack: @site.patch(corner, :jack).surface() + @jacks[Int(corner)] * mm - jack_clearance,
+    jack: @site.patch(corner, :jack).surface() + extension * mm - jack_clearance,
   }
 }
 
@@ -64,12 +68,28 @@ pub fn Chassis.set_blocks(edit self, corner: Corner, support: Support, blocks: B
 
 // Lets the ground sink for one second.
 pub fn Chassis.settle(edit self) {
-  stance = @stance()
-  for corner in Corner.all {
-    for support in Support.all {
-      @site.patch(corner, support).settle(stance.load(corner, support))
+  claim @books == old @books and @jacks == old @jacks
+
+  // The ground only goes down, and never past where its corner's greatest load would take it.
+  claim every corner: Corner {
+    every support: Support {
+      @site.patch(corner, support).surface() <= (old @site).patch(corner, support).surface()
     }
   }
+
+  claim every corner: Corner {
+    @lowest_jack_surface(corner) == (old self).lowest_jack_surface(corner)
+  }
+
+  stance = @stance()
+  for corner in Corner.all {
+    @site.patch(corner, :wheel).settle(stance.load(corner, :wheel))
+    @site.patch(corner, :jack).settle(stance.load(corner, :jack))
+  }
+}
+
+spec fn Chassis.lowest_jack_surface(self, corner: Corner) -> Int {
+  @site.patch(corner, :jack).final_surface(statics.greatest_load(@books.corner_weights(), corner))
 }
 
 // Moves a jack one millimetre toward `target`, or returns false if the frame can't take that.

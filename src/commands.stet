@@ -5,7 +5,7 @@ import ./vehicle { Refusal, Vehicle }
 
 // Returns the reply, which for most requests is the status that they leave.
 pub fn run(edit vehicle: Vehicle, request: Request) -> Text {
-  carry_out(edit vehicle, request) catch refusal { replies.refusal(refusal) }
+  carry_out(edit vehicle, request) catch refusal { replies.refusal(vehicle, refusal) }
 }
 
 fn carry_out(edit vehicle: Vehicle, request: Request) -> Text fails Refusal {
@@ -16,6 +16,7 @@ fn carry_out(edit vehicle: Vehicle, request: Request) -> Text fails Refusal {
     :reset => vehicle = Vehicle.new()
     :blocks(corner, support, count) => vehicle.set_blocks(corner, support, count)
     :jack(corner, target) => vehicle.move_jack(corner, target)
+    :level => vehicle.level()
     :retract => vehicle.retract()
     :status => {}
     :supports(support) => return replies.supports(vehicle, support)

@@ -191,3 +191,41 @@ test "if the wheels' ground would twist the frame, the jacks stay down until a w
   _ = send(edit vehicle, "BLOCKS FR wheel 1")
   expect fields(send(edit vehicle, "RETRACT"), "twist jacks") == "twist=23.0 jacks=0,0,0,0"
 }
+
+// ## Automatic leveling
+
+test "LEVEL flattens the floor on a slope, with every jack bearing" {
+  var vehicle = vehicle_after(ground_at("FR RR", -100, 0) + ["BOOKS RR 400"])
+  expect fields(send(edit vehicle, "LEVEL"), "level pitch block")
+    == "level=yes pitch=0.0 block=none"
+  expect vehicle.chassis.stance().roll().abs() <= 500
+  expect fields(send(edit vehicle, "SUPPORTS jack"), "contact") == "contact=yes,yes,yes,yes"
+}
+
+test "LEVEL takes out a twist that the ground had put past the limit" {
+  var vehicle = vehicle_after(ground_at("FL", 200, 0))
+  expect fields(send(edit vehicle, "STATUS"), "twist") == "twist=27.0"
+  expect fields(send(edit vehicle, "LEVEL"), "level") == "level=yes"
+  expect vehicle.chassis.stance().twist.abs() < 2_000_000
+}
+
+// The front left is held at 350 - 44 mm, so a jack on the right needs 306 + 350 mm and a little
+// more.
+test "LEVEL names the corners that need blocks, and works once they have them" {
+  var vehicle = vehicle_after(ground_at("FL RL", 350, 0))
+  expect send(edit vehicle, "LEVEL") == "ERR needs_blocks block=FR:3,RR:3"
+  _ = send(edit vehicle, "BLOCKS FR jack 3")
+  expect send(edit vehicle, "LEVEL") == "ERR needs_blocks block=RR:3"
+  _ = send(edit vehicle, "BLOCKS RR jack 3")
+  expect fields(send(edit vehicle, "LEVEL"), "level block") == "level=yes block=none"
+}
+
+test "a slope that four blocks can't make up for calls for another spot" {
+  var vehicle = vehicle_after(ground_at("FL RL", 500, 0))
+  expect send(edit vehicle, "LEVEL") == "ERR repark block=FR:6,RR:6"
+}
+
+test "a jack on mud needs a block before it has begun to sink" {
+  var vehicle = vehicle_after(["GROUND RL jack 0 90"])
+  expect fields(send(edit vehicle, "LEVEL"), "level block") == "level=yes block=RL:1"
+}

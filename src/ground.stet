@@ -36,10 +36,18 @@ pub fn Patch.new(height: HeightMm, softness: Softness) -> Patch { Patch { height
 // The height of what the wheel or jack stands on.
 pub fn Patch.surface(self) -> Int { @height * mm - @sunk + @blocks * block_height }
 
+// Where that surface would end up under a load that stayed.
+pub fn Patch.final_surface(self, load: Load) -> Int { @surface() + @sunk - @final_sinkage(load) }
+
 // Lets one second pass under a load.
 pub fn Patch.settle(edit self, load: Load) {
   // Ground never springs back.
-  claim @sunk >= old @sunk
+  claim @surface() <= (old self).surface()
+
+  // It doesn't sink past where a greater load would take it.
+  claim every greater: Load {
+    if greater >= load { @final_surface(greater) == (old self).final_surface(greater) }
+  }
 
   @sunk += (@final_sinkage(load) - @sunk).ceil_div(settling_seconds)
 }

@@ -12,6 +12,7 @@ pub type Request =
   | reset
   | blocks(corner: Corner, support: Support, count: Blocks)
   | jack(corner: Corner, target: Extension)
+  | level
   | retract
   | status
   | supports(Support)
@@ -34,6 +35,7 @@ table Verb | arguments: Str {
   reset    | ""
   blocks   | "FL|FR|RL|RR wheel|jack 0..4"
   jack     | "FL|FR|RL|RR 0..550"
+  level    | ""
   retract  | ""
   status   | ""
   supports | "wheel|jack"
@@ -56,6 +58,7 @@ fn parse_arguments(verb: Verb, arguments: [Str]) -> Request? {
     (:jack, [corner, target]) => {
       :jack(try parse_corner(corner), try Extension.of(try target.to_int()))
     }
+    (:level, []) => :level
     (:retract, []) => :retract
     (:status, []) => :status
     (:supports, [support]) => :supports(try Support.from_name(support))

@@ -1,6 +1,7 @@
 // The text of replies. A list has one value for each corner, in the order FL, FR, RL, RR.
 import ./corners { Corner, kg, mm }
 import ./ground { Support }
+import ./leveling
 import ./vehicle { Refusal, Vehicle }
 
 pub fn status(vehicle: Vehicle) -> Text {
@@ -11,6 +12,7 @@ pub fn status(vehicle: Vehicle) -> Text {
     "roll={to_tenths(stance.roll(), 1_000)}",
     "twist={to_tenths(stance.twist, mm)}",
     "jacks={numbers(vehicle.chassis.jacks)}",
+    "block={blocks_needed(vehicle)}",
   ])
 }
 
@@ -26,12 +28,23 @@ pub fn supports(vehicle: Vehicle, support: Support) -> Text {
   ])
 }
 
-pub fn refusal(reason: Refusal) -> Text {
+pub fn refusal(vehicle: Vehicle, reason: Refusal) -> Text {
   match reason {
     :twist(reach) => "ERR twist reach={numbers(reach)}"
+    :needs_blocks => "ERR needs_blocks block={blocks_needed(vehicle)}"
+    :repark => "ERR repark block={blocks_needed(vehicle)}"
     :no_room => "ERR no_room"
     :under_load => "ERR under_load"
   }
+}
+
+// Names each jack that needs more blocks, with how many it needs in all, as in "FL:2,RL:1".
+fn blocks_needed(vehicle: Vehicle) -> Text {
+  needs = Corner.all.filter_map(corner => {
+    leveling.blocks_needed(vehicle.chassis, corner).map(count => "{corner.code}:{count}")
+  })
+
+  if needs.is_empty() { "none" } else { needs.join(",") }
 }
 
 fn ok(fields: [Text]) -> Text { "OK {fields.join(" ")}" }

@@ -46,6 +46,8 @@ pub fn solve(footings: [Footing; 4], weights: [CornerWeight; 4]) -> Stance {
     }
   }
 
+  claim every corner: Corner { result.carried(corner) <= greatest_load(weights, corner) }
+
   // The twist that's reported is the one that the corners' heights show.
   claim result.twist
     == result.height(:front_left)
@@ -86,6 +88,16 @@ fn diagonal_sign(corner: Corner) -> Int {
 
 fn lighter(weights: [CornerWeight; 4], a: Corner, b: Corner) -> Corner {
   if weights[Int(a)] <= weights[Int(b)] { a } else { b }
+}
+
+// A corner bears the most when the lighter of its two neighbours hangs in the air.
+pub fn greatest_load(weights: [CornerWeight; 4], corner: Corner) -> Load {
+  weights[Int(corner)]
+    + if diagonal_sign(corner) == 1 {
+      min(weights[1], weights[2])
+    } else {
+      min(weights[0], weights[3])
+    }
 }
 
 // Whether no corner would have to be pulled down.
@@ -129,11 +141,21 @@ fn Footing.wheel_share(self, load: Load) -> Load {
 }
 
 // A corner rests on its wheel, its jack or both, whichever holds it highest.
-fn Footing.height_under(self, load: Load) -> Int {
-  on_wheel = @wheel - load * wheel_give
-  on_jack = @jack - load * jack_give
+pub fn Footing.height_under(self, load: Load) -> Int {
+  on_wheel = @height_on_wheel(load)
+  on_jack = @jack - jack_squeeze(load)
   on_both = (@wheel * jack_give + on_jack * wheel_give).floor_div(wheel_give + jack_give)
   max(max(on_wheel, on_jack), on_both)
+}
+
+pub fn Footing.height_on_wheel(self, load: Load) -> Int { @wheel - load * wheel_give }
+
+pub fn jack_squeeze(load: Load) -> Int { load * jack_give }
+
+// How much further the jack has to reach to hold a loaded corner at this height.
+pub fn Footing.jack_travel_to(self, height: Height, load: Load) -> Int {
+  wheel_load = ((@wheel - height) / wheel_give).clamp(0, load)
+  height + jack_squeeze(load - wheel_load) - @jack
 }
 
 pub fn Footing.touches_at(self, support: Support) -> Height {

@@ -5,6 +5,7 @@ import ./books { Bay, BayKg }
 import ./chassis { Chassis, Extension, spares_frame }
 import ./corners { Corner }
 import ./ground { Blocks, Patch, Support }
+import ./leveling
 
 pub type Vehicle { pub readonly chassis: Chassis = Chassis.new() }
   // No command that moves a jack leaves the frame twisted past its limit.
@@ -16,6 +17,8 @@ pub type Seconds = Int where 0 <= it <= 86_400
 
 pub type Refusal =
   | twist(reach: [Extension; 4])  // The jacks could have got as far as `reach`.
+  | needs_blocks
+  | repark  // Even a full stack of blocks wouldn't be enough.
   | no_room
   | under_load
 
@@ -69,6 +72,28 @@ pub fn Vehicle.retract(edit self) fails Refusal {
   claim if fails { self == old self }
 
   @move_jacks([0; 4])
+}
+
+pub fn Vehicle.level(edit self) fails Refusal {
+  claim if succeeds { @is_level() }
+  claim if fails { self == old self }
+
+  targets = leveling.plan(@chassis) else fail @site_refusal()
+  var trial = copy self
+  trial.move_toward(targets)
+  if not trial.is_level() { fail Refusal.twist(trial.chassis.jacks) }
+  self = trial
+}
+
+pub fn Vehicle.is_level(self) -> Bool { @chassis.stance().is_level() }
+
+// What to do about a site where some jack has no reserve.
+fn Vehicle.site_refusal(self) -> Refusal {
+  needs_too_many = Corner.all.any(corner => {
+    leveling.blocks_needed(@chassis, corner) is some(count) and count > ground.max_blocks
+  })
+
+  if needs_too_many { :repark } else { :needs_blocks }
 }
 
 // The whole move is tried on a copy first, so the jacks go all the way or not at all.

@@ -1,0 +1,87 @@
+// Plans automatic leveling, and says which jacks need blocks. It moves nothing.
+must not panic
+
+import ./chassis { Chassis, Extension, jack_clearance, stroke_mm }
+import ./corners { Corner, kg, mm, per_corner }
+import ./ground { Patch, block_height }
+import ./statics
+
+// Every jack takes at least this much, so that the floor doesn't rock on the suspension.
+const firm_load = 500 * kg
+
+// The extensions that make the floor flat, or none if a jack is too short.
+pub fn plan(chassis: Chassis) -> [Extension; 4]? {
+  claim if has_reserve(chassis) { result is not none }
+
+  height = floor_height(chassis)
+  [
+    try extension_for(chassis, :front_left, height),
+    try extension_for(chassis, :front_right, height),
+    try extension_for(chassis, :rear_left, height),
+    try extension_for(chassis, :rear_right, height),
+  ]
+}
+
+// The lowest that a flat floor can be, which leaves the jacks the most stroke.
+fn floor_height(chassis: Chassis) -> Int {
+  lowest = per_corner(corner => lowest_at(chassis, corner))
+  max(max(lowest[0], lowest[1]), max(lowest[2], lowest[3]))
+}
+
+// A corner has to be high enough to load its jack, and can't be lower than a retracted jack lets
+// it.
+fn lowest_at(chassis: Chassis, corner: Corner) -> Int {
+  weight = chassis.weight(corner)
+  footing = chassis.footing_at(corner, 0)
+  max(footing.height_on_wheel(weight - firm_load), footing.height_under(weight))
+}
+
+inline fn extension_for(chassis: Chassis, corner: Corner, height: Int) -> Extension? {
+  travel = chassis.footing_at(corner, 0).jack_travel_to(height, chassis.weight(corner))
+  Extension.of(travel.ceil_div(mm))
+}
+
+// Whether the jacks will still be long enough to level the floor, however the ground settles.
+pub fn has_reserve(chassis: Chassis) -> Bool {
+  Corner.all.all(corner => shortfall(chassis, corner, chassis.site.patch(corner, :jack)) <= 0)
+}
+
+// How many blocks this jack needs in all to have that reserve, or none if it has enough. The answer
+// can be more than will stack.
+pub fn blocks_needed(chassis: Chassis, corner: Corner) -> Int? {
+  var patch = copy chassis.site.patch(corner, :jack)
+  if shortfall(chassis, corner, patch) <= 0 { return none }
+
+  // The first block may be enough just because it spreads the load.
+  patch.blocks = max(patch.blocks, 1)
+  patch.blocks + max(shortfall(chassis, corner, patch), 0).ceil_div(block_height)
+}
+
+// How much too short a jack on this patch could turn out to be. It assumes the worst: that the jack
+// bears all that its corner ever can until the ground stops sinking, and that no other corner
+// sinks.
+fn shortfall(chassis: Chassis, corner: Corner, patch: Patch) -> Int {
+  greatest_load = statics.greatest_load(chassis.books.corner_weights(), corner)
+  held_at = patch.final_surface(greatest_load)
+    + stroke_mm * mm
+    - jack_clearance
+    - statics.jack_squeeze(chassis.weight(corner))
+  floor_height(chassis) - held_at
+}
+
+// Sinking never uses up the reserve, so a site that has it can always be planned for.
+pub proof fn settling_keeps_the_reserve(before: Chassis) {
+  claim if has_reserve(before) { has_reserve(settled(before)) }
+
+  after = settled(before)
+  prove every corner: Corner { lowest_at(after, corner) <= lowest_at(before, corner) } by {
+    cases corner
+  }
+
+  prove floor_height(after) <= floor_height(before)
+}
+
+fn settled(take chassis: Chassis) -> Chassis {
+  chassis.settle()
+  chassis
+}
