@@ -40,6 +40,8 @@ pub fn Chassis.stance(self) -> Stance {
   statics.solve(per_corner(corner => @footing(corner)), @books.corner_weights())
 }
 
+pub fn Chassis.is_level(self) -> Bool { @stance().is_level() }
+
 pub fn Chassis.weight(self, corner: Corner) -> CornerWeight { @books.corner_weights()[Int(corner)] }
 
 fn Chassis.footing(self, corner: Corner) -> Footing { @footing_at(corner, @jacks[Int(corner)]) }

@@ -18,6 +18,9 @@ fn carry_out(edit vehicle: Vehicle, request: Request) -> Text fails Refusal {
     :jack(corner, target) => vehicle.move_jack(corner, target)
     :level => vehicle.level()
     :retract => vehicle.retract()
+    :lower_lift => vehicle.lower_lift()
+    :stow_lift => vehicle.stow_lift()
+    :halt_lift => vehicle.halt_lift()
     :status => {}
     :supports(support) => return replies.supports(vehicle, support)
   }

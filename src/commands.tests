@@ -229,3 +229,61 @@ test "a jack on mud needs a block before it has begun to sink" {
   var vehicle = vehicle_after(["GROUND RL jack 0 90"])
   expect fields(send(edit vehicle, "LEVEL"), "level block") == "level=yes block=RL:1"
 }
+
+// ## The lift
+
+test "the lift takes twenty seconds each way, and can be halted or turned back" {
+  var vehicle = Vehicle.new()
+  for (line, expected) in [
+    ("LIFT lower", "lift=lowering travel=0"),
+    ("WAIT 5", "lift=lowering travel=5"),
+    ("LIFT halt", "lift=halted travel=5"),
+    ("WAIT 5", "lift=halted travel=5"),
+    ("LIFT lower", "lift=lowering travel=5"),
+    ("WAIT 15", "lift=down travel=20"),
+    ("LIFT lower", "lift=down travel=20"),
+    ("LIFT stow", "lift=stowing travel=20"),
+    ("WAIT 19", "lift=stowing travel=1"),
+    ("WAIT 9", "lift=stowed travel=0"),
+    ("LIFT lower", "lift=lowering travel=0"),
+    ("LIFT stow", "lift=stowed travel=0"),
+  ] {
+    expect fields(send(edit vehicle, line), "lift travel") == expected
+  }
+}
+
+test "the lift waits for a level floor" {
+  var vehicle = vehicle_after(ground_at("FR RR", -100, 0))
+  expect fields(send(edit vehicle, "LIFT stow"), "lift lift_use")
+    == "lift=stowed lift_use=not_level"
+  expect send(edit vehicle, "LIFT lower") == "ERR not_level"
+  expect fields(send(edit vehicle, "LEVEL"), "lift_use") == "lift_use=ok"
+}
+
+test "the lift isn't lowered where a jack could sink out of reach" {
+  var vehicle = vehicle_after(["GROUND RL jack 0 90", "LEVEL"])
+  expect fields(send(edit vehicle, "STATUS"), "level lift_use") == "level=yes lift_use=needs_blocks"
+  expect send(edit vehicle, "LIFT lower") == "ERR needs_blocks block=RL:1"
+}
+
+test "the lift halts in the second that the floor sinks out of level, and stays halted" {
+  var vehicle = vehicle_after(ground_at("FR RR", -18, 20) + ["LIFT lower"])
+  expect fields(send(edit vehicle, "WAIT 60"), "level lift travel")
+    == "level=no lift=halted travel=17"
+  expect send(edit vehicle, "LIFT stow") == "ERR not_level"
+  expect fields(send(edit vehicle, "LEVEL"), "level lift") == "level=yes lift=halted"
+  _ = send(edit vehicle, "LIFT stow")
+  expect fields(send(edit vehicle, "WAIT 17"), "lift") == "lift=stowed"
+}
+
+test "the lift halts at once if books or new ground tip the floor" {
+  var vehicle = vehicle_after(["BOOKS FR 500", "BOOKS MR 500", "LIFT lower", "WAIT 3"])
+  line = each("BOOKS RR 500", "GROUND FR wheel -50 0")
+  expect fields(send(edit vehicle, line), "level lift travel") == "level=no lift=halted travel=3"
+}
+
+test "jacks and blocks are locked while the lift runs" {
+  var vehicle = vehicle_after(["LIFT lower"])
+  line = each("JACK FL 1", "LEVEL", "RETRACT", "BLOCKS FL jack 1")
+  expect send(edit vehicle, line) == "ERR lift_running"
+}

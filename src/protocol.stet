@@ -14,6 +14,9 @@ pub type Request =
   | jack(corner: Corner, target: Extension)
   | level
   | retract
+  | lower_lift
+  | stow_lift
+  | halt_lift
   | status
   | supports(Support)
 
@@ -37,6 +40,7 @@ table Verb | arguments: Str {
   jack     | "FL|FR|RL|RR 0..550"
   level    | ""
   retract  | ""
+  lift     | "lower|stow|halt"
   status   | ""
   supports | "wheel|jack"
 }
@@ -60,6 +64,9 @@ fn parse_arguments(verb: Verb, arguments: [Str]) -> Request? {
     }
     (:level, []) => :level
     (:retract, []) => :retract
+    (:lift, ["lower"]) => :lower_lift
+    (:lift, ["stow"]) => :stow_lift
+    (:lift, ["halt"]) => :halt_lift
     (:status, []) => :status
     (:supports, [support]) => :supports(try Support.from_name(support))
     else => none

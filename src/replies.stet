@@ -2,6 +2,7 @@
 import ./corners { Corner, kg, mm }
 import ./ground { Support }
 import ./leveling
+import ./lift { Lift }
 import ./vehicle { Refusal, Vehicle }
 
 pub fn status(vehicle: Vehicle) -> Text {
@@ -12,6 +13,9 @@ pub fn status(vehicle: Vehicle) -> Text {
     "roll={to_tenths(stance.roll(), 1_000)}",
     "twist={to_tenths(stance.twist, mm)}",
     "jacks={numbers(vehicle.chassis.jacks)}",
+    "lift={lift_state(vehicle.lift)}",
+    "travel={vehicle.lift.travel}",
+    "lift_use={if vehicle.lift_refusal() is some(reason) { code(reason) } else { "ok" }}",
     "block={blocks_needed(vehicle)}",
   ])
 }
@@ -30,11 +34,29 @@ pub fn supports(vehicle: Vehicle, support: Support) -> Text {
 
 pub fn refusal(vehicle: Vehicle, reason: Refusal) -> Text {
   match reason {
-    :twist(reach) => "ERR twist reach={numbers(reach)}"
-    :needs_blocks => "ERR needs_blocks block={blocks_needed(vehicle)}"
-    :repark => "ERR repark block={blocks_needed(vehicle)}"
-    :no_room => "ERR no_room"
-    :under_load => "ERR under_load"
+    :twist(reach) => "ERR {code(reason)} reach={numbers(reach)}"
+    :needs_blocks | :repark => "ERR {code(reason)} block={blocks_needed(vehicle)}"
+    :not_level | :lift_running | :no_room | :under_load => "ERR {code(reason)}"
+  }
+}
+
+table code(reason: Refusal) -> Str {
+  :twist(_)     => "twist"
+  :needs_blocks => "needs_blocks"
+  :repark       => "repark"
+  :not_level    => "not_level"
+  :lift_running => "lift_running"
+  :no_room      => "no_room"
+  :under_load   => "under_load"
+}
+
+fn lift_state(platform: Lift) -> Str {
+  match platform.motor {
+    :lowering => "lowering"
+    :stowing => "stowing"
+    :off if platform.travel == 0 => "stowed"
+    :off if platform.travel == lift.full_travel => "down"
+    :off => "halted"
   }
 }
 

@@ -6,8 +6,18 @@ import ./chassis { Chassis, Extension, spares_frame }
 import ./corners { Corner }
 import ./ground { Blocks, Patch, Support }
 import ./leveling
+import ./lift { Lift }
 
-pub type Vehicle { pub readonly chassis: Chassis = Chassis.new() }
+pub type Vehicle {
+  pub readonly chassis: Chassis = Chassis.new(),
+  pub readonly lift: Lift = Lift.new(),
+}
+  // The lift runs only while the floor is level.
+  claim if @lift.is_running() { @chassis.is_level() }
+  claim every method {
+    @lift.travel == old @lift.travel or (old @chassis).is_level()
+  }
+
   // No command that moves a jack leaves the frame twisted past its limit.
   claim every method {
     @chassis.jacks == old @chassis.jacks or spares_frame(old @chassis, @chassis)
@@ -19,6 +29,8 @@ pub type Refusal =
   | twist(reach: [Extension; 4])  // The jacks could have got as far as `reach`.
   | needs_blocks
   | repark  // Even a full stack of blocks wouldn't be enough.
+  | not_level
+  | lift_running
   | no_room
   | under_load
 
@@ -26,14 +38,20 @@ pub fn Vehicle.new() -> Vehicle { Vehicle {} }
 
 // ## What happens to the vehicle
 
-pub fn Vehicle.load_books(edit self, bay: Bay, weight: BayKg) { @chassis.load_books(bay, weight) }
+pub fn Vehicle.load_books(edit self, bay: Bay, weight: BayKg) {
+  @chassis.load_books(bay, weight)
+  if not @chassis.is_level() { @lift.halt() }
+}
 
 pub fn Vehicle.set_ground(edit self, corner: Corner, support: Support, patch: Patch) {
   @chassis.set_ground(corner, support, patch)
+  if not @chassis.is_level() { @lift.halt() }
 }
 
 pub fn Vehicle.wait(edit self, seconds: Seconds) {
   for _ in 0..seconds {
+    invariant (old @chassis).is_level() or @lift == old @lift
+
     before = self
     @tick()
     if self == before { return }  // Everything has come to rest.
@@ -41,7 +59,47 @@ pub fn Vehicle.wait(edit self, seconds: Seconds) {
 }
 
 // Lets one second pass.
-fn Vehicle.tick(edit self) { @chassis.settle() }
+fn Vehicle.tick(edit self) {
+  // The lift moves only in a second that both begins and ends with a level floor.
+  claim @lift.travel == old @lift.travel or ((old @chassis).is_level() and @chassis.is_level())
+
+  @chassis.settle()
+  if not @chassis.is_level() { @lift.halt() }
+  @lift.advance()
+}
+
+// ## The lift
+
+// Why the lift can't be lowered now, or none if it can.
+pub fn Vehicle.lift_refusal(self) -> Refusal? {
+  if not leveling.has_reserve(@chassis) { return @site_refusal() }
+  if not @chassis.is_level() { return :not_level }
+  none
+}
+
+pub fn Vehicle.lower_lift(edit self) fails Refusal {
+  claim succeeds == ((old @chassis).is_level() and leveling.has_reserve(old @chassis))
+  claim if fails { self == old self }
+
+  if @lift_refusal() is some(refusal) { fail refusal }
+  @lift.lower()
+}
+
+pub fn Vehicle.stow_lift(edit self) fails Refusal {
+  // A level floor is all that it takes to bring the lift back.
+  claim succeeds == ((old @chassis).is_level() or (old @lift).is_stowed())
+  claim if fails { self == old self }
+
+  if not @lift.is_stowed() and not @chassis.is_level() { fail Refusal.not_level }
+  @lift.stow()
+}
+
+pub fn Vehicle.halt_lift(edit self) { @lift.halt() }
+
+// Jacks and blocks are left alone while someone may be riding the lift.
+fn Vehicle.check_at_rest(self) fails Refusal {
+  if @lift.is_running() { fail Refusal.lift_running }
+}
 
 // ## Blocks
 
@@ -50,6 +108,7 @@ pub fn Vehicle.set_blocks(edit self, corner: Corner, support: Support, blocks: B
     fails Refusal {
   claim if fails { self == old self }
 
+  @check_at_rest()
   added = blocks - @chassis.site.patch(corner, support).blocks
   if added < 0 and @chassis.stance().load(corner, support) > 0 { fail Refusal.under_load }
   if added * ground.block_height > @chassis.gap(corner, support) { fail Refusal.no_room }
@@ -75,17 +134,16 @@ pub fn Vehicle.retract(edit self) fails Refusal {
 }
 
 pub fn Vehicle.level(edit self) fails Refusal {
-  claim if succeeds { @is_level() }
+  claim if succeeds { @chassis.is_level() }
   claim if fails { self == old self }
 
+  @check_at_rest()
   targets = leveling.plan(@chassis) else fail @site_refusal()
   var trial = copy self
   trial.move_toward(targets)
-  if not trial.is_level() { fail Refusal.twist(trial.chassis.jacks) }
+  if not trial.chassis.is_level() { fail Refusal.twist(trial.chassis.jacks) }
   self = trial
 }
-
-pub fn Vehicle.is_level(self) -> Bool { @chassis.stance().is_level() }
 
 // What to do about a site where some jack has no reserve.
 fn Vehicle.site_refusal(self) -> Refusal {
@@ -98,6 +156,7 @@ fn Vehicle.site_refusal(self) -> Refusal {
 
 // The whole move is tried on a copy first, so the jacks go all the way or not at all.
 fn Vehicle.move_jacks(edit self, targets: [Extension; 4]) fails Refusal {
+  @check_at_rest()
   var trial = copy self
   trial.move_toward(targets)
   if trial.chassis.jacks != targets { fail Refusal.twist(trial.chassis.jacks) }
@@ -106,6 +165,8 @@ fn Vehicle.move_jacks(edit self, targets: [Extension; 4]) fails Refusal {
 
 // Moves the jacks until each is at its target or can't go on.
 fn Vehicle.move_toward(edit self, targets: [Extension; 4]) {
+  require not @lift.is_running()
+
   loop {
     invariant spares_frame(old @chassis, @chassis)
 
