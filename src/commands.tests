@@ -287,3 +287,26 @@ test "jacks and blocks are locked while the lift runs" {
   line = each("JACK FL 1", "LEVEL", "RETRACT", "BLOCKS FL jack 1")
   expect send(edit vehicle, line) == "ERR lift_running"
 }
+
+test "while the lift is out, the jacks may trim the floor but not tip it" {
+  var vehicle = vehicle_after(ground_at("FR RR", -100, 0) + ["LEVEL", "LIFT lower", "WAIT 20"])
+  before = vehicle
+  expect send(edit vehicle, "RETRACT") == "ERR lift_out"
+  expect vehicle == before
+  expect send(edit vehicle, "JACK FL {before.chassis.jacks[0] + 5}").starts_with("OK level=yes ")
+}
+
+test "while the lift is out, a block that a jack may need stays where it is" {
+  var vehicle = vehicle_after(["GROUND RL jack 0 90", "BLOCKS RL jack 2", "LIFT lower", "WAIT 20"])
+  expect send(edit vehicle, "BLOCKS RL jack 1").starts_with("OK ")
+  expect send(edit vehicle, "BLOCKS RL jack 0") == "ERR lift_out"
+}
+
+test "if a jack's ground washes out under a lowered lift, blocks and LEVEL bring the lift back" {
+  var vehicle = vehicle_after(ground_at("FR RR", -150, 0) + ["LEVEL", "LIFT lower", "WAIT 20"])
+  expect fields(send(edit vehicle, "GROUND RR jack -330 0"), "level") == "level=no"
+  expect send(edit vehicle, "LEVEL") == "ERR needs_blocks block=RR:2"
+  for line in ["JACK RR 0", "BLOCKS RR jack 2", "LEVEL", "LIFT stow"] {
+    expect send(edit vehicle, line).starts_with("OK ")
+  }
+}

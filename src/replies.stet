@@ -36,12 +36,13 @@ pub fn refusal(vehicle: Vehicle, reason: Refusal) -> Text {
   match reason {
     :twist(reach) => "ERR {code(reason)} reach={numbers(reach)}"
     :needs_blocks | :repark => "ERR {code(reason)} block={blocks_needed(vehicle)}"
-    :not_level | :lift_running | :no_room | :under_load => "ERR {code(reason)}"
+    :lift_out | :not_level | :lift_running | :no_room | :under_load => "ERR {code(reason)}"
   }
 }
 
 table code(reason: Refusal) -> Str {
   :twist(_)     => "twist"
+  :lift_out     => "lift_out"
   :needs_blocks => "needs_blocks"
   :repark       => "repark"
   :not_level    => "not_level"

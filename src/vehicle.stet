@@ -23,10 +23,27 @@ pub type Vehicle {
     @chassis.jacks == old @chassis.jacks or spares_frame(old @chassis, @chassis)
   }
 
+  // While the lift is out, no jack tips a level floor.
+  claim every method {
+    if @chassis.jacks != old @chassis.jacks
+        and not @lift.is_stowed()
+        and (old @chassis).is_level() {
+      @chassis.is_level()
+    }
+  }
+
+  // While the lift is out, only new ground or a new load can take away the jacks' reserve.
+  claim every method except [load_books, set_ground] {
+    if not @lift.is_stowed() and leveling.has_reserve(old @chassis) {
+      leveling.has_reserve(@chassis)
+    }
+  }
+
 pub type Seconds = Int where 0 <= it <= 86_400
 
 pub type Refusal =
   | twist(reach: [Extension; 4])  // The jacks could have got as far as `reach`.
+  | lift_out                      // It could strand the lift.
   | needs_blocks
   | repark  // Even a full stack of blocks wouldn't be enough.
   | not_level
@@ -52,6 +69,8 @@ pub fn Vehicle.wait(edit self, seconds: Seconds) {
   for _ in 0..seconds {
     invariant (old @chassis).is_level() or @lift == old @lift
 
+    invariant if leveling.has_reserve(old @chassis) { leveling.has_reserve(@chassis) }
+
     before = self
     @tick()
     if self == before { return }  // Everything has come to rest.
@@ -62,7 +81,9 @@ pub fn Vehicle.wait(edit self, seconds: Seconds) {
 fn Vehicle.tick(edit self) {
   // The lift moves only in a second that both begins and ends with a level floor.
   claim @lift.travel == old @lift.travel or ((old @chassis).is_level() and @chassis.is_level())
+  claim if leveling.has_reserve(old @chassis) { leveling.has_reserve(@chassis) }
 
+  proof leveling.settling_keeps_the_reserve(@chassis)
   @chassis.settle()
   if not @chassis.is_level() { @lift.halt() }
   @lift.advance()
@@ -112,7 +133,12 @@ pub fn Vehicle.set_blocks(edit self, corner: Corner, support: Support, blocks: B
   added = blocks - @chassis.site.patch(corner, support).blocks
   if added < 0 and @chassis.stance().load(corner, support) > 0 { fail Refusal.under_load }
   if added * ground.block_height > @chassis.gap(corner, support) { fail Refusal.no_room }
-  @chassis.set_blocks(corner, support, blocks)
+
+  var changed = copy @chassis
+  changed.set_blocks(corner, support, blocks)
+  loses_reserve = leveling.has_reserve(@chassis) and not leveling.has_reserve(changed)
+  if loses_reserve and not @lift.is_stowed() { fail Refusal.lift_out }
+  @chassis = changed
 }
 
 // ## Jacks
@@ -141,7 +167,9 @@ pub fn Vehicle.level(edit self) fails Refusal {
   targets = leveling.plan(@chassis) else fail @site_refusal()
   var trial = copy self
   trial.move_toward(targets)
-  if not trial.chassis.is_level() { fail Refusal.twist(trial.chassis.jacks) }
+
+  // With the lift out, the jacks may stop short so as to keep a floor that is already level.
+  if not trial.chassis.is_level() { fail trial.obstacle(targets) }
   self = trial
 }
 
@@ -159,7 +187,7 @@ fn Vehicle.move_jacks(edit self, targets: [Extension; 4]) fails Refusal {
   @check_at_rest()
   var trial = copy self
   trial.move_toward(targets)
-  if trial.chassis.jacks != targets { fail Refusal.twist(trial.chassis.jacks) }
+  if trial.chassis.jacks != targets { fail trial.obstacle(targets) }
   self = trial
 }
 
@@ -168,7 +196,8 @@ fn Vehicle.move_toward(edit self, targets: [Extension; 4]) {
   require not @lift.is_running()
 
   loop {
-    invariant spares_frame(old @chassis, @chassis)
+    invariant spares_frame(old @chassis, @chassis) and not @tips_lift(old @chassis, @chassis)
+    invariant @chassis.site == old @chassis.site and @chassis.books == old @chassis.books
 
     @chassis = @next_step(targets) else return
   }
@@ -176,14 +205,34 @@ fn Vehicle.move_toward(edit self, targets: [Extension; 4]) {
 
 // The jack with the furthest to go moves first, unless it has to wait for the others.
 fn Vehicle.next_step(self, targets: [Extension; 4]) -> Chassis? {
-  claim if result is some(next) { spares_frame(@chassis, next) }
+  claim if result is some(next) {
+    spares_frame(@chassis, next)
+      and not @tips_lift(@chassis, next)
+      and next.site == @chassis.site
+      and next.books == @chassis.books
+  }
 
   jacks = @chassis.jacks
   for corner in Corner.all.sorted_by(each => -(targets[Int(each)] - jacks[Int(each)]).abs()) {
     target = targets[Int(corner)]
     var next = copy @chassis
-    if jacks[Int(corner)] != target and next.nudge(corner, target) { return next }
+    if jacks[Int(corner)] != target
+        and next.nudge(corner, target)
+        and not @tips_lift(@chassis, next) {
+      return next
+    }
   }
 
   none
+}
+
+fn Vehicle.tips_lift(self, before: Chassis, after: Chassis) -> Bool {
+  not @lift.is_stowed() and before.is_level() and not after.is_level()
+}
+
+// Why the jacks have stopped short of their targets.
+fn Vehicle.obstacle(self, targets: [Extension; 4]) -> Refusal {
+  // With the lift stowed, only the frame could hold them back.
+  without_lift = Vehicle { ..self, lift: Lift.new() }
+  if without_lift.next_step(targets) is none { :twist(@chassis.jacks) } else { :lift_out }
 }
