@@ -68,6 +68,8 @@ pub fn Chassis.set_blocks(edit self, corner: Corner, support: Support, blocks: B
   @site.patch(corner, support).blocks = blocks
 }
 
+pub fn Chassis.leave_site(edit self) { @site = Site.new() }
+
 // Lets the ground sink for one second.
 pub fn Chassis.settle(edit self) {
   claim @books == old @books and @jacks == old @jacks

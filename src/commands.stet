@@ -21,6 +21,8 @@ fn carry_out(edit vehicle: Vehicle, request: Request) -> Text fails Refusal {
     :lower_lift => vehicle.lower_lift()
     :stow_lift => vehicle.stow_lift()
     :halt_lift => vehicle.halt_lift()
+    :drive => vehicle.drive()
+    :park => vehicle.park()
     :status => {}
     :supports(support) => return replies.supports(vehicle, support)
   }

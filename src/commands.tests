@@ -310,3 +310,35 @@ test "if a jack's ground washes out under a lowered lift, blocks and LEVEL bring
     expect send(edit vehicle, line).starts_with("OK ")
   }
 }
+
+// ## Driving
+
+test "one millimetre on any jack forbids driving" {
+  var vehicle = vehicle_after(["JACK {each(["FL", "FR", "RL", "RR"])} 1"])
+  expect send(edit vehicle, "DRIVE") == "ERR jacks_down"
+  _ = send(edit vehicle, "RETRACT")
+  expect fields(send(edit vehicle, "DRIVE"), "driving") == "driving=yes"
+}
+
+test "a lift that has only just started, or is nearly back, forbids driving" {
+  var vehicle = vehicle_after(["LIFT lower"])
+  for line in ["WAIT 20", "LIFT stow", "WAIT 19", "WAIT 1"] {
+    expect send(edit vehicle, "DRIVE") == "ERR lift_out"
+    _ = send(edit vehicle, line)
+  }
+
+  expect fields(send(edit vehicle, "DRIVE"), "driving") == "driving=yes"
+}
+
+test "nothing comes down on the road" {
+  var vehicle = vehicle_after(["DRIVE"])
+  line = each("JACK FL 1", "LEVEL", "LIFT lower", "BLOCKS FL jack 1")
+  expect send(edit vehicle, line) == "ERR driving"
+}
+
+test "the books come along to the next stop, and the ground and blocks don't" {
+  first_stop = ground_at("FL", 50, 30) + ["BOOKS RL 200", "BLOCKS FR jack 1", "WAIT 600"]
+  next_stop = ground_at("RR", -40, 10)
+  expect vehicle_after(first_stop + ["DRIVE"] + next_stop + ["DRIVE", "WAIT 600", "PARK"])
+    == vehicle_after(next_stop + ["BOOKS RL 200"])
+}

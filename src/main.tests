@@ -33,6 +33,15 @@ test "when two callers extend jacks on one diagonal at once, only one succeeds" 
   })
 }
 
+test "when one caller drives off as another lowers a jack or the lift, only one succeeds" {
+  lines = ["DRIVE", each("JACK FL 1", "LEVEL", "LIFT lower")]
+  with_server(() => {
+    replies = simulate(only: [], () => tasks.map_index(2, i => send("caller-{i}", lines[i])))
+    expect replies.count(reply => reply.starts_with("OK ")) == 1
+    expect replies.count(reply => reply.starts_with("ERR ")) == 1
+  })
+}
+
 test "bad arguments get the command's usage, and the connection stays open" {
   with_server(() => {
     reply = write_bytes("rig", "BOOKS FL 501\r\n", 1s)

@@ -17,6 +17,8 @@ pub type Request =
   | lower_lift
   | stow_lift
   | halt_lift
+  | drive
+  | park
   | status
   | supports(Support)
 
@@ -41,6 +43,8 @@ table Verb | arguments: Str {
   level    | ""
   retract  | ""
   lift     | "lower|stow|halt"
+  drive    | ""
+  park     | ""
   status   | ""
   supports | "wheel|jack"
 }
@@ -67,6 +71,8 @@ fn parse_arguments(verb: Verb, arguments: [Str]) -> Request? {
     (:lift, ["lower"]) => :lower_lift
     (:lift, ["stow"]) => :stow_lift
     (:lift, ["halt"]) => :halt_lift
+    (:drive, []) => :drive
+    (:park, []) => :park
     (:status, []) => :status
     (:supports, [support]) => :supports(try Support.from_name(support))
     else => none

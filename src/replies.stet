@@ -17,6 +17,7 @@ pub fn status(vehicle: Vehicle) -> Text {
     "travel={vehicle.lift.travel}",
     "lift_use={if vehicle.lift_refusal() is some(reason) { code(reason) } else { "ok" }}",
     "block={blocks_needed(vehicle)}",
+    "driving={yes_or_no(vehicle.is_driving)}",
   ])
 }
 
@@ -36,7 +37,8 @@ pub fn refusal(vehicle: Vehicle, reason: Refusal) -> Text {
   match reason {
     :twist(reach) => "ERR {code(reason)} reach={numbers(reach)}"
     :needs_blocks | :repark => "ERR {code(reason)} block={blocks_needed(vehicle)}"
-    :lift_out | :not_level | :lift_running | :no_room | :under_load => "ERR {code(reason)}"
+    :lift_out | :not_level | :lift_running | :driving | :jacks_down | :no_room | :under_load =>
+      "ERR {code(reason)}"
   }
 }
 
@@ -47,6 +49,8 @@ table code(reason: Refusal) -> Str {
   :repark       => "repark"
   :not_level    => "not_level"
   :lift_running => "lift_running"
+  :driving      => "driving"
+  :jacks_down   => "jacks_down"
   :no_room      => "no_room"
   :under_load   => "under_load"
 }

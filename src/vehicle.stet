@@ -11,7 +11,13 @@ import ./lift { Lift }
 pub type Vehicle {
   pub readonly chassis: Chassis = Chassis.new(),
   pub readonly lift: Lift = Lift.new(),
+  pub readonly is_driving: Bool = false,
 }
+  // It drives only with every jack at exactly zero and the lift stowed.
+  claim if @is_driving {
+    @chassis.jacks == [0; 4] and @lift.travel == 0 and @lift.motor is :off
+  }
+
   // The lift runs only while the floor is level.
   claim if @lift.is_running() { @chassis.is_level() }
   claim every method {
@@ -43,11 +49,13 @@ pub type Seconds = Int where 0 <= it <= 86_400
 
 pub type Refusal =
   | twist(reach: [Extension; 4])  // The jacks could have got as far as `reach`.
-  | lift_out                      // It could strand the lift.
+  | lift_out
   | needs_blocks
   | repark  // Even a full stack of blocks wouldn't be enough.
   | not_level
   | lift_running
+  | driving
+  | jacks_down
   | no_room
   | under_load
 
@@ -66,6 +74,7 @@ pub fn Vehicle.set_ground(edit self, corner: Corner, support: Support, patch: Pa
 }
 
 pub fn Vehicle.wait(edit self, seconds: Seconds) {
+  if @is_driving { return }  // Nothing stands on the next stop's ground yet.
   for _ in 0..seconds {
     invariant (old @chassis).is_level() or @lift == old @lift
 
@@ -79,6 +88,8 @@ pub fn Vehicle.wait(edit self, seconds: Seconds) {
 
 // Lets one second pass.
 fn Vehicle.tick(edit self) {
+  require not @is_driving
+
   // The lift moves only in a second that both begins and ends with a level floor.
   claim @lift.travel == old @lift.travel or ((old @chassis).is_level() and @chassis.is_level())
   claim if leveling.has_reserve(old @chassis) { leveling.has_reserve(@chassis) }
@@ -89,17 +100,36 @@ fn Vehicle.tick(edit self) {
   @lift.advance()
 }
 
+// ## Driving
+
+// Leaves the stop's ground and blocks behind. Ground that's described from now on is the next
+// stop's.
+pub fn Vehicle.drive(edit self) fails Refusal {
+  claim succeeds == (old @chassis.jacks == [0; 4] and (old @lift).is_stowed())
+  claim if succeeds { @is_driving } else { self == old self }
+
+  if @is_driving { return }
+  if not @lift.is_stowed() { fail Refusal.lift_out }
+  if @chassis.jacks != [0; 4] { fail Refusal.jacks_down }
+  @chassis.leave_site()
+  @is_driving = true
+}
+
+pub fn Vehicle.park(edit self) { @is_driving = false }
+
 // ## The lift
 
 // Why the lift can't be lowered now, or none if it can.
 pub fn Vehicle.lift_refusal(self) -> Refusal? {
+  if @is_driving { return :driving }
   if not leveling.has_reserve(@chassis) { return @site_refusal() }
   if not @chassis.is_level() { return :not_level }
   none
 }
 
 pub fn Vehicle.lower_lift(edit self) fails Refusal {
-  claim succeeds == ((old @chassis).is_level() and leveling.has_reserve(old @chassis))
+  claim succeeds
+    == (not old @is_driving and (old @chassis).is_level() and leveling.has_reserve(old @chassis))
   claim if fails { self == old self }
 
   if @lift_refusal() is some(refusal) { fail refusal }
@@ -117,8 +147,9 @@ pub fn Vehicle.stow_lift(edit self) fails Refusal {
 
 pub fn Vehicle.halt_lift(edit self) { @lift.halt() }
 
-// Jacks and blocks are left alone while someone may be riding the lift.
+// Jacks and blocks are left alone on the road, and while someone may be riding the lift.
 fn Vehicle.check_at_rest(self) fails Refusal {
+  if @is_driving { fail Refusal.driving }
   if @lift.is_running() { fail Refusal.lift_running }
 }
 
@@ -193,7 +224,7 @@ fn Vehicle.move_jacks(edit self, targets: [Extension; 4]) fails Refusal {
 
 // Moves the jacks until each is at its target or can't go on.
 fn Vehicle.move_toward(edit self, targets: [Extension; 4]) {
-  require not @lift.is_running()
+  require not @lift.is_running() and not @is_driving
 
   loop {
     invariant spares_frame(old @chassis, @chassis) and not @tips_lift(old @chassis, @chassis)
