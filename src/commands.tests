@@ -86,10 +86,10 @@ test "a jack takes load from its wheel once it reaches the ground" {
 // at.
 test "a jack that would twist the frame past its limit doesn't move" {
   var vehicle = Vehicle.new()
-  expect send(edit vehicle, "JACK FL 550") == "ERR twist reach=436,0,0,0"
+  expect send(edit vehicle, "JACK FL 550") == "ERR twist reach=436,0,0,0 low=FR,RL"
   expect vehicle == Vehicle.new()
   expect fields(send(edit vehicle, "JACK FL 436"), "twist") == "twist=25.0"
-  expect send(edit vehicle, "JACK FL 437") == "ERR twist reach=436,0,0,0"
+  expect send(edit vehicle, "JACK FL 437") == "ERR twist reach=436,0,0,0 low=FR,RL"
 }
 
 fn vehicle_up_on_its_jacks() -> Vehicle {
@@ -106,16 +106,16 @@ fn vehicle_up_on_its_jacks() -> Vehicle {
 test "retracting one jack can twist the frame too, so RETRACT brings them down together" {
   var vehicle = vehicle_up_on_its_jacks()
   expect fields(send(edit vehicle, "SUPPORTS wheel"), "contact") == "contact=no,no,no,no"
-  expect send(edit vehicle, "JACK RR 0") == "ERR twist reach=500,500,500,467"
+  expect send(edit vehicle, "JACK RR 0") == "ERR twist reach=500,500,500,467 low=FL,RR"
   expect send(edit vehicle, "RETRACT") == replies.status(Vehicle.new())
 }
 
 test "where the ground has twisted the frame too far, a jack may ease it but not add to it" {
   var vehicle = vehicle_after(["GROUND FL wheel 250 0", "GROUND FL jack 250 0"])
   expect fields(send(edit vehicle, "STATUS"), "twist") == "twist=33.8"
-  expect send(edit vehicle, "JACK FL 300") == "ERR twist reach=231,0,0,0"
+  expect send(edit vehicle, "JACK FL 300") == "ERR twist reach=231,0,0,0 low=FR,RL"
   expect fields(send(edit vehicle, "JACK FR 360"), "twist") == "twist=30.5"
-  expect send(edit vehicle, "JACK FR 359") == "ERR twist reach=0,360,0,0"
+  expect send(edit vehicle, "JACK FR 359") == "ERR twist reach=0,360,0,0 low=FR,RL"
 }
 
 // ## Settling
@@ -187,7 +187,8 @@ test "a block spreads the load, so the ground sinks a quarter as far" {
 test "if the wheels' ground would twist the frame, the jacks stay down until a wheel is blocked" {
   var vehicle = vehicle_up_on_its_jacks()
   _ = send(edit vehicle, "GROUND FR wheel -220 0")
-  expect send(edit vehicle, "RETRACT").starts_with("ERR twist ")
+  refusal = send(edit vehicle, "RETRACT")
+  expect refusal.starts_with("ERR twist ") and refusal.ends_with(" low=FR,RL")
   _ = send(edit vehicle, "BLOCKS FR wheel 1")
   expect fields(send(edit vehicle, "RETRACT"), "twist jacks") == "twist=23.0 jacks=0,0,0,0"
 }

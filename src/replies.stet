@@ -35,7 +35,7 @@ pub fn supports(vehicle: Vehicle, support: Support) -> Text {
 
 pub fn refusal(vehicle: Vehicle, reason: Refusal) -> Text {
   match reason {
-    :twist(reach) => "ERR {code(reason)} reach={numbers(reach)}"
+    :twist(reach, [a, b]) => "ERR {code(reason)} reach={numbers(reach)} low={a.code},{b.code}"
     :needs_blocks | :repark => "ERR {code(reason)} block={blocks_needed(vehicle)}"
     :lift_out | :not_level | :lift_running | :driving | :jacks_down | :no_room | :under_load =>
       "ERR {code(reason)}"
@@ -43,7 +43,7 @@ pub fn refusal(vehicle: Vehicle, reason: Refusal) -> Text {
 }
 
 table code(reason: Refusal) -> Str {
-  :twist(_)     => "twist"
+  :twist(_, _)  => "twist"
   :lift_out     => "lift_out"
   :needs_blocks => "needs_blocks"
   :repark       => "repark"

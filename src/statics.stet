@@ -188,6 +188,11 @@ pub fn Stance.roll(self) -> Int {
     / (2 * track_mm)
 }
 
+// The diagonal to raise, by a jack or by a block under a wheel, to ease the twist.
+pub fn Stance.low_diagonal(self) -> [Corner; 2] {
+  if @twist > 0 { [:front_right, :rear_left] } else { [:front_left, :rear_right] }
+}
+
 // A saddle can have no pitch or roll at all, so the twist counts too.
 pub fn Stance.is_level(self) -> Bool {
   @pitch().abs() <= level_limit and @roll().abs() <= level_limit and @twist.abs() <= twist_limit

@@ -48,7 +48,7 @@ pub type Vehicle {
 pub type Seconds = Int where 0 <= it <= 86_400
 
 pub type Refusal =
-  | twist(reach: [Extension; 4])  // The jacks could have got as far as `reach`.
+  | twist(reach: [Extension; 4], low: [Corner; 2])  // The jacks could have got as far as `reach`.
   | lift_out
   | needs_blocks
   | repark  // Even a full stack of blocks wouldn't be enough.
@@ -265,5 +265,6 @@ fn Vehicle.tips_lift(self, before: Chassis, after: Chassis) -> Bool {
 fn Vehicle.obstacle(self, targets: [Extension; 4]) -> Refusal {
   // With the lift stowed, only the frame could hold them back.
   without_lift = Vehicle { ..self, lift: Lift.new() }
-  if without_lift.next_step(targets) is none { :twist(@chassis.jacks) } else { :lift_out }
+  if without_lift.next_step(targets) is not none { return :lift_out }
+  :twist(@chassis.jacks, @chassis.stance().low_diagonal())
 }
