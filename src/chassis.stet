@@ -37,6 +37,9 @@ pub spec fn spares_frame(before: Chassis, after: Chassis) -> Bool {
 pub fn Chassis.new() -> Chassis { Chassis {} }
 
 pub fn Chassis.stance(self) -> Stance {
+  // The wheels and jacks carry exactly the 7-tonne vehicle and its books, in grams.
+  claim Corner.all.sum(corner => result.carried(corner)) == (7_000 + @books.bays.sum()) * 1_000
+
   statics.solve(per_corner(corner => @footing(corner)), @books.corner_weights())
 }
 

@@ -174,7 +174,9 @@ pub fn Stance.load(self, corner: Corner, support: Support) -> Load {
   }
 }
 
-spec fn Stance.carried(self, corner: Corner) -> Int { @load(corner, :wheel) + @load(corner, :jack) }
+pub spec fn Stance.carried(self, corner: Corner) -> Int {
+  @load(corner, :wheel) + @load(corner, :jack)
+}
 
 // In micrometres per metre, and positive if the front is higher.
 pub fn Stance.pitch(self) -> Int {
@@ -195,5 +197,17 @@ pub fn Stance.low_diagonal(self) -> [Corner; 2] {
 
 // A saddle can have no pitch or roll at all, so the twist counts too.
 pub fn Stance.is_level(self) -> Bool {
+  // On a level floor, one side is at most 20 mm above the other, and one end at most 50 mm, to
+  // within what rounding loses. The frame is within its limit too.
+  spec left_over_right =
+    (@corners[0].height + @corners[2].height - @corners[1].height - @corners[3].height) / 2
+  spec front_over_rear =
+    (@corners[0].height + @corners[1].height - @corners[2].height - @corners[3].height) / 2
+
+  claim result
+    == (left_over_right.abs() < 20_002_000
+      and front_over_rear.abs() < 50_005_000
+      and @twist.abs() <= 25_000_000)
+
   @pitch().abs() <= level_limit and @roll().abs() <= level_limit and @twist.abs() <= twist_limit
 }
