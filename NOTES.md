@@ -14,3 +14,16 @@
 4. The lift isn't stranded: no jack tips a level floor while it's out, and however the ground then settles, automatic leveling can bring the floor back.
 5. The wheels and jacks carry exactly the weight of the vehicle and its books, and none of them pulls on the ground.
 6. A command that is refused changes nothing.
+
+## Other rules
+- `LEVEL` picks the lowest flat floor at which every jack bears about 500 kg or more, so wheels may stay on the ground.
+- Block advice assumes the worst load that a corner could ever bear. So `LEVEL` can succeed while the lift still waits for a block, and a floor that's level on its wheels can need one too.
+- Block advice is about jacks only, and doesn't check that the blocks fit. The jack may have to be drawn up first, and now and then there's no room even so.
+- The lift doesn't need the jacks to be down.
+- A lift that has halted stays halted until it's told to run again, even once the floor is level.
+- `LIFT stow` on a stowed lift, `LIFT halt` on one that isn't running, `DRIVE` while driving and `PARK` while parked succeed and do nothing.
+- `GROUND` and `BOOKS` describe the world, so they're never refused, even if they twist the frame or tip the floor. `GROUND` lays fresh ground, with no blocks on it and nothing sunk.
+- `DRIVE` keeps the books, and leaves the ground and blocks behind. The next stop is flat and hard until it's described, and doesn't sink until `PARK`. Meanwhile the status shows how the vehicle would stand there.
+- `RETRACT` is refused if standing on the wheels would twist the frame past its limit, even if the vehicle arrived that way. Blocks under the low wheels are the way out.
+- Readings are rounded to a tenth, but the rules go by finer values. So `roll=10.0` can come with `level=no`.
+- An empty line isn't a command, so it closes the connection.

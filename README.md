@@ -1,3 +1,99 @@
 # Bookmobile Leveling Jacks
 
-A TCP server that simulates a bookmobile's four leveling jacks, for a control tablet to be tested against.
+A TCP server that simulates a bookmobile's four leveling jacks, for a control tablet to be tested against. You describe the ground and the books, and work the jacks and the wheelchair lift. It works out contact, load sharing, tilt and twist as the ground settles, and says whether the lift can be used or which corner needs a block.
+
+    stet build
+    tmp/main --listen 127.0.0.1:9000
+
+Then, from bash in another terminal:
+
+    exec 3<>/dev/tcp/127.0.0.1/9000; echo STATUS >&3; head -n 1 <&3
+
+All connections share one vehicle, which is kept in memory. There's no sign-in, so listen only where you trust the callers.
+
+## A stop
+The right side is in a dip, with mud under the rear jack. Replies are cut down to the fields that matter.
+
+    GROUND FR wheel -120 10    OK level=no
+    GROUND RR wheel -120 10    OK roll=60.0
+    GROUND FR jack -130 10     OK lift_use=not_level
+    GROUND RR jack -180 60     OK lift_use=needs_blocks block=RR:1
+    BOOKS RR 400               OK roll=63.2
+    LIFT lower                 ERR needs_blocks block=RR:1
+    BLOCKS RR jack 1           OK block=none
+    LEVEL                      OK level=yes jacks=307,440,308,441 lift_use=ok
+    LIFT lower                 OK lift=lowering
+    WAIT 3600                  OK level=no roll=11.8 lift=down
+    LIFT stow                  ERR not_level
+    LEVEL                      OK level=yes jacks=307,459,308,470
+    LIFT stow                  OK lift=stowing
+    WAIT 20                    OK lift=stowed
+    DRIVE                      ERR jacks_down
+    RETRACT                    OK jacks=0,0,0,0
+    DRIVE                      OK driving=yes
+
+## The protocol
+Each request is a line of up to 256 bytes, and gets one line in reply. Case matters, and numbers in requests are whole. The corners are `FL`, `FR`, `RL` and `RR`, and a list of four values is in that order.
+
+| Request | What it does |
+|-|-|
+| `GROUND corner wheel\|jack height softness` | Describes the ground there: -500 to 500 mm high, and sinking 0 to 100 mm for each tonne on it |
+| `BOOKS bay kg` | Sets a bay's books, from 0 to 500 kg. The bays are `FL`, `FR`, `ML`, `MR`, `RL` and `RR` |
+| `WAIT seconds` | Lets 0 to 86400 seconds pass, and replies at once. Nothing else takes any time |
+| `JACK corner mm` | Moves one jack to an extension of 0 to 550 mm |
+| `LEVEL` | Moves all the jacks to make the floor flat |
+| `RETRACT` | Brings all the jacks back to zero |
+| `BLOCKS corner wheel\|jack count` | Sets how many blocks are stacked there, from 0 to 4 |
+| `LIFT lower\|stow\|halt` | Starts or halts the lift, which takes 20 seconds each way |
+| `DRIVE`, `PARK` | Leaves a stop, and arrives at the next. Describe its ground between the two |
+| `RESET` | Starts again with an empty vehicle, parked on flat, hard ground |
+| `STATUS` | Changes nothing |
+| `SUPPORTS wheel\|jack` | Lists each one's `contact`, `load` in kg, `gap` below it and `sunk` in mm, and `blocks` |
+
+Every request but `SUPPORTS` is answered with the status, unless it's refused:
+
+    OK level=yes pitch=2.4 roll=0.0 twist=0.0 jacks=0,0,0,0 lift=stowed travel=0 lift_use=ok block=none driving=no
+
+- `pitch` and `roll` are in mm per metre, and are positive when the front or the left is higher. `twist` is the corners' heights FL + RR - FR - RL, in mm.
+- `lift` is `stowed`, `lowering`, `down`, `stowing` or `halted`, and `travel` goes from 0 to 20 on the way down.
+- `lift_use` is `ok`, or the word that `LIFT lower` would be refused with.
+- `block` names each jack that needs more blocks, and how many it needs in all, as in `FR:3,RR:1`.
+
+| Refusal | Why |
+|-|-|
+| `ERR twist reach=436,0,0,0 low=FR,RL` | The frame would twist too far. The jacks could have got as far as `reach`. Raising the `low` corners eases it, with their jacks or with blocks under their wheels |
+| `ERR needs_blocks block=…` | A jack is too short, or could be once its ground has sunk |
+| `ERR repark block=…` | The same, and four blocks wouldn't be enough |
+| `ERR not_level` | The lift needs a level floor |
+| `ERR lift_out` | The lift isn't stowed, and this would drive off with it or could strand it |
+| `ERR lift_running` | Jacks and blocks wait until the lift has stopped |
+| `ERR jacks_down` | A jack isn't at zero |
+| `ERR driving` | `PARK` first |
+| `ERR no_room`, `ERR under_load` | The blocks don't fit in the gap, or there's weight on them |
+| `ERR usage …` | The arguments are wrong, and the rest of the line says what they should be |
+| `ERR unknown_command`, `ERR too_long`, `ERR full` | The line isn't a command, it's too long, or the server has too many clients. The connection is then closed, as it is after 60 idle seconds |
+
+## The vehicle
+- Its corners are 5 m by 2 m apart, each with a wheel and a jack side by side. Empty, it has 1,600 kg on each front corner and 1,900 kg on each rear one.
+- For each tonne, a wheel gives 40 mm and a jack 2 mm. A retracted jack is 350 mm above the bottom of an unloaded wheel.
+- The frame twists 25 mm when each corner of one diagonal gains a tonne, and **25 mm is its limit**.
+- The floor is **level** when pitch and roll are within 10 mm per metre, and the twist is within its limit.
+- Each second, soft ground sinks a 300th of what it has left to sink, and it never rises again. A block is 50 mm high, and ground under blocks sinks a quarter as far.
+
+Angles are taken to be small, so the vehicle never slides or topples, and tilt doesn't shift its weight downhill.
+
+## What's proved
+These hold for the simulated vehicle, whatever commands it's given.
+- Jacks move a millimetre at a time, and no step twists the frame past its limit. If the ground has already done that, no step makes it worse.
+- The lift runs only while the floor is level, and it can always be told to stow on a level floor.
+- The vehicle can drive exactly when every jack is at zero and the lift is stowed, and they stay that way until it parks.
+- While the lift is out, no jack command takes a level floor out of level.
+- The lift is lowered only where the jacks have a reserve of stroke. While it's out, `LEVEL` always finds extensions that are within their stroke, however the ground settles, unless a caller changes the ground or the books. That the jacks then get there, and the lift comes back, is only tested.
+- The wheels and jacks carry exactly the weight of the vehicle and its books, and none pulls on the ground.
+- If `JACK`, `RETRACT` or `LEVEL` succeeds, the jack is at its target, the jacks are at zero, or the floor is level. A command that the vehicle refuses changes nothing.
+- The simulation doesn't overflow or panic.
+
+## What's only tested
+- That the heights, twist and loads are the ones that the springs would give. The proofs above take the computed heights as the truth.
+- That safe jack moves aren't refused, that `LEVEL` makes the floor flat to 2 mm, and that the blocks asked for are enough.
+- How fast the ground sinks, the parsing of requests, the text of replies, and callers acting at the same time.
