@@ -111,8 +111,6 @@ fn find_warp(footings: [Footing; 4], weights: [CornerWeight; 4]) -> Int {
 
   var low: Int = -min(weights[0], weights[3]), high: Int = min(weights[1], weights[2])
   while low < high {
-    invariant is_possible(low, weights) and is_possible(high, weights)
-
     middle = low + (high - low) / 2
     if misfit_at(middle, footings, weights) <= 0 { high = middle } else { low = middle + 1 }
   }

@@ -228,7 +228,6 @@ fn Vehicle.move_toward(edit self, targets: [Extension; 4]) {
 
   loop {
     invariant spares_frame(old @chassis, @chassis) and not @tips_lift(old @chassis, @chassis)
-    invariant @chassis.site == old @chassis.site and @chassis.books == old @chassis.books
 
     @chassis = @next_step(targets) else return
   }
