@@ -80,6 +80,17 @@ Every request but `SUPPORTS` is answered with the status, unless it's refused:
 - The floor is **level** when pitch and roll are within 10 mm per metre, and the twist is within its limit.
 - Each second, soft ground sinks a 300th of what it has left to sink, and it never rises again. A block is 50 mm high, and ground under blocks sinks a quarter as far.
 
+The bays are 0.2 m in from each side. While the frame isn't twisted, the corners bear these shares of a bay's books. A twist adds the same load to both corners of one diagonal, and takes it off the other two.
+
+| Bay | Behind the front axle | FL | FR | RL | RR |
+|-|-|-|-|-|-|
+| `FL` | 1 m | 72% | 8% | 18% | 2% |
+| `FR` | 1 m | 8% | 72% | 2% | 18% |
+| `ML` | 2.5 m | 45% | 5% | 45% | 5% |
+| `MR` | 2.5 m | 5% | 45% | 5% | 45% |
+| `RL` | 4.5 m | 9% | 1% | 81% | 9% |
+| `RR` | 4.5 m | 1% | 9% | 9% | 81% |
+
 Angles are taken to be small, so the vehicle never slides or topples, and tilt doesn't shift its weight downhill.
 
 ## What's proved

@@ -29,7 +29,17 @@ pub fn Books.corner_weights(self) -> [CornerWeight; 4] {
   // Every kilogram of the 7-tonne vehicle and of its books rests on some corner.
   claim result.sum() == (7_000 + @bays.sum()) * kg
 
+  // Each bay's books are shared out by the percentages in README.md.
+  claim result[0] == 1_600_000 + @grams_at([72, 8, 45, 5, 9, 1])
+  claim result[1] == 1_600_000 + @grams_at([8, 72, 5, 45, 1, 9])
+  claim result[2] == 1_900_000 + @grams_at([18, 2, 45, 5, 81, 9])
+  claim result[3] == 1_900_000 + @grams_at([2, 18, 5, 45, 9, 81])
+
   per_corner(corner => @weight_on(corner))
+}
+
+spec fn Books.grams_at(self, percents: [Int; 6]) -> Int {
+  Bay.all.sum(bay => @bays[Int(bay)] * percents[Int(bay)] * 10)
 }
 
 fn Books.weight_on(self, corner: Corner) -> CornerWeight {

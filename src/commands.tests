@@ -32,6 +32,20 @@ test "an empty vehicle on flat ground rests on its wheels, a little lower at the
     == "contact=no,no,no,no gap=286.0,286.0,274.0,274.0"
 }
 
+test "each bay loads the corners as README.md says" {
+  for (bay, grams) in [
+    ("FL", [1_672_000, 1_608_000, 1_918_000, 1_902_000]),
+    ("FR", [1_608_000, 1_672_000, 1_902_000, 1_918_000]),
+    ("ML", [1_645_000, 1_605_000, 1_945_000, 1_905_000]),
+    ("MR", [1_605_000, 1_645_000, 1_905_000, 1_945_000]),
+    ("RL", [1_609_000, 1_601_000, 1_981_000, 1_909_000]),
+    ("RR", [1_601_000, 1_609_000, 1_909_000, 1_981_000]),
+  ] {
+    vehicle = vehicle_after(["BOOKS {bay} 500", "BOOKS {bay} 100"])
+    expect vehicle.chassis.books.corner_weights() == grams
+  }
+}
+
 test "books on one side tip the floor that way" {
   var vehicle = vehicle_after(["BOOKS FR 500", "BOOKS MR 500", "BOOKS RR 500"])
   expect fields(send(edit vehicle, "STATUS"), "level roll") == "level=no roll=12.0"
