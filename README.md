@@ -101,10 +101,10 @@ These hold for the simulated vehicle, whatever commands it's given.
 - While the lift is out, no jack command takes a level floor out of level.
 - The lift is lowered only where the jacks have a reserve of stroke. While it's out, `LEVEL` always finds extensions that are within their stroke, however the ground settles, unless a caller changes the ground or the books. That the jacks then get there, and the lift comes back, is only tested.
 - The wheels and jacks carry exactly the weight of the vehicle and its books, and none pulls on the ground.
+- The heights, twist and loads are the ones that the springs and the bays above give, to within a micrometre, on any ground.
 - If `JACK`, `RETRACT` or `LEVEL` succeeds, the jack is at its target, the jacks are at zero, or the floor is level. A command that the vehicle refuses changes nothing.
 - The simulation doesn't overflow or panic.
 
 ## What's only tested
-- That the heights, twist and loads are the ones that the springs would give. The proofs above take the computed heights as the truth.
 - That safe jack moves aren't refused, that `LEVEL` makes the floor flat to 2 mm, and that the blocks asked for are enough.
 - How fast the ground sinks, the parsing of requests, the text of replies, and callers acting at the same time.

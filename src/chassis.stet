@@ -40,6 +40,14 @@ pub fn Chassis.stance(self) -> Stance {
   // The wheels and jacks carry exactly the 7-tonne vehicle and its books, in grams.
   claim Corner.all.sum(corner => result.carried(corner)) == (7_000 + @books.bays.sum()) * 1_000
 
+  // Each of them is squeezed between its own corner and its own ground. A retracted jack is 350 mm
+  // shorter than a wheel.
+  claim every corner: Corner {
+    wheel = @site.patch(corner, :wheel).surface()
+    jack = @site.patch(corner, :jack).surface() + (@jacks[Int(corner)] - 350) * 1_000_000
+    statics.obeys_springs(Footing { wheel, jack }, result.corners[Int(corner)])
+  }
+
   statics.solve(per_corner(corner => @footing(corner)), @books.corner_weights())
 }
 

@@ -55,6 +55,14 @@ pub fn solve(footings: [Footing; 4], weights: [CornerWeight; 4]) -> Stance {
       - result.height(:front_right)
       - result.height(:rear_left)
 
+  // The frame twists 25 mm for each tonne that the front left corner gains.
+  claim result.twist == (result.carried(:front_left) - weights[0]) * 25
+
+  // Each wheel and each jack pushes as hard as it's squeezed.
+  claim every corner: Corner {
+    obeys_springs(footings[Int(corner)], result.corners[Int(corner)])
+  }
+
   warp = find_warp(footings, weights)
   misfit = misfit_at(warp, footings, weights)
 
@@ -79,6 +87,13 @@ pub fn solve(footings: [Footing; 4], weights: [CornerWeight; 4]) -> Stance {
     }),
     twist: warp * frame_give,
   }
+}
+
+// A wheel gives 40 mm for each tonne and a jack 2 mm, to within a micrometre. One that's in the air
+// isn't squeezed at all.
+pub spec fn obeys_springs(footing: Footing, corner: CornerStance) -> Bool {
+  (corner.wheel_load * 40 - max(footing.wheel - corner.height, 0)).abs() < 1_000
+    and (corner.jack_load * 2 - max(footing.jack - corner.height, 0)).abs() < 1_000
 }
 
 // Raising a corner whose sign is 1 adds to the twist.
@@ -108,9 +123,14 @@ fn is_possible(warp: Int, weights: [CornerWeight; 4]) -> Bool {
 // The misfit falls as the warp grows, so this bisects for the least warp that leaves none.
 fn find_warp(footings: [Footing; 4], weights: [CornerWeight; 4]) -> Int {
   claim is_possible(result, weights)
+  claim not is_possible(result + 1, weights) or misfit_at(result, footings, weights) <= 0
+  claim not is_possible(result - 1, weights) or misfit_at(result - 1, footings, weights) > 0
 
   var low: Int = -min(weights[0], weights[3]), high: Int = min(weights[1], weights[2])
   while low < high {
+    invariant not is_possible(high + 1, weights) or misfit_at(high, footings, weights) <= 0
+    invariant not is_possible(low - 1, weights) or misfit_at(low - 1, footings, weights) > 0
+
     middle = low + (high - low) / 2
     if misfit_at(middle, footings, weights) <= 0 { high = middle } else { low = middle + 1 }
   }
