@@ -102,6 +102,7 @@ These hold for the simulated vehicle, whatever commands it's given.
 - The lift is lowered only where the jacks have a reserve of stroke. While it's out, `LEVEL` always finds extensions that are within their stroke, however the ground settles, unless a caller changes the ground or the books. That the jacks then get there, and the lift comes back, is only tested.
 - The wheels and jacks carry exactly the weight of the vehicle and its books, and none pulls on the ground.
 - The heights, twist and loads are the ones that the springs and the bays above give, to within a micrometre, on any ground.
+- Blocks come out only when they bear nothing, and go in only where they fit. If the frame is within its limit, that moves no corner by as much as 0.01 mm.
 - If `JACK`, `RETRACT` or `LEVEL` succeeds, the jack is at its target, the jacks are at zero, or the floor is level. A command that the vehicle refuses changes nothing.
 - The simulation doesn't overflow or panic.
 

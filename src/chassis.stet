@@ -1,6 +1,8 @@
 // The loaded vehicle on its site. Only this module can move a jack, and it guards the frame.
 must not panic
 
+part proofs/chassis
+
 import ./books { Bay, BayKg, Books, CornerWeight }
 import ./corners { Corner, mm, per_corner }
 import ./ground { Blocks, Patch, Site, Support }
@@ -48,12 +50,14 @@ pub fn Chassis.stance(self) -> Stance {
     statics.obeys_springs(Footing { wheel, jack }, result.corners[Int(corner)])
   }
 
-  statics.solve(per_corner(corner => @footing(corner)), @books.corner_weights())
+  statics.solve(@footings(), @books.corner_weights())
 }
 
 pub fn Chassis.is_level(self) -> Bool { @stance().is_level() }
 
 pub fn Chassis.weight(self, corner: Corner) -> CornerWeight { @books.corner_weights()[Int(corner)] }
+
+pub fn Chassis.footings(self) -> [Footing; 4] { per_corner(corner => @footing(corner)) }
 
 fn Chassis.footing(self, corner: Corner) -> Footing { @footing_at(corner, @jacks[Int(corner)]) }
 
@@ -77,6 +81,22 @@ pub fn Chassis.set_ground(edit self, corner: Corner, support: Support, patch: Pa
 
 pub fn Chassis.set_blocks(edit self, corner: Corner, support: Support, blocks: Blocks) {
   @site.patch(corner, support).blocks = blocks
+}
+
+// The same chassis with another stack of blocks in one place.
+pub spec fn Chassis.with_blocks(self, corner: Corner, support: Support, blocks: Blocks) -> Chassis {
+  spec rise = (blocks - @site.patch(corner, support).blocks) * ground.block_height
+  claim every each: Corner {
+    every kind: Support {
+      result.site.patch(each, kind).surface()
+        == @site.patch(each, kind).surface()
+          + if each == corner and kind == support { rise } else { 0 }
+    }
+  }
+
+  var site = @site
+  site.patch(corner, support).blocks = blocks
+  Chassis { ..self, site }
 }
 
 pub fn Chassis.leave_site(edit self) { @site = Site.new() }

@@ -187,6 +187,33 @@ test "blocks go in only where there's room, and come out only when they bear not
   expect vehicle == Vehicle.new()
 }
 
+test "a wheel's blocks come out only while the jacks hold it off them" {
+  var vehicle = vehicle_up_on_its_jacks()
+  corner = each(["FL", "FR", "RL", "RR"])
+  for line in ["BLOCKS {corner} wheel 2", "RETRACT"] {
+    expect send(edit vehicle, line).starts_with("OK ")
+  }
+
+  expect send(edit vehicle, "BLOCKS {corner} wheel 1") == "ERR under_load"
+  expect send(edit vehicle, "BLOCKS {corner} wheel 3") == "ERR no_room"
+}
+
+test "a loaded jack doesn't hold the blocks under the wheel beside it" {
+  var vehicle = vehicle_up_on_its_jacks()
+  for line in ["BLOCKS FL wheel 2", "BLOCKS FL wheel 0"] {
+    expect send(edit vehicle, line).starts_with("OK ")
+  }
+
+  expect vehicle == vehicle_up_on_its_jacks()
+}
+
+test "a block fits a gap of exactly its own height" {
+  var vehicle = vehicle_after(["JACK FL 237"])
+  expect send(edit vehicle, "BLOCKS FL jack 1") == "ERR no_room"
+  _ = send(edit vehicle, "JACK FL 236")
+  expect send(edit vehicle, "BLOCKS FL jack 1").starts_with("OK ")
+}
+
 test "a block spreads the load, so the ground sinks a quarter as far" {
   var vehicle = vehicle_after(ground_at("FL FR", 0, 20) + ["BLOCKS FL jack 1", "BLOCKS FR jack 1"])
   for target in 240..=400 by 20 {

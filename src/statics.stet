@@ -7,6 +7,8 @@
 // vehicle rests at the warp whose twist matches the heights of its corners.
 must not panic
 
+part proofs/statics
+
 import ./books { CornerWeight }
 import ./corners { Corner, kg, mm, per_corner }
 import ./ground { Support }
@@ -194,6 +196,11 @@ pub fn Stance.load(self, corner: Corner, support: Support) -> Load {
 
 pub spec fn Stance.carried(self, corner: Corner) -> Int {
   @load(corner, :wheel) + @load(corner, :jack)
+}
+
+// No corner has moved by as much as a hundredth of a millimetre.
+pub spec fn Stance.is_still_at(self, before: Stance) -> Bool {
+  every corner: Corner { (@height(corner) - before.height(corner)).abs() < 10_000 }
 }
 
 // In micrometres per metre, and positive if the front is higher.

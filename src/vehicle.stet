@@ -158,13 +158,32 @@ fn Vehicle.check_at_rest(self) fails Refusal {
 // Blocks are slid in and out by hand, so they never lift the vehicle or drop it.
 pub fn Vehicle.set_blocks(edit self, corner: Corner, support: Support, blocks: Blocks)
     fails Refusal {
-  claim if fails { self == old self }
+  spec before = old @chassis
+  spec wanted = before.with_blocks(corner, support, blocks)
+  spec extra = blocks - before.site.patch(corner, support).blocks
+
+  // Blocks come out only if they bear nothing, and go in only if there's 50 mm of air for each.
+  claim succeeds
+    == (not old @is_driving
+      and not (old @lift).is_running()
+      and (extra >= 0 or before.stance().load(corner, support) == 0)
+      and extra * 50_000_000 <= before.gap(corner, support)
+      and ((old @lift).is_stowed()
+        or leveling.has_reserve(wanted)
+        or not leveling.has_reserve(before)))
+  claim if succeeds { self == Vehicle { ..old self, chassis: wanted } } else { self == old self }
+
+  // Past the twist limit the vehicle can balance on two corners, where a touch would rock it.
+  claim if before.stance().twist.abs() <= 25_000_000 {
+    @chassis.stance().is_still_at(before.stance())
+  }
 
   @check_at_rest()
   added = blocks - @chassis.site.patch(corner, support).blocks
   if added < 0 and @chassis.stance().load(corner, support) > 0 { fail Refusal.under_load }
   if added * ground.block_height > @chassis.gap(corner, support) { fail Refusal.no_room }
 
+  proof chassis.idle_blocks_move_nothing(@chassis, corner, support, blocks)
   var changed = copy @chassis
   changed.set_blocks(corner, support, blocks)
   loses_reserve = leveling.has_reserve(@chassis) and not leveling.has_reserve(changed)

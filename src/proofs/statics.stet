@@ -1,0 +1,99 @@
+// How the stance answers to a change in what the vehicle stands on.
+part of statics
+
+// A corner sags under more load, and by no more than its wheel alone would.
+proof fn sags(footing: Footing, from: Load, to: Load) {
+  spec drop = footing.height_under(from) - footing.height_under(to)
+  claim min((to - from) * 40, 0) <= drop <= max((to - from) * 40, 0)
+}
+
+proof fn misfit_falls(footings: [Footing; 4], weights: [CornerWeight; 4], less: Int, more: Int) {
+  require less <= more and is_possible(less, weights) and is_possible(more, weights)
+
+  claim (more - less) * 25
+    <= misfit_at(less, footings, weights) - misfit_at(more, footings, weights)
+    <= (more - less) * 185
+
+  sags(footings[0], weights[0] + less, weights[0] + more)
+  sags(footings[3], weights[3] + less, weights[3] + more)
+  sags(footings[1], weights[1] - more, weights[1] - less)
+  sags(footings[2], weights[2] - more, weights[2] - less)
+}
+
+// The misfit at any guess says which way the true warp lies, and how far off it can be.
+proof fn warp_is_near(footings: [Footing; 4], weights: [CornerWeight; 4], guess: Int) {
+  require is_possible(guess, weights)
+
+  spec warp = find_warp(footings, weights)
+  claim warp <= guess or (warp - 1 - guess) * 25 < misfit_at(guess, footings, weights)
+  claim warp >= guess or misfit_at(guess, footings, weights) <= (warp - guess) * 25
+
+  if warp > guess { misfit_falls(footings, weights, guess, warp - 1) }
+  if warp < guess { misfit_falls(footings, weights, warp, guess) }
+}
+
+// Within the twist limit no corner hangs, so only rounding is left of the misfit.
+proof fn rests_on_every_corner(footings: [Footing; 4], weights: [CornerWeight; 4]) {
+  spec warp = find_warp(footings, weights)
+  spec stance = solve(footings, weights)
+
+  require warp.abs() < 1_600 * kg
+
+  claim -185 <= misfit_at(warp, footings, weights) <= 0
+  claim every corner: Corner {
+    load = weights[Int(corner)] + diagonal_sign(corner) * warp
+    0 <= stance.height(corner) - footings[Int(corner)].height_under(load) <= 185
+  }
+
+  misfit_falls(footings, weights, warp - 1, warp)
+}
+
+pub spec fn only_idle_supports_differ(before: Footing, after: Footing, was: CornerStance) -> Bool {
+  is_idle_change(before.wheel, after.wheel, was.wheel_load, was.height)
+    and is_idle_change(before.jack, after.jack, was.jack_load, was.height)
+}
+
+// The ground under a support can be lowered if it bears nothing, or raised until it touches.
+spec fn is_idle_change(from: Int, to: Int, load: Int, height: Int) -> Bool {
+  to == from or (to < from and load == 0) or from < to <= height
+}
+
+proof fn holds_as_before(before: Footing, after: Footing, was: CornerStance, load: Load) {
+  require load > 0
+    and was.wheel_load == before.wheel_share(load)
+    and was.jack_load == load - was.wheel_load
+  require 0 <= was.height - before.height_under(load) <= 185
+  require only_idle_supports_differ(before, after, was)
+
+  claim (after.height_under(load) - before.height_under(load)).abs() <= 200
+}
+
+pub proof fn idle_supports_move_nothing(
+  before: [Footing; 4],
+  after: [Footing; 4],
+  weights: [CornerWeight; 4],
+) {
+  spec stance = solve(before, weights)
+
+  require stance.twist.abs() <= twist_limit
+  require every i in 0..4 {
+    only_idle_supports_differ(before[i], after[i], stance.corners[i])
+  }
+
+  claim solve(after, weights).is_still_at(stance)
+
+  warp = find_warp(before, weights)
+  moved = find_warp(after, weights)
+  rests_on_every_corner(before, weights)
+  holds_as_before(before[0], after[0], stance.corners[0], weights[0] + warp)
+  holds_as_before(before[1], after[1], stance.corners[1], weights[1] - warp)
+  holds_as_before(before[2], after[2], stance.corners[2], weights[2] - warp)
+  holds_as_before(before[3], after[3], stance.corners[3], weights[3] + warp)
+  warp_is_near(after, weights, warp)
+  prove (moved - warp).abs() <= 40
+  rests_on_every_corner(after, weights)
+  sags(after[0], weights[0] + warp, weights[0] + moved)
+  sags(after[1], weights[1] - warp, weights[1] - moved)
+  sags(after[2], weights[2] - warp, weights[2] - moved)
+  sags(after[3], weights[3] + warp, weights[3] + moved)
+}
