@@ -19,6 +19,7 @@
 - `LEVEL` picks the lowest flat floor at which every jack bears about 500 kg or more, so wheels may stay on the ground.
 - Block advice assumes the worst load that a corner could ever bear. So `LEVEL` can succeed while the lift still waits for a block, and a floor that's level on its wheels can need one too.
 - Block advice is about jacks only, and doesn't check that the blocks fit. The jack may have to be drawn up first, and now and then there's no room even so.
+- Each jack's advice takes the other corners as they are. A block close under a retracted jack can keep the floor a few millimetres higher, and another jack may then ask for one.
 - The lift doesn't need the jacks to be down.
 - A lift that has halted stays halted until it's told to run again, even once the floor is level.
 - `LIFT stow` on a stowed lift, `LIFT halt` on one that isn't running, `DRIVE` while driving and `PARK` while parked succeed and do nothing.

@@ -3,7 +3,7 @@ must not panic
 
 import ./chassis { Chassis, Extension, jack_clearance, stroke_mm }
 import ./corners { Corner, kg, mm, per_corner }
-import ./ground { Patch, block_height }
+import ./ground { Blocks, Patch, block_height }
 import ./statics
 
 // Every jack takes at least this much, so that the floor doesn't rock on the suspension.
@@ -43,12 +43,37 @@ inline fn extension_for(chassis: Chassis, corner: Corner, height: Int) -> Extens
 
 // Whether the jacks will still be long enough to level the floor, however the ground settles.
 pub fn has_reserve(chassis: Chassis) -> Bool {
-  Corner.all.all(corner => shortfall(chassis, corner, chassis.site.patch(corner, :jack)) <= 0)
+  Corner.all.all(corner => jack_has_reserve(chassis, corner))
+}
+
+pub fn jack_has_reserve(chassis: Chassis, corner: Corner) -> Bool {
+  shortfall(chassis, corner, chassis.site.patch(corner, :jack)) <= 0
+}
+
+// Whether some jack would lack its reserve on any stack of blocks, up to the tallest.
+pub spec fn is_beyond_blocks(chassis: Chassis) -> Bool {
+  any corner: Corner {
+    every stack: Blocks {
+      not jack_has_reserve(chassis.with_blocks(corner, :jack, stack), corner)
+    }
+  }
 }
 
 // How many blocks this jack needs in all to have that reserve, or none if it has enough. The answer
 // can be more than will stack.
 pub fn blocks_needed(chassis: Chassis, corner: Corner) -> Int? {
+  claim (result is none) == jack_has_reserve(chassis, corner)
+
+  // That many blocks are enough for this jack, and no fewer are.
+  claim if result is some(count) {
+    every stack: Blocks {
+      jack_has_reserve(chassis.with_blocks(corner, :jack, stack), corner) == (stack >= count)
+    }
+  }
+
+  // A full stack does, unless more are asked for.
+  claim jack_has_reserve(chassis.with_blocks(corner, :jack, 4), corner) == ((result else 0) <= 4)
+
   var patch = copy chassis.site.patch(corner, :jack)
   if shortfall(chassis, corner, patch) <= 0 { return none }
 

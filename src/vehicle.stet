@@ -225,6 +225,12 @@ pub fn Vehicle.level(edit self) fails Refusal {
 
 // What to do about a site where some jack has no reserve.
 fn Vehicle.site_refusal(self) -> Refusal {
+  // So the refusal always has a jack to name.
+  proved require not leveling.has_reserve(@chassis)
+
+  // Nobody is sent to another spot if blocks would do, or sent for blocks that won't.
+  claim result == if leveling.is_beyond_blocks(@chassis) { :repark } else { :needs_blocks }
+
   needs_too_many = Corner.all.any(corner => {
     leveling.blocks_needed(@chassis, corner) is some(count) and count > ground.max_blocks
   })
