@@ -17,6 +17,7 @@
 
 ## Other rules
 - `LEVEL` picks the lowest flat floor at which every jack bears about 500 kg or more, so wheels may stay on the ground.
+- With the lift out, `LEVEL` stops short of flat if every further step would take the floor out of level. That's rare, but the floor is then on the edge, and the lift may halt a few times before it's back.
 - Block advice assumes the worst load that a corner could ever bear. So `LEVEL` can succeed while the lift still waits for a block, and a floor that's level on its wheels can need one too.
 - Block advice is about jacks only, and doesn't check that the blocks fit. The jack may have to be drawn up first, and now and then there's no room even so.
 - Each jack's advice takes the other corners as they are. A block close under a retracted jack can keep the floor a few millimetres higher, and another jack may then ask for one.

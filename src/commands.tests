@@ -386,6 +386,54 @@ test "while the lift is out, a block that a jack may need stays where it is" {
   expect send(edit vehicle, "BLOCKS RL jack 0") == "ERR lift_out"
 }
 
+test "a lift lowered on the wheels comes back, after jacks and blocks were tried by hand" {
+  var vehicle = vehicle_after(ground_at("FR RR", 0, 40) + ["LIFT lower", "WAIT 20"])
+  for (line, expected) in [
+    ("WAIT 3600", "level=no lift=down"),
+    ("BLOCKS RR jack 2", "level=no lift=down"),
+    ("JACK FL 380", "level=no lift=down"),
+    ("LIFT stow", "ERR not_level"),
+    ("RETRACT", "level=no lift=down"),
+    ("BLOCKS RR jack 0", "level=no lift=down"),
+    ("JACK RL 340", "level=no lift=down"),
+    ("LEVEL", "level=yes lift=down"),
+    ("RETRACT", "ERR lift_out"),
+    ("LIFT stow", "level=yes lift=stowing"),
+    ("WAIT 20", "level=yes lift=stowed"),
+  ] {
+    expect fields(send(edit vehicle, line), "level lift") == expected
+  }
+}
+
+// A long random search found this stop. Every step toward a flat floor would cross some limit.
+test "if LEVEL has to stop on the very edge of level, the lift comes back after a few tries" {
+  var vehicle = vehicle_after([
+    "GROUND FR wheel -2 100",
+    "GROUND RL wheel 4 100",
+    "GROUND RR wheel -3 84",
+    "GROUND FL jack 9 64",
+    "GROUND FR jack 3 30",
+    "GROUND RL jack 13 100",
+    "GROUND RR jack 70 27",
+    "BOOKS FL 337",
+    "BOOKS FR 347",
+    "BOOKS ML 454",
+    "BOOKS MR 290",
+    "BOOKS RL 373",
+    "BOOKS RR 239",
+    "BLOCKS RL jack 1",
+    "LIFT lower",
+    "WAIT 350",
+  ])
+  expect fields(send(edit vehicle, "LEVEL"), "level pitch roll twist")
+    == "level=yes pitch=9.9 roll=9.9 twist=24.9"
+
+  for expected in ["lift=halted", "lift=halted", "lift=stowed"] {
+    for line in ["LEVEL", "LIFT stow"] { expect send(edit vehicle, line).starts_with("OK ") }
+    expect fields(send(edit vehicle, "WAIT 20"), "lift") == expected
+  }
+}
+
 test "if a jack's ground washes out under a lowered lift, blocks and LEVEL bring the lift back" {
   var vehicle = vehicle_after(ground_at("FR RR", -150, 0) + ["LEVEL", "LIFT lower", "WAIT 20"])
   expect fields(send(edit vehicle, "GROUND RR jack -330 0"), "level") == "level=no"

@@ -1,4 +1,6 @@
 // Whole stops on generated ground, for what no single claim covers.
+import ./chassis { stroke_mm }
+import ./lift { Travel }
 import ./commands
 import ./corners { mm, per_corner }
 import ./ground { HeightMm, Softness }
@@ -44,6 +46,17 @@ test "the blocks asked for are enough, and LEVEL then makes the floor flat" (sto
   expect heights[3] - heights[0] < 2 * mm
 }
 
+// Each try gains at least a second, unless the floor was on the very edge of level.
+fn bring_lift_back(edit vehicle: Vehicle) {
+  vehicle.halt_lift()
+  for _ in 0..40 {
+    vehicle.level()
+    vehicle.stow_lift()
+    vehicle.wait(20)
+    if vehicle.lift.is_stowed() { return }
+  }
+}
+
 test "a lift that was lowered can be brought back, however long the ground sinks" (
   stop: Stop,
   waits: [Seconds; 2],
@@ -58,14 +71,93 @@ test "a lift that was lowered can be brought back, however long the ground sinks
     vehicle.level()
   }
 
-  // Each try gains at least a second, unless the floor was on the very edge of level.
-  for _ in 0..40 {
-    vehicle.level()
-    vehicle.stow_lift()
-    vehicle.wait(20)
-    if vehicle.lift.is_stowed() { break }
+  bring_lift_back(edit vehicle)
+  expect vehicle.lift.is_stowed()
+}
+
+// How the floor is held when the lift is lowered.
+type TrimMm = Int where -15 <= it <= 15
+type Setup = on_wheels | by_hand(trims: [TrimMm; 4]) | leveled
+
+// What a caller may do while the lift is out. Only GROUND and BOOKS can take the reserve away.
+type Meddling =
+  | jack(Corner, Extension)
+  | trim(Corner, TrimMm)
+  | retract
+  | level
+  | blocks(Corner, Support, Blocks)
+  | wait(Seconds)
+  | pause(Travel)
+  | lower
+  | halt
+
+type Meddlings = List<Meddling> where it.size <= 12
+
+fn trimmed(extension: Extension, trim: Int) -> Extension { (extension + trim).clamp(0, stroke_mm) }
+
+fn request_for(vehicle: Vehicle, meddling: Meddling) -> Request {
+  match meddling {
+    :jack(corner, target) => :jack(corner, target)
+    :trim(corner, trim) => :jack(corner, trimmed(vehicle.chassis.jacks[Int(corner)], trim))
+    :retract => :retract
+    :level => :level
+    :blocks(corner, support, count) => :blocks(corner, support, count)
+    :wait(seconds) => :wait(seconds)
+    :pause(seconds) => :wait(seconds)
+    :lower => :lower_lift
+    :halt => :halt_lift
+  }
+}
+
+// Works one jack at a time, in turns, to somewhere near a flat floor.
+fn set_jacks_by_hand(edit vehicle: Vehicle, trims: [TrimMm; 4]) {
+  flat = leveling.plan(vehicle.chassis) else panic("a site with a reserve has a plan")
+  for _ in 0..stroke_mm / 10 {
+    for corner in Corner.all {
+      target = trimmed(flat[Int(corner)], trims[Int(corner)])
+      vehicle.move_jack(
+        corner,
+        min(vehicle.chassis.jacks[Int(corner)] + 10, target),
+      ) catch :twist(_, _) {}
+    }
+  }
+}
+
+// Returns none if the site or the setup doesn't allow the lift.
+fn with_lift_down(stop: Stop, setup: Setup) -> Vehicle? {
+  var vehicle = parked_at(stop, 2)
+  if setup is :on_wheels {
+    // These wheels start out nearly level, on ground that's as soft as ever.
+    for corner in Corner.all {
+      soil = stop.wheels[Int(corner)]
+      vehicle.set_ground(corner, :wheel, Patch.new(soil.height / 30, soil.softness))
+    }
   }
 
+  if not follow_block_advice(edit vehicle) { return none }
+  match setup {
+    :on_wheels => {}
+    :by_hand(trims) => set_jacks_by_hand(edit vehicle, trims)
+    :leveled => vehicle.level()
+  }
+
+  vehicle.lower_lift() catch :not_level { return none }
+  vehicle.wait(20)
+  vehicle
+}
+
+test "a lift comes back however it was lowered, and whatever was done while it was out" (
+  stop: Stop,
+  trims: [TrimMm; 4],
+  meddlings: Meddlings,
+) {
+  setup = each(Setup.on_wheels, :by_hand(trims), :leveled)
+  var vehicle = with_lift_down(stop, setup) else return
+  for meddling in meddlings {
+    _ = commands.run(edit vehicle, request_for(vehicle, meddling))
+  }
+
+  bring_lift_back(edit vehicle)
   expect vehicle.lift.is_stowed()
 }
 
