@@ -99,7 +99,8 @@ These hold for the simulated vehicle, whatever commands it's given.
 - The lift runs only while the floor is level, and it can always be told to stow on a level floor.
 - The vehicle can drive exactly when every jack is at zero and the lift is stowed, and they stay that way until it parks.
 - While the lift is out, no jack command takes a level floor out of level.
-- The lift is lowered only where the jacks have a reserve of stroke. While it's out, `LEVEL` always finds extensions that are within their stroke, however the ground settles, unless a caller changes the ground or the books. That the jacks then get there, and the lift comes back, is only tested.
+- The lift is lowered only where the jacks have a reserve of stroke. While it's out they keep that reserve, however the ground settles, unless a caller changes the ground or the books.
+- With that reserve, `LEVEL` always succeeds on a parked vehicle whose lift isn't running, wherever the jacks start from.
 - The wheels and jacks carry exactly the weight of the vehicle and its books, and none pulls on the ground.
 - The heights, twist and loads are the ones that the springs and the bays above give, to within a micrometre, on any ground.
 - Blocks come out only when they bear nothing, and go in only where they fit. If the frame is within its limit, that moves no corner by as much as 0.01 mm.

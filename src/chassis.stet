@@ -25,7 +25,7 @@ pub type Chassis {
     @jacks == old @jacks or (travel(old @jacks, @jacks) == 1 and spares_frame(old self, self))
   }
 
-spec fn travel(from: [Extension; 4], to: [Extension; 4]) -> Int {
+pub spec fn travel(from: [Extension; 4], to: [Extension; 4]) -> Int {
   Corner.all.sum(corner => (to[Int(corner)] - from[Int(corner)]).abs())
 }
 
@@ -127,9 +127,32 @@ spec fn Chassis.lowest_jack_surface(self, corner: Corner) -> Int {
   @site.patch(corner, :jack).final_surface(statics.greatest_load(@books.corner_weights(), corner))
 }
 
+// The same chassis with its jacks somewhere else.
+pub spec fn Chassis.with_jacks(self, jacks: [Extension; 4]) -> Chassis { Chassis { ..self, jacks } }
+
+// The same chassis with one jack a millimetre nearer to `target`.
+pub spec fn Chassis.nudged(self, corner: Corner, target: Extension) -> Chassis {
+  var jacks = @jacks
+  jacks[Int(corner)] += (target - jacks[Int(corner)]).sign()
+  @with_jacks(jacks)
+}
+
+// Whether the frame would be within its limit with the jacks there.
+pub spec fn Chassis.can_rest_at(self, jacks: [Extension; 4]) -> Bool {
+  @with_jacks(jacks).stance().twist.abs() <= 25_000_000
+}
+
+pub spec fn Chassis.can_nudge(self, corner: Corner, target: Extension) -> Bool {
+  @jacks[Int(corner)] != target and spares_frame(self, @nudged(corner, target))
+}
+
 // Moves a jack one millimetre toward `target`, or returns false if the frame can't take that.
 pub fn Chassis.nudge(edit self, corner: Corner, target: Extension) -> Bool {
   require @jacks[Int(corner)] != target
+
+  spec next = (old self).nudged(corner, target)
+  claim result == spares_frame(old self, next)
+  claim self == if result { next } else { old self }
 
   var moved = copy self
   moved.jacks[Int(corner)] += if target > @jacks[Int(corner)] { 1 } else { -1 }

@@ -1,6 +1,8 @@
 // Plans automatic leveling, and says which jacks need blocks. It moves nothing.
 must not panic
 
+part proofs/leveling
+
 import ./chassis { Chassis, Extension, jack_clearance, stroke_mm }
 import ./corners { Corner, kg, mm, per_corner }
 import ./ground { Blocks, Patch, block_height }
@@ -12,6 +14,9 @@ const firm_load = 500 * kg
 // The extensions that make the floor flat, or none if a jack is too short.
 pub fn plan(chassis: Chassis) -> [Extension; 4]? {
   claim if has_reserve(chassis) { result is not none }
+  claim if result is some(targets) { chassis.with_jacks(targets).is_level() } by {
+    if result is some(targets) { plan_is_level(chassis, targets) }
+  }
 
   height = floor_height(chassis)
   [

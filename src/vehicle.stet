@@ -153,6 +153,8 @@ fn Vehicle.check_at_rest(self) fails Refusal {
   if @lift.is_running() { fail Refusal.lift_running }
 }
 
+spec fn Vehicle.is_at_rest(self) -> Bool { not @is_driving and not @lift.is_running() }
+
 // ## Blocks
 
 // Blocks are slid in and out by hand, so they never lift the vehicle or drop it.
@@ -164,8 +166,7 @@ pub fn Vehicle.set_blocks(edit self, corner: Corner, support: Support, blocks: B
 
   // Blocks come out only if they bear nothing, and go in only if there's 50 mm of air for each.
   claim succeeds
-    == (not old @is_driving
-      and not (old @lift).is_running()
+    == ((old self).is_at_rest()
       and (extra >= 0 or before.stance().load(corner, support) == 0)
       and extra * 50_000_000 <= before.gap(corner, support)
       and ((old @lift).is_stowed()
@@ -210,6 +211,8 @@ pub fn Vehicle.retract(edit self) fails Refusal {
 }
 
 pub fn Vehicle.level(edit self) fails Refusal {
+  // The reserve is all that it takes, wherever the jacks are and whether or not the lift is out.
+  claim if (old self).is_at_rest() and leveling.has_reserve(old @chassis) { succeeds }
   claim if succeeds { @chassis.is_level() }
   claim if fails { self == old self }
 
@@ -217,6 +220,8 @@ pub fn Vehicle.level(edit self) fails Refusal {
   targets = leveling.plan(@chassis) else fail @site_refusal()
   var trial = copy self
   trial.move_toward(targets)
+  prove @chassis.with_jacks(targets).is_level()
+  prove @chassis.can_rest_at(targets)
 
   // With the lift out, the jacks may stop short so as to keep a floor that is already level.
   if not trial.chassis.is_level() { fail trial.obstacle(targets) }
@@ -251,7 +256,12 @@ fn Vehicle.move_jacks(edit self, targets: [Extension; 4]) fails Refusal {
 fn Vehicle.move_toward(edit self, targets: [Extension; 4]) {
   require not @lift.is_running() and not @is_driving
 
+  claim terminates
+  claim @chassis == (old @chassis).with_jacks(@chassis.jacks)
+  claim if (old @chassis).can_rest_at(targets) { @chassis.jacks == targets or @holds_lift_level() }
+
   loop {
+    decreases chassis.travel(@chassis.jacks, targets)
     invariant spares_frame(old @chassis, @chassis) and not @tips_lift(old @chassis, @chassis)
 
     @chassis = @next_step(targets) else return
@@ -265,10 +275,21 @@ fn Vehicle.next_step(self, targets: [Extension; 4]) -> Chassis? {
       and not @tips_lift(@chassis, next)
       and next.site == @chassis.site
       and next.books == @chassis.books
+      and chassis.travel(next.jacks, targets) < chassis.travel(@chassis.jacks, targets)
   }
 
+  // The jacks never jam on the way to a place where the frame is within its limit.
+  claim if result is none and @chassis.can_rest_at(targets) {
+    @chassis.jacks == targets or @holds_lift_level()
+  }
+
+  proof chassis.some_jack_can_move(@chassis, targets)
   jacks = @chassis.jacks
-  for corner in Corner.all.sorted_by(each => -(targets[Int(each)] - jacks[Int(each)]).abs()) {
+  order = Corner.all.sorted_by(each => -(targets[Int(each)] - jacks[Int(each)]).abs())
+  for at, corner in order {
+    invariant @holds_lift_level()
+      or every tried in order[..at] { not @chassis.can_nudge(tried, targets[Int(tried)]) }
+
     target = targets[Int(corner)]
     var next = copy @chassis
     if jacks[Int(corner)] != target
@@ -284,6 +305,9 @@ fn Vehicle.next_step(self, targets: [Extension; 4]) -> Chassis? {
 fn Vehicle.tips_lift(self, before: Chassis, after: Chassis) -> Bool {
   not @lift.is_stowed() and before.is_level() and not after.is_level()
 }
+
+// Only then may the jacks stop short for the lift's sake.
+spec fn Vehicle.holds_lift_level(self) -> Bool { not @lift.is_stowed() and @chassis.is_level() }
 
 // Why the jacks have stopped short of their targets.
 fn Vehicle.obstacle(self, targets: [Extension; 4]) -> Refusal {

@@ -40,3 +40,56 @@ pub proof fn idle_blocks_move_nothing(
     )
   }
 }
+
+// How many millimetres the jacks go in the direction that adds to the twist.
+spec fn winding(from: [Extension; 4], to: [Extension; 4]) -> Int {
+  max(to[0] - from[0], 0)
+    + max(to[3] - from[3], 0)
+    + max(from[1] - to[1], 0)
+    + max(from[2] - to[2], 0)
+}
+
+proof fn twist_follows_jacks(before: Chassis, after: Chassis) {
+  require before.site == after.site and before.books == after.books
+
+  claim -winding(after.jacks, before.jacks) * mm
+    <= after.stance().twist - before.stance().twist
+    <= winding(before.jacks, after.jacks) * mm
+
+  weights = before.books.corner_weights()
+  prove before.stance() == statics.solve(before.footings(), weights)
+  prove after.stance() == statics.solve(after.footings(), weights)
+  prove statics.winding(before.footings(), after.footings())
+    == winding(before.jacks, after.jacks) * mm
+  prove statics.winding(after.footings(), before.footings())
+    == winding(after.jacks, before.jacks) * mm
+  statics.twist_follows_jacks(before.footings(), after.footings(), weights)
+  statics.twist_follows_jacks(after.footings(), before.footings(), weights)
+}
+
+// The jacks can't jam on their way to a place where the frame is within its limit. If one of them
+// would ease the twist, it can move. If none would, the twist never passes what it will be there.
+pub proof fn some_jack_can_move(now: Chassis, targets: [Extension; 4]) {
+  claim if now.jacks != targets and now.can_rest_at(targets) {
+    any corner: Corner { now.can_nudge(corner, targets[Int(corner)]) }
+  }
+
+  step_is_between(now, targets, :front_left)
+  step_is_between(now, targets, :front_right)
+  step_is_between(now, targets, :rear_left)
+  step_is_between(now, targets, :rear_right)
+}
+
+proof fn step_is_between(now: Chassis, targets: [Extension; 4], corner: Corner) {
+  spec next = now.nudged(corner, targets[Int(corner)])
+  spec end = now.with_jacks(targets)
+  claim -winding(next.jacks, now.jacks) * mm
+    <= next.stance().twist - now.stance().twist
+    <= winding(now.jacks, next.jacks) * mm
+  claim -winding(targets, next.jacks) * mm
+    <= end.stance().twist - next.stance().twist
+    <= winding(next.jacks, targets) * mm
+
+  twist_follows_jacks(now, next)
+  twist_follows_jacks(next, end)
+}

@@ -97,3 +97,57 @@ pub proof fn idle_supports_move_nothing(
   sags(after[2], weights[2] - warp, weights[2] - moved)
   sags(after[3], weights[3] + warp, weights[3] + moved)
 }
+
+// A jack lifts its corner by no more than it's extended.
+proof fn lifts(before: Footing, after: Footing, load: Load) {
+  require before.wheel == after.wheel
+
+  spec rise = after.height_under(load) - before.height_under(load)
+  claim min(after.jack - before.jack, 0) <= rise <= max(after.jack - before.jack, 0)
+}
+
+// How far the jacks go in the direction that adds to the twist.
+pub spec fn winding(before: [Footing; 4], after: [Footing; 4]) -> Int {
+  max(after[0].jack - before[0].jack, 0)
+    + max(after[3].jack - before[3].jack, 0)
+    + max(before[1].jack - after[1].jack, 0)
+    + max(before[2].jack - after[2].jack, 0)
+}
+
+// The twist grows by no more than that, rounded up to a gram of warp.
+pub proof fn twist_follows_jacks(
+  before: [Footing; 4],
+  after: [Footing; 4],
+  weights: [CornerWeight; 4],
+) {
+  require every i in 0..4 { before[i].wheel == after[i].wheel }
+
+  claim solve(after, weights).twist - solve(before, weights).twist
+    <= winding(before, after).ceil_div(25) * 25
+
+  warp = find_warp(before, weights)
+  lifts(before[0], after[0], weights[0] + warp)
+  lifts(before[1], after[1], weights[1] - warp)
+  lifts(before[2], after[2], weights[2] - warp)
+  lifts(before[3], after[3], weights[3] + warp)
+  warp_is_near(after, weights, warp)
+}
+
+// If every corner would hold its own weight within a millimetre or so of one height, the floor is
+// level.
+pub proof fn flat_is_level(footings: [Footing; 4], weights: [CornerWeight; 4], height: Int) {
+  require every i in 0..4 {
+    0 <= footings[i].height_under(weights[i]) - height <= mm + 100
+  }
+
+  claim solve(footings, weights).is_level()
+
+  warp = find_warp(footings, weights)
+  warp_is_near(footings, weights, 0)
+  prove warp.abs() <= 81 * kg
+  rests_on_every_corner(footings, weights)
+  sags(footings[0], weights[0], weights[0] + warp)
+  sags(footings[1], weights[1], weights[1] - warp)
+  sags(footings[2], weights[2], weights[2] - warp)
+  sags(footings[3], weights[3], weights[3] + warp)
+}

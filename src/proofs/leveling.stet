@@ -1,0 +1,34 @@
+// Why the planned extensions make the floor level.
+part of leveling
+
+proof fn plan_is_level(chassis: Chassis, targets: [Extension; 4]) {
+  spec height = floor_height(chassis)
+
+  require every corner: Corner {
+    extension_for(chassis, corner, height) == targets[Int(corner)]
+  }
+
+  claim chassis.with_jacks(targets).is_level()
+
+  holds_at_floor_height(chassis, :front_left, targets[0])
+  holds_at_floor_height(chassis, :front_right, targets[1])
+  holds_at_floor_height(chassis, :rear_left, targets[2])
+  holds_at_floor_height(chassis, :rear_right, targets[3])
+  statics.flat_is_level(
+    chassis.with_jacks(targets).footings(),
+    chassis.books.corner_weights(),
+    height,
+  )
+}
+
+proof fn holds_at_floor_height(chassis: Chassis, corner: Corner, extension: Extension) {
+  spec height = floor_height(chassis)
+
+  require extension_for(chassis, corner, height) == extension
+
+  claim 0
+    <= chassis.footing_at(corner, extension).height_under(chassis.weight(corner)) - height
+    <= mm + 100
+
+  prove lowest_at(chassis, corner) <= height by { cases corner }
+}
