@@ -105,9 +105,10 @@ These hold for the simulated vehicle, whatever commands it's given.
 - The heights, twist and loads are the ones that the springs and the bays above give, to within a micrometre, on any ground.
 - Blocks come out only when they bear nothing, and go in only where they fit. If the frame is within its limit, that moves no corner by as much as 0.01 mm.
 - A jack is named in `block` exactly when it lacks its reserve, with the fewest blocks that give it one. The refusal is `repark` only if some jack would lack it on any stack, and otherwise `needs_blocks`.
-- If `JACK`, `RETRACT` or `LEVEL` succeeds, the jack is at its target, the jacks are at zero, or the floor is level. A command that the vehicle refuses changes nothing.
+- On a parked vehicle with the lift stowed, `JACK` and `RETRACT` are never refused if the frame would end within its limit.
+- If `JACK`, `RETRACT` or `LEVEL` succeeds, the jack is at its target and no other has moved, the jacks are at zero, or the floor is level. A command that the vehicle refuses changes nothing.
 - The simulation doesn't overflow or panic.
 
 ## What's only tested
-- That safe jack moves aren't refused, that `LEVEL` makes the floor flat to 2 mm, and how large the reserve is.
+- That `LEVEL` makes the floor flat to 2 mm, and how large the reserve is.
 - How fast the ground sinks, the parsing of requests, the text of replies, and callers acting at the same time.

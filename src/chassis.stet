@@ -130,11 +130,15 @@ spec fn Chassis.lowest_jack_surface(self, corner: Corner) -> Int {
 // The same chassis with its jacks somewhere else.
 pub spec fn Chassis.with_jacks(self, jacks: [Extension; 4]) -> Chassis { Chassis { ..self, jacks } }
 
+pub spec fn Chassis.with_jack(self, corner: Corner, extension: Extension) -> Chassis {
+  var jacks = @jacks
+  jacks[Int(corner)] = extension
+  @with_jacks(jacks)
+}
+
 // The same chassis with one jack a millimetre nearer to `target`.
 pub spec fn Chassis.nudged(self, corner: Corner, target: Extension) -> Chassis {
-  var jacks = @jacks
-  jacks[Int(corner)] += (target - jacks[Int(corner)]).sign()
-  @with_jacks(jacks)
+  @with_jack(corner, @jacks[Int(corner)] + (target - @jacks[Int(corner)]).sign())
 }
 
 // Whether the frame would be within its limit with the jacks there.

@@ -194,9 +194,15 @@ pub fn Vehicle.set_blocks(edit self, corner: Corner, support: Support, blocks: B
 
 // ## Jacks
 
+// With the lift stowed, a move that ends within the frame's limit is never refused.
+spec fn Vehicle.is_free_to_reach(self, jacks: [Extension; 4]) -> Bool {
+  not @is_driving and @lift.is_stowed() and @chassis.can_rest_at(jacks)
+}
+
 pub fn Vehicle.move_jack(edit self, corner: Corner, target: Extension) fails Refusal {
-  claim if succeeds { @chassis.jacks[Int(corner)] == target }
-  claim if fails { self == old self }
+  spec wanted = (old @chassis).with_jack(corner, target)
+  claim if (old self).is_free_to_reach(wanted.jacks) { succeeds }
+  claim if succeeds { @chassis == wanted } else { self == old self }
 
   var targets = copy @chassis.jacks
   targets[Int(corner)] = target
@@ -204,8 +210,8 @@ pub fn Vehicle.move_jack(edit self, corner: Corner, target: Extension) fails Ref
 }
 
 pub fn Vehicle.retract(edit self) fails Refusal {
-  claim if succeeds { @chassis.jacks == [0; 4] }
-  claim if fails { self == old self }
+  claim if (old self).is_free_to_reach([0; 4]) { succeeds }
+  claim if succeeds { @chassis == (old @chassis).with_jacks([0; 4]) } else { self == old self }
 
   @move_jacks([0; 4])
 }
@@ -295,6 +301,7 @@ fn Vehicle.next_step(self, targets: [Extension; 4]) -> Chassis? {
     if jacks[Int(corner)] != target
         and next.nudge(corner, target)
         and not @tips_lift(@chassis, next) {
+      proof chassis.nudge_gets_nearer(@chassis, corner, targets)
       return next
     }
   }

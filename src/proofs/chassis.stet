@@ -93,3 +93,12 @@ proof fn step_is_between(now: Chassis, targets: [Extension; 4], corner: Corner) 
   twist_follows_jacks(now, next)
   twist_follows_jacks(next, end)
 }
+
+pub proof fn nudge_gets_nearer(now: Chassis, corner: Corner, targets: [Extension; 4]) {
+  require now.jacks[Int(corner)] != targets[Int(corner)]
+
+  claim travel(now.nudged(corner, targets[Int(corner)]).jacks, targets)
+      < travel(now.jacks, targets) by {
+    cases corner
+  }
+}
