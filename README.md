@@ -101,6 +101,7 @@ These hold for the simulated vehicle, whatever commands it's given.
 - While the lift is out, no jack command takes a level floor out of level.
 - The lift is lowered only where the jacks have a reserve of stroke. While it's out they keep that reserve, however the ground settles, unless a caller changes the ground or the books.
 - With that reserve, `LEVEL` always succeeds on a parked vehicle whose lift isn't running, wherever the jacks start from.
+- So the lift comes back. With that reserve, none of `LIFT halt`, `LEVEL`, `LIFT stow` and `WAIT 20` is refused, and they stow the lift unless the ground sinks further meanwhile, which it can't do for ever. That 40 such tries are enough is only tested.
 - The wheels and jacks carry exactly the weight of the vehicle and its books, and none pulls on the ground.
 - The heights, twist and loads are the ones that the springs and the bays above give, to within a micrometre, on any ground.
 - Blocks come out only when they bear nothing, and go in only where they fit. If the frame is within its limit, that moves no corner by as much as 0.01 mm.

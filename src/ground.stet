@@ -62,6 +62,13 @@ pub type Site { wheels: [Patch; 4] = [Patch {}; 4], jacks: [Patch; 4] = [Patch {
 
 pub fn Site.new() -> Site { Site {} }
 
+// How far all the ground has sunk, added up. It can't grow for ever, since each patch has a limit.
+pub spec fn Site.sunk(self) -> Int {
+  claim result <= 8 * 700 * mm
+
+  Corner.all.sum(corner => @wheels[Int(corner)].sunk + @jacks[Int(corner)].sunk)
+}
+
 pub fn Site.patch(self, corner: Corner, support: Support) -> edit Patch {
   match support {
     :wheel => @wheels[Int(corner)]

@@ -1,6 +1,8 @@
 // The bookmobile as callers see it, and the interlocks between its parts.
 must not panic
 
+part proofs/vehicle
+
 import ./books { Bay, BayKg }
 import ./chassis { Chassis, Extension, spares_frame }
 import ./corners { Corner }
@@ -38,9 +40,9 @@ pub type Vehicle {
     }
   }
 
-  // While the lift is out, only new ground or a new load can take away the jacks' reserve.
+  // The lift goes out only with a reserve, and only new ground or a new load can take that away.
   claim every method except [load_books, set_ground] {
-    if not @lift.is_stowed() and leveling.has_reserve(old @chassis) {
+    if not @lift.is_stowed() and ((old @lift).is_stowed() or leveling.has_reserve(old @chassis)) {
       leveling.has_reserve(@chassis)
     }
   }
@@ -74,8 +76,23 @@ pub fn Vehicle.set_ground(edit self, corner: Corner, support: Support, patch: Pa
 }
 
 pub fn Vehicle.wait(edit self, seconds: Seconds) {
+  // A lift that has stopped never starts by itself.
+  claim (old @lift).is_running() or @lift == old @lift
+
+  // Nothing but sinking ground can hold up a lift that is on its way back.
+  claim if (old @lift).motor is :stowing and seconds >= old @lift.travel {
+    @lift.is_stowed() or @chassis.site.sunk() > (old @chassis).site.sunk()
+  }
+
   if @is_driving { return }  // Nothing stands on the next stop's ground yet.
-  for _ in 0..seconds {
+  for second in 0..seconds {
+    invariant @chassis.site.sunk() >= (old @chassis).site.sunk()
+    invariant if (old @lift).motor is :stowing
+        and @chassis.site.sunk() == (old @chassis).site.sunk() {
+      @lift.is_stowed() or (@lift.motor is :stowing and @lift.travel == old @lift.travel - second)
+    }
+
+    invariant (old @lift).is_running() or @lift == old @lift
     invariant (old @chassis).is_level() or @lift == old @lift
 
     invariant if leveling.has_reserve(old @chassis) { leveling.has_reserve(@chassis) }
