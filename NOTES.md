@@ -4,6 +4,7 @@
 - **What if the ground has already twisted the frame past its limit?** Locking the jacks would leave no way out, so a jack may then move as long as the twist gets no worse.
 - **What if the floor sinks out of level while the lift is out?** The spec says that the lift runs only on a level floor, so it halts, and can't even be stowed. The jacks may then move to level the floor again. There is no hand crank.
 - **What counts as stranding the lift?** We take it to mean leaving it out on a floor that isn't level. So no jack may tip a level floor while the lift is out, and the lift isn't lowered where sinking could use up a jack's stroke.
+- **May `RESET` be used with the lift out or the jacks down?** We say yes, since a test has to be able to start again from any state. It replaces the vehicle and doesn't move it, so rules 1, 2 and 4 don't apply across it.
 - **The spec gives no numbers.** The vehicle's size, weight and stiffness, the twist limit and what counts as level are our choices, and README.md lists them.
 - **Do callers share a vehicle?** We say yes, so that a test can change the ground on one connection while the tablet works on another. Tests that run side by side need a server each.
 

@@ -94,7 +94,7 @@ The bays are 0.2 m in from each side. While the frame isn't twisted, the corners
 Angles are taken to be small, so the vehicle never slides or topples, and tilt doesn't shift its weight downhill.
 
 ## What's proved
-These hold for the simulated vehicle, whatever commands it's given.
+These hold for the simulated vehicle, whatever commands it's given, with one exception. `RESET` moves nothing: at any time, it swaps the vehicle for a new one, which is proved to be empty and parked on flat, hard ground, with its jacks at zero and its lift stowed. So across a `RESET`, a caller can see the lift and the jacks jump home.
 - Jacks move a millimetre at a time, and no step twists the frame past its limit. If the ground has already done that, no step makes it worse.
 - The lift runs only while the floor is level, and it can always be told to stow on a level floor.
 - The vehicle can drive exactly when every jack is at zero and the lift is stowed, and they stay that way until it parks.
@@ -107,8 +107,8 @@ These hold for the simulated vehicle, whatever commands it's given.
 - Blocks come out only when they bear nothing, and go in only where they fit. If the frame is within its limit, that moves no corner by as much as 0.01 mm.
 - A jack is named in `block` exactly when it lacks its reserve, with the fewest blocks that give it one. The refusal is `repark` only if some jack would lack it on any stack, and otherwise `needs_blocks`.
 - On a parked vehicle with the lift stowed, `JACK` and `RETRACT` are never refused if the frame would end within its limit.
-- If `JACK`, `RETRACT` or `LEVEL` succeeds, the jack is at its target and no other has moved, the jacks are at zero, or the floor is level. A command that the vehicle refuses changes nothing.
-- The simulation doesn't overflow or panic.
+- If `JACK`, `RETRACT` or `LEVEL` succeeds, the jack is at its target and no other has moved, the jacks are at zero, or the floor is level. A command that isn't answered with `OK` changes nothing.
+- Parsing a line, carrying it out and writing the reply never overflow or panic, and every command ends.
 
 ## What's only tested
 - That `LEVEL` makes the floor flat to 2 mm, and how large the reserve is.

@@ -1,10 +1,25 @@
 // Carries out a request on the vehicle. Nothing here waits.
+must not panic
+
 import ./protocol { Request }
 import ./replies
-import ./vehicle { Refusal, Vehicle }
+import ./vehicle { Refusal, Vehicle, keeps_interlocks, keeps_reserve }
 
 // Returns the reply, which for most requests is the status that they leave.
 pub fn run(edit vehicle: Vehicle, request: Request) -> Text {
+  // RESET swaps in a new vehicle, and moves no part of the old one. Nothing else is let off.
+  claim if request is :reset {
+    vehicle == Vehicle.new()
+  } else {
+    keeps_interlocks(old vehicle, vehicle)
+  }
+
+  claim request is :ground(_, _, _) | :books(_, _) or keeps_reserve(old vehicle, vehicle)
+
+  // A request that isn't answered with OK changes nothing.
+  claim result.starts_with("OK ") or vehicle == old vehicle
+  claim terminates
+
   carry_out(edit vehicle, request) catch refusal { replies.refusal(vehicle, refusal) }
 }
 

@@ -10,6 +10,10 @@ import server/listener
 import ./talk { Bookmobile }
 import ./vehicle { Vehicle }
 
+// The shared vehicle is reached in one place, which only calls commands.run. So that function's
+// claims cover the whole server.
+claim never uses Bookmobile except [talk.answer]
+
 data Options is cli.Cli {
   listen: net.Address,  // where clients connect
 }

@@ -1,4 +1,6 @@
 // Turns a line into a request. Every number's range is checked here.
+must not panic
+
 import ./books { Bay, BayKg }
 import ./chassis { Extension }
 import ./corners { Corner }

@@ -86,6 +86,8 @@ fn yes_or_no(is_true: Bool) -> Text {
 
 // Writes `amount / unit` to the nearest tenth.
 fn to_tenths(amount: Int, unit: Int) -> Text {
+  require -100_000 * mm <= amount <= 100_000 * mm and 0 < unit <= mm
+
   tenths = (amount.abs() * 10 + unit / 2) / unit
   sign = if amount < 0 and tenths > 0 { "-" } else { "" }
   "{sign}{tenths / 10}.{tenths % 10}"

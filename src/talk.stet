@@ -32,9 +32,12 @@ pub fn handle_connection(edit connection: listener.Connection) {
       continue
     }
 
-    reply = shared_state.change(Bookmobile, (vehicle, _) => commands.run(edit vehicle, request))
-    connection.send("{reply}\n")
+    connection.send("{answer(request)}\n")
   }
+}
+
+pub fn answer(request: protocol.Request) -> Text {
+  shared_state.change(Bookmobile, (vehicle, _) => commands.run(edit vehicle, request))
 }
 
 // The listener calls this whenever a connection ends, unless handle_connection returned normally.

@@ -22,30 +22,35 @@ pub type Vehicle {
 
   // The lift runs only while the floor is level.
   claim if @lift.is_running() { @chassis.is_level() }
-  claim every method {
-    @lift.travel == old @lift.travel or (old @chassis).is_level()
-  }
 
-  // No command that moves a jack leaves the frame twisted past its limit.
-  claim every method {
-    @chassis.jacks == old @chassis.jacks or spares_frame(old @chassis, @chassis)
-  }
+  claim every method { keeps_interlocks(old self, self) }
 
-  // While the lift is out, no jack tips a level floor.
-  claim every method {
-    if @chassis.jacks != old @chassis.jacks
-        and not @lift.is_stowed()
-        and (old @chassis).is_level() {
-      @chassis.is_level()
-    }
-  }
+  // Only new ground or a new load can take away the jacks' reserve.
+  claim every method except [load_books, set_ground] { keeps_reserve(old self, self) }
 
-  // The lift goes out only with a reserve, and only new ground or a new load can take that away.
-  claim every method except [load_books, set_ground] {
-    if not @lift.is_stowed() and ((old @lift).is_stowed() or leveling.has_reserve(old @chassis)) {
-      leveling.has_reserve(@chassis)
-    }
-  }
+// The rules about a change. commands.stet claims them too, since code outside this module could
+// replace the whole vehicle without calling a method.
+pub spec fn keeps_interlocks(before: Vehicle, after: Vehicle) -> Bool {
+  has_moved_a_jack = after.chassis.jacks != before.chassis.jacks
+  was_level = before.chassis.is_level()
+
+  // The lift moves only from a level floor.
+  (after.lift.travel == before.lift.travel or was_level)
+    // No jack leaves the frame twisted past its limit.
+    and (not has_moved_a_jack or spares_frame(before.chassis, after.chassis))
+    // While the lift is out, no jack tips a level floor.
+    and (not has_moved_a_jack
+      or after.lift.is_stowed()
+      or not was_level
+      or after.chassis.is_level())
+}
+
+// The lift goes out only with a reserve, which is kept for as long as it's out.
+pub spec fn keeps_reserve(before: Vehicle, after: Vehicle) -> Bool {
+  after.lift.is_stowed()
+    or leveling.has_reserve(after.chassis)
+    or (not before.lift.is_stowed() and not leveling.has_reserve(before.chassis))
+}
 
 pub type Seconds = Int where 0 <= it <= 86_400
 
@@ -61,7 +66,19 @@ pub type Refusal =
   | no_room
   | under_load
 
-pub fn Vehicle.new() -> Vehicle { Vehicle {} }
+pub fn Vehicle.new() -> Vehicle {
+  // It's empty and parked on flat, hard ground, with its jacks at zero and its lift stowed.
+  claim result.chassis.books.bays == [0; 6] and not result.is_driving
+  claim every corner: Corner {
+    every support: Support {
+      result.chassis.site.patch(corner, support) == Patch.new(0, 0)
+    }
+  }
+
+  claim result.chassis.jacks == [0; 4] and result.lift.travel == 0 and result.lift.motor is :off
+
+  Vehicle {}
+}
 
 // ## What happens to the vehicle
 
