@@ -108,6 +108,7 @@ These hold for the simulated vehicle, whatever commands it's given, with one exc
 - A jack is named in `block` exactly when it lacks its reserve, with the fewest blocks that give it one. The refusal is `repark` only if some jack would lack it on any stack, and otherwise `needs_blocks`.
 - On a parked vehicle with the lift stowed, `JACK` and `RETRACT` are never refused if the frame would end within its limit.
 - If `JACK`, `RETRACT` or `LEVEL` succeeds, the jack is at its target and no other has moved, the jacks are at zero, or the floor is level. A command that isn't answered with `OK` changes nothing.
+- Apart from `RESET`, only `JACK`, `LEVEL` and `RETRACT` move a jack, only `LIFT` starts the lift, and only `DRIVE` and `PARK` start and end a drive. `LIFT halt` always stops the lift.
 - Parsing a line, carrying it out and writing the reply never overflow or panic, and every command ends.
 
 ## What's only tested

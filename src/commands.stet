@@ -16,6 +16,15 @@ pub fn run(edit vehicle: Vehicle, request: Request) -> Text {
 
   claim request is :ground(_, _, _) | :books(_, _) or keeps_reserve(old vehicle, vehicle)
 
+  // Nothing moves that wasn't asked to.
+  claim vehicle.chassis.jacks == old vehicle.chassis.jacks
+    or request is :jack(_, _) | :level | :retract | :reset
+  claim vehicle.lift.travel == old vehicle.lift.travel or request is :wait(_) | :reset
+  claim vehicle.is_driving == old vehicle.is_driving or request is :drive | :park | :reset
+  claim if vehicle.lift.is_running() and vehicle.lift.motor != old vehicle.lift.motor {
+    request is :lower_lift | :stow_lift
+  }
+
   // A request that isn't answered with OK changes nothing.
   claim result.starts_with("OK ") or vehicle == old vehicle
   claim terminates

@@ -86,6 +86,14 @@ test "a retracted jack can ground on a rock" {
   expect fields(send(edit vehicle, "SUPPORTS jack"), "contact") == "contact=yes,no,no,no"
 }
 
+test "new ground has no blocks on it and hasn't sunk" {
+  var vehicle =
+    vehicle_after(["GROUND FL jack 0 30", "BLOCKS FL jack 1", "JACK FL 300", "WAIT 600"])
+  expect fields(send(edit vehicle, "SUPPORTS jack"), "sunk") != "sunk=0.0,0.0,0.0,0.0"
+  _ = send(edit vehicle, "GROUND FL jack 0 30")
+  expect vehicle == vehicle_after(["GROUND FL jack 0 30", "JACK FL 300"])
+}
+
 // ## Jacks
 
 test "a jack takes load from its wheel once it reaches the ground" {
@@ -214,10 +222,14 @@ test "a block fits a gap of exactly its own height" {
   expect send(edit vehicle, "BLOCKS FL jack 1").starts_with("OK ")
 }
 
-test "a block spreads the load, so the ground sinks a quarter as far" {
-  var vehicle = vehicle_after(ground_at("FL FR", 0, 20) + ["BLOCKS FL jack 1", "BLOCKS FR jack 1"])
-  for target in 240..=400 by 20 {
-    for corner in ["FL", "FR"] { _ = send(edit vehicle, "JACK {corner} {target}") }
+test "a block, or a stack of them, spreads the load, so the ground sinks a quarter as far" {
+  count = each(1..=4)
+  blocks: List<Text> = ["BLOCKS FL jack {count}", "BLOCKS FR jack {count}"]
+  var vehicle = vehicle_after(ground_at("FL FR", 0, 20) + blocks)
+  for target in 290..=450 by 20 {
+    for corner in ["FL", "FR"] {
+      _ = send(edit vehicle, "JACK {corner} {target - 50 * count}")
+    }
   }
 
   _ = send(edit vehicle, "WAIT 86400")
@@ -242,6 +254,12 @@ test "LEVEL flattens the floor on a slope, with every jack bearing" {
     == "level=yes pitch=0.0 block=none"
   expect vehicle.chassis.stance().roll().abs() <= 500
   expect fields(send(edit vehicle, "SUPPORTS jack"), "contact") == "contact=yes,yes,yes,yes"
+}
+
+// That jack holds its corner at 47 mm or so, and the others come up to meet it.
+test "LEVEL goes no higher than a retracted jack on a rock forces it to" {
+  var vehicle = vehicle_after(["GROUND FL jack 400 0"])
+  expect fields(send(edit vehicle, "LEVEL"), "level jacks") == "level=yes jacks=0,400,401,401"
 }
 
 test "LEVEL takes out a twist that the ground had put past the limit" {
@@ -366,8 +384,20 @@ test "the lift halts at once if books or new ground tip the floor" {
   expect fields(send(edit vehicle, line), "level lift travel") == "level=no lift=halted travel=3"
 }
 
+test "the lift carries on through whatever leaves the floor level" {
+  var vehicle = vehicle_after(["LIFT lower", "WAIT 3"])
+  line = each("BOOKS RR 100", "GROUND FR wheel -5 0", "PARK", "STATUS", "LIFT lower")
+  expect fields(send(edit vehicle, line), "level lift travel") == "level=yes lift=lowering travel=3"
+}
+
+test "the lift can be halted on its way back, and isn't stowed until the last second" {
+  var vehicle = vehicle_after(["LIFT lower", "WAIT 20", "LIFT stow", "WAIT 19", "LIFT halt"])
+  expect fields(send(edit vehicle, "WAIT 60"), "lift travel") == "lift=halted travel=1"
+  expect send(edit vehicle, "DRIVE") == "ERR lift_out"
+}
+
 test "jacks and blocks are locked while the lift runs" {
-  var vehicle = vehicle_after(["LIFT lower"])
+  var vehicle = vehicle_after(["LIFT lower", "GROUND FR jack {each(0, -500)} 0"])
   line = each("JACK FL 1", "LEVEL", "RETRACT", "BLOCKS FL jack 1")
   expect send(edit vehicle, line) == "ERR lift_running"
 }
@@ -378,6 +408,25 @@ test "while the lift is out, the jacks may trim the floor but not tip it" {
   expect send(edit vehicle, "RETRACT") == "ERR lift_out"
   expect vehicle == before
   expect send(edit vehicle, "JACK FL {before.chassis.jacks[0] + 5}").starts_with("OK level=yes ")
+}
+
+test "while the lift is out, LEVEL flattens a floor that is only just level" {
+  var vehicle = vehicle_after(ground_at("FR RR", -19, 0) + ["LIFT lower", "WAIT 20"])
+  expect fields(send(edit vehicle, "STATUS"), "level roll") == "level=yes roll=9.5"
+  expect fields(send(edit vehicle, "LEVEL"), "pitch roll") == "pitch=-0.1 roll=0.0"
+}
+
+test "if the ground under a lowered lift turns to mud, LEVEL doesn't wait for blocks" {
+  var vehicle = vehicle_after(["LIFT lower", "WAIT 20"] + ground_at("RL", -60, 90))
+  expect send(edit vehicle, "LIFT stow") == "ERR not_level"
+  expect fields(send(edit vehicle, "LEVEL"), "level block") == "level=yes block=RL:1"
+  expect fields(send(edit vehicle, "LIFT stow"), "lift") == "lift=stowing"
+}
+
+test "while the lift is out, a jack that only the frame holds back is refused for twist" {
+  var vehicle = vehicle_up_on_its_jacks()
+  for line in ["LIFT lower", "WAIT 20"] { expect send(edit vehicle, line).starts_with("OK ") }
+  expect send(edit vehicle, "JACK RR 0") == "ERR twist reach=500,500,500,467 low=FL,RR"
 }
 
 test "while the lift is out, a block that a jack may need stays where it is" {
@@ -462,8 +511,13 @@ test "a lift that has only just started, or is nearly back, forbids driving" {
   expect fields(send(edit vehicle, "DRIVE"), "driving") == "driving=yes"
 }
 
+test "with the lift out and the jacks down, DRIVE names the lift, which has to come in first" {
+  var vehicle = vehicle_after(["LEVEL", "LIFT lower", "WAIT 20"])
+  expect send(edit vehicle, "DRIVE") == "ERR lift_out"
+}
+
 test "nothing comes down on the road" {
-  var vehicle = vehicle_after(["DRIVE"])
+  var vehicle = vehicle_after(["DRIVE", "GROUND FR jack {each(0, -500)} 0"])
   line = each("JACK FL 1", "LEVEL", "LIFT lower", "BLOCKS FL jack 1")
   expect send(edit vehicle, line) == "ERR driving"
 }

@@ -83,17 +83,24 @@ pub fn Vehicle.new() -> Vehicle {
 // ## What happens to the vehicle
 
 pub fn Vehicle.load_books(edit self, bay: Bay, weight: BayKg) {
+  claim @chassis.books.bays[Int(bay)] == weight
+  claim if @chassis.is_level() { @lift == old @lift }
+
   @chassis.load_books(bay, weight)
   if not @chassis.is_level() { @lift.halt() }
 }
 
 pub fn Vehicle.set_ground(edit self, corner: Corner, support: Support, patch: Patch) {
+  claim @chassis.site.patch(corner, support) == patch
+  claim if @chassis.is_level() { @lift == old @lift }
+
   @chassis.set_ground(corner, support, patch)
   if not @chassis.is_level() { @lift.halt() }
 }
 
 pub fn Vehicle.wait(edit self, seconds: Seconds) {
-  // A lift that has stopped never starts by itself.
+  // A lift never starts by itself, or turns back.
+  claim not @lift.is_running() or @lift.motor == old @lift.motor
   claim (old @lift).is_running() or @lift == old @lift
 
   // Nothing but sinking ground can hold up a lift that is on its way back.
@@ -179,7 +186,12 @@ pub fn Vehicle.stow_lift(edit self) fails Refusal {
   @lift.stow()
 }
 
-pub fn Vehicle.halt_lift(edit self) { @lift.halt() }
+pub fn Vehicle.halt_lift(edit self) {
+  // It stops where it is, whichever way it was going.
+  claim not @lift.is_running() and @lift.travel == old @lift.travel
+
+  @lift.halt()
+}
 
 // Jacks and blocks are left alone on the road, and while someone may be riding the lift.
 fn Vehicle.check_at_rest(self) fails Refusal {
@@ -253,6 +265,7 @@ pub fn Vehicle.retract(edit self) fails Refusal {
 pub fn Vehicle.level(edit self) fails Refusal {
   // The reserve is all that it takes, wherever the jacks are and whether or not the lift is out.
   claim if (old self).is_at_rest() and leveling.has_reserve(old @chassis) { succeeds }
+  claim succeeds == ((old self).is_at_rest() and leveling.plan(old @chassis) is not none)
   claim if succeeds { @chassis.is_level() }
   claim if fails { self == old self }
 
