@@ -69,6 +69,12 @@ test "a bump under one wheel loads its diagonal and twists the frame" {
   expect fields(send(edit vehicle, "SUPPORTS wheel"), "load") == "load=2600.0,600.0,900.0,2900.0"
 }
 
+test "a rise at the front right reads as negative roll and twist" {
+  var vehicle = vehicle_after(["GROUND FR wheel 185 0"])
+  expect fields(send(edit vehicle, "STATUS"), "pitch roll twist")
+    == "pitch=20.9 roll=-46.3 twist=-25.0"
+}
+
 test "a saddle isn't level, even with no tilt" {
   var vehicle = vehicle_after(["GROUND FL wheel 100 0", "GROUND RR wheel 100 0"])
   expect fields(send(edit vehicle, "STATUS"), "level pitch roll twist")
@@ -100,6 +106,8 @@ test "a jack takes load from its wheel once it reaches the ground" {
   var vehicle = vehicle_after(["JACK FL 286"])
   expect fields(send(edit vehicle, "SUPPORTS jack"), "contact gap")
     == "contact=no,no,no,no gap=0.0,286.0,274.0,274.0"
+  _ = send(edit vehicle, "JACK FL 287")
+  expect fields(send(edit vehicle, "SUPPORTS jack"), "contact") == "contact=yes,no,no,no"
   expect fields(send(edit vehicle, "JACK FL 300"), "jacks") == "jacks=300,0,0,0"
   expect fields(send(edit vehicle, "SUPPORTS jack"), "contact") == "contact=yes,no,no,no"
 }
@@ -208,10 +216,9 @@ test "a wheel's blocks come out only while the jacks hold it off them" {
 
 test "a loaded jack doesn't hold the blocks under the wheel beside it" {
   var vehicle = vehicle_up_on_its_jacks()
-  for line in ["BLOCKS FL wheel 2", "BLOCKS FL wheel 0"] {
-    expect send(edit vehicle, line).starts_with("OK ")
-  }
-
+  _ = send(edit vehicle, "BLOCKS FL wheel 2")
+  expect fields(send(edit vehicle, "SUPPORTS wheel"), "blocks") == "blocks=2,0,0,0"
+  _ = send(edit vehicle, "BLOCKS FL wheel 0")
   expect vehicle == vehicle_up_on_its_jacks()
 }
 
@@ -520,6 +527,13 @@ test "nothing comes down on the road" {
   var vehicle = vehicle_after(["DRIVE", "GROUND FR jack {each(0, -500)} 0"])
   line = each("JACK FL 1", "LEVEL", "LIFT lower", "BLOCKS FL jack 1")
   expect send(edit vehicle, line) == "ERR driving"
+}
+
+test "on the road, the status shows how the vehicle would stand at the next stop" {
+  var vehicle = vehicle_after(["DRIVE"])
+  expect fields(send(edit vehicle, "STATUS"), "level lift_use") == "level=yes lift_use=driving"
+  expect fields(send(edit vehicle, "GROUND FL wheel 185 0"), "level driving")
+    == "level=no driving=yes"
 }
 
 test "the books come along to the next stop, and the ground and blocks don't" {

@@ -68,6 +68,21 @@ test "a line that is too long closes the connection" {
   })
 }
 
+test "a line may have 256 bytes, and no more" {
+  with_server(() => {
+    expect send("rig", "STATUS".pad_end(256)).starts_with("OK ")
+    expect send("rig", "STATUS".pad_end(257)) == "ERR too_long"
+  })
+}
+
+test "a connection is closed after 60 idle seconds" {
+  with_server(() => {
+    expect send("rig", "STATUS").starts_with("OK ")
+    expect not write_bytes("rig", "", 59s).is_closed()
+    expect write_bytes("rig", "", 2s).is_closed()
+  })
+}
+
 test "a shutdown doesn't wait for an idle client" {
   with_server(() => {
     expect send("rig", "BOOKS FL 100").starts_with("OK ")

@@ -23,6 +23,7 @@ test "a known command with the wrong words gets its usage" {
   expect parse(line) fails :bad_arguments("JACK FL|FR|RL|RR 0..550")
 }
 
+expect parse("BOOKS L 1") fails :bad_arguments("BOOKS FL|FR|ML|MR|RL|RR 0..500")
 expect parse("LEVEL now") fails :bad_arguments("LEVEL")
 expect parse("level") fails :unknown_command
 expect parse("") fails :unknown_command
