@@ -42,8 +42,14 @@ pub fn Chassis.stance(self) -> Stance {
   // The wheels and jacks carry exactly the 7-tonne vehicle and its books, in grams.
   claim Corner.all.sum(corner => result.carried(corner)) == (7_000 + @books.bays.sum()) * 1_000
 
-  // Each of them is squeezed between its own corner and its own ground. A retracted jack is 350 mm
-  // shorter than a wheel.
+  // Each corner bears its own weight, give or take the tonne that twists the frame by 25 mm.
+  claim every corner: Corner {
+    (result.carried(corner) - @weight(corner)) * 25
+      == if corner is :front_left | :rear_right { result.twist } else { -result.twist }
+  }
+
+  // Each wheel and jack is squeezed between its own corner and its own ground. A retracted jack is
+  // 350 mm shorter than a wheel.
   claim every corner: Corner {
     wheel = @site.patch(corner, :wheel).surface()
     jack = @site.patch(corner, :jack).surface() + (@jacks[Int(corner)] - 350) * 1_000_000

@@ -34,7 +34,11 @@ pub type Patch {
 pub fn Patch.new(height: HeightMm, softness: Softness) -> Patch { Patch { height, softness } }
 
 // The height of what the wheel or jack stands on.
-pub fn Patch.surface(self) -> Int { @height * mm - @sunk + @blocks * block_height }
+pub fn Patch.surface(self) -> Int {
+  claim result == (@height + 50 * @blocks) * 1_000_000 - @sunk
+
+  @height * mm - @sunk + @blocks * block_height
+}
 
 // Where that surface would end up under a load that stayed.
 pub fn Patch.final_surface(self, load: Load) -> Int { @surface() + @sunk - @final_sinkage(load) }

@@ -64,6 +64,11 @@ pub spec fn is_beyond_blocks(chassis: Chassis) -> Bool {
   }
 }
 
+// Whether some jack lacks its reserve, and blocks could give one to each that does.
+pub spec fn can_be_blocked(chassis: Chassis) -> Bool {
+  not has_reserve(chassis) and not is_beyond_blocks(chassis)
+}
+
 // How many blocks this jack needs in all to have that reserve, or none if it has enough. The answer
 // can be more than will stack.
 pub fn blocks_needed(chassis: Chassis, corner: Corner) -> Int? {

@@ -172,6 +172,8 @@ pub fn Vehicle.lower_lift(edit self) fails Refusal {
   claim succeeds
     == (not old @is_driving and (old @chassis).is_level() and leveling.has_reserve(old @chassis))
   claim if fails { self == old self }
+  claim if fails :repark { leveling.is_beyond_blocks(@chassis) }
+  claim if fails :needs_blocks { leveling.can_be_blocked(@chassis) }
 
   if @lift_refusal() is some(refusal) { fail refusal }
   @lift.lower()
@@ -268,6 +270,8 @@ pub fn Vehicle.level(edit self) fails Refusal {
   claim succeeds == ((old self).is_at_rest() and leveling.plan(old @chassis) is not none)
   claim if succeeds { @chassis.is_level() }
   claim if fails { self == old self }
+  claim if fails :repark { leveling.is_beyond_blocks(@chassis) }
+  claim if fails :needs_blocks { leveling.can_be_blocked(@chassis) }
 
   @check_at_rest()
   targets = leveling.plan(@chassis) else fail @site_refusal()
