@@ -78,6 +78,7 @@ Every request but `SUPPORTS` is answered with the status, unless it's refused:
 - For each tonne, a wheel gives 40 mm and a jack 2 mm. A retracted jack is 350 mm above the bottom of an unloaded wheel.
 - The frame twists 25 mm when each corner of one diagonal gains a tonne, and **25 mm is its limit**.
 - The floor is **level** when pitch and roll are within 10 mm per metre, and the twist is within its limit.
+- A jack has its **reserve** if it could still hold the lowest flat floor after its ground had sunk under the most that its corner can ever bear.
 - Each second, soft ground sinks a 300th of what it has left to sink, and it never rises again. A block is 50 mm high, and ground under blocks sinks a quarter as far.
 
 The bays are 0.2 m in from each side. While the frame isn't twisted, the corners bear these shares of a bay's books. A twist adds the same load to both corners of one diagonal, and takes it off the other two.
@@ -94,23 +95,37 @@ The bays are 0.2 m in from each side. While the frame isn't twisted, the corners
 Angles are taken to be small, so the vehicle never slides or topples, and tilt doesn't shift its weight downhill.
 
 ## What's proved
-These hold for the simulated vehicle, whatever commands it's given, with one exception. `RESET` moves nothing: at any time, it swaps the vehicle for a new one, which is proved to be empty and parked on flat, hard ground, with its jacks at zero and its lift stowed. So across a `RESET`, a caller can see the lift and the jacks jump home.
-- Jacks move a millimetre at a time, and no step twists the frame past its limit. If the ground has already done that, no step makes it worse.
+These hold for the simulated vehicle, whatever commands it's given, apart from `RESET`. That swaps the vehicle for a new one at any time, so across it a caller can see the lift and the jacks jump home. The new vehicle is proved to be empty and parked on flat, hard ground, with its jacks at zero and its lift stowed.
+
+**The spec's three rules**
+- Jacks move a millimetre at a time, and no step twists the frame past its limit. If the ground has already done that, no step makes it worse. Each step is checked before it's taken.
 - The lift runs only while the floor is level, and it can always be told to stow on a level floor.
 - The vehicle can drive exactly when every jack is at zero and the lift is stowed, and they stay that way until it parks.
+
+**The lift isn't stranded**
 - While the lift is out, no jack command takes a level floor out of level.
-- The lift is lowered only where the jacks have a reserve of stroke. While it's out they keep that reserve, however the ground settles, unless a caller changes the ground or the books.
-- With that reserve, `LEVEL` always succeeds on a parked vehicle whose lift isn't running, wherever the jacks start from.
-- So the lift comes back. With that reserve, none of `LIFT halt`, `LEVEL`, `LIFT stow` and `WAIT 20` is refused, and they stow the lift unless the ground sinks further meanwhile, which it can't do for ever. That 40 such tries are enough is only tested.
+- The lift is lowered only where every jack has its reserve. While it's out they keep that reserve, however the ground settles, unless a caller changes the ground or the books.
+- With that reserve, `LEVEL` always makes the floor level, wherever the jacks start from, if the vehicle is parked and the lift isn't running.
+- So while the lift is out with that reserve, none of `LIFT halt`, `LEVEL`, `LIFT stow` and `WAIT 20` is refused in that order. They stow the lift unless the ground sinks further meanwhile, which it can't do for ever. The proof gives no useful limit on the number of tries.
+
+**Loads and blocks**
 - The wheels and jacks carry exactly the weight of the vehicle and its books, and none pulls on the ground.
 - The heights, twist and loads are the ones that the springs and the bays above give, to within a micrometre, on any ground.
 - Blocks come out only when they bear nothing, and go in only where they fit. If the frame is within its limit, that moves no corner by as much as 0.01 mm.
-- A jack is named in `block` exactly when it lacks its reserve, with the fewest blocks that give it one. The refusal is `repark` only if some jack would lack it on any stack, and otherwise `needs_blocks`.
+- Blocks are advised for a jack exactly when it lacks its reserve. A count of up to four is the fewest that give that jack one. `LEVEL` and `LIFT lower` say `repark` only if no stack would do for some jack, and `needs_blocks` only if each jack that's short has a stack that would.
+
+**Commands**
 - On a parked vehicle with the lift stowed, `JACK` and `RETRACT` are never refused if the frame would end within its limit.
-- If `JACK`, `RETRACT` or `LEVEL` succeeds, the jack is at its target and no other has moved, the jacks are at zero, or the floor is level. A command that isn't answered with `OK` changes nothing.
-- Apart from `RESET`, only `JACK`, `LEVEL` and `RETRACT` move a jack, only `LIFT` starts the lift, and only `DRIVE` and `PARK` start and end a drive. `LIFT halt` always stops the lift.
-- Parsing a line, carrying it out and writing the reply never overflow or panic, and every command ends.
+- If `JACK`, `RETRACT` or `LEVEL` succeeds, that jack alone has moved to its target, the jacks are at zero, or the floor is level.
+- Nothing else moves a jack. Only `LIFT` starts the lift, `LIFT halt` always stops it, and only `DRIVE` and `PARK` start and end a drive.
+- A command that isn't answered with `OK` changes nothing.
+- Every command ends. Parsing it, carrying it out and writing its reply never overflow or panic.
 
 ## What's only tested
-- That `LEVEL` makes the floor flat to 2 mm, and how large the reserve is.
-- How fast the ground sinks, the parsing of requests, the text of replies, and callers acting at the same time.
+- The proofs stop at the vehicle. That a line is parsed into the right request and sent to the right part of the vehicle, and that the reply describes the result, is tested. So are the limits on a connection, and callers acting at the same time.
+- That the reserve is no larger than described above. The proofs show that it's enough.
+- That 40 tries bring the lift back, whether it was lowered on the wheels, on jacks set by hand or after `LEVEL`, and after `JACK`, `RETRACT` and `BLOCKS` were used while it was out.
+- That `LEVEL`, with the lift stowed, makes the floor flat to 2 mm, and that following the advice for several jacks at once is enough. NOTES.md has a rare exception to the second.
+- How far and how fast the ground sinks, and which reason the other refusals give.
+
+Nothing tests `ERR full`.
