@@ -131,6 +131,8 @@ fn find_warp(footings: [Footing; 4], weights: [CornerWeight; 4]) -> Int {
   var low: Int = -min(weights[0], weights[3]), high: Int = min(weights[1], weights[2])
   while low < high {
     invariant not is_possible(high + 1, weights) or misfit_at(high, footings, weights) <= 0
+
+    // Every warp that has been ruled out from below leaves a misfit.
     invariant not is_possible(low - 1, weights) or misfit_at(low - 1, footings, weights) > 0
 
     middle = low + (high - low) / 2

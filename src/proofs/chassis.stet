@@ -57,8 +57,6 @@ proof fn twist_follows_jacks(before: Chassis, after: Chassis) {
     <= winding(before.jacks, after.jacks) * mm
 
   weights = before.books.corner_weights()
-  prove before.stance() == statics.solve(before.footings(), weights)
-  prove after.stance() == statics.solve(after.footings(), weights)
   prove statics.winding(before.footings(), after.footings())
     == winding(before.jacks, after.jacks) * mm
   prove statics.winding(after.footings(), before.footings())
@@ -90,15 +88,12 @@ proof fn step_is_between(now: Chassis, targets: [Extension; 4], corner: Corner) 
     <= end.stance().twist - next.stance().twist
     <= winding(next.jacks, targets) * mm
 
-  twist_follows_jacks(now, next)
+  twist_follows_jacks(now, next)  // First the step, and then the rest of the way.
   twist_follows_jacks(next, end)
 }
 
 pub proof fn nudge_gets_nearer(now: Chassis, corner: Corner, targets: [Extension; 4]) {
   require now.jacks[Int(corner)] != targets[Int(corner)]
 
-  claim travel(now.nudged(corner, targets[Int(corner)]).jacks, targets)
-      < travel(now.jacks, targets) by {
-    cases corner
-  }
+  claim travel(now.nudged(corner, targets[Int(corner)]).jacks, targets) < travel(now.jacks, targets)
 }

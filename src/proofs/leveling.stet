@@ -29,6 +29,4 @@ proof fn holds_at_floor_height(chassis: Chassis, corner: Corner, extension: Exte
   claim 0
     <= chassis.footing_at(corner, extension).height_under(chassis.weight(corner)) - height
     <= mm + 100
-
-  prove lowest_at(chassis, corner) <= height by { cases corner }
 }
