@@ -75,6 +75,30 @@ test "a lift that was lowered can be brought back, however long the ground sinks
   expect vehicle.lift.is_stowed()
 }
 
+// The right side is 256 mm down, which the jacks only just reach while books press the left side
+// down on its wheels. The rear left jack is on mud.
+test "a lift comes back after the books were carried off on it" {
+  hard = Soil { height: 0, softness: 0 }
+  low = Soil { height: -256, softness: 0 }
+  stop = Stop {
+    wheels: [hard, low, Soil { height: -100, softness: 0 }, low],
+    jacks: [hard, low, Soil { height: 0, softness: 45 }, low],
+    bays: [500, 500, 0, 0, 0, 0],
+  }
+
+  var vehicle = parked_at(stop, 1)
+  expect follow_block_advice(edit vehicle)
+  vehicle.level()
+  vehicle.lower_lift()
+  vehicle.wait(20)
+  for bay in Bay.all { vehicle.load_books(bay, 0) }
+  vehicle.wait(3_600)
+  expect not vehicle.chassis.is_level()
+
+  bring_lift_back(edit vehicle)
+  expect vehicle.lift.is_stowed()
+}
+
 // How the floor is held when the lift is lowered.
 type TrimMm = Int where -15 <= it <= 15
 type Setup = on_wheels | by_hand(trims: [TrimMm; 4]) | leveled
