@@ -14,7 +14,7 @@ pub fn run(edit vehicle: Vehicle, request: Request) -> Text {
     keeps_interlocks(old vehicle, vehicle)
   }
 
-  claim request is :ground(_, _, _) | :books(_, _) or keeps_reserve(old vehicle, vehicle)
+  claim request is :ground(_, _, _) or keeps_reserve(old vehicle, vehicle)
 
   // Nothing moves that wasn't asked to.
   claim vehicle.chassis.jacks == old vehicle.chassis.jacks

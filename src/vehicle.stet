@@ -25,8 +25,8 @@ pub type Vehicle {
 
   claim every method { keeps_interlocks(old self, self) }
 
-  // Only new ground or a new load can take away the jacks' reserve.
-  claim every method except [load_books, set_ground] { keeps_reserve(old self, self) }
+  // Only new ground can take away the jacks' reserve.
+  claim every method except [set_ground] { keeps_reserve(old self, self) }
 
 // The rules about a change. commands.stet claims them too, since code outside this module could
 // replace the whole vehicle without calling a method.

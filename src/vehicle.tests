@@ -103,13 +103,14 @@ test "a lift comes back after the books were carried off on it" {
 type TrimMm = Int where -15 <= it <= 15
 type Setup = on_wheels | by_hand(trims: [TrimMm; 4]) | leveled
 
-// What a caller may do while the lift is out. Only GROUND and BOOKS can take the reserve away.
+// What a caller may do while the lift is out. Only GROUND can take the reserve away.
 type Meddling =
   | jack(Corner, Extension)
   | trim(Corner, TrimMm)
   | retract
   | level
   | blocks(Corner, Support, Blocks)
+  | books(Bay, BayKg)
   | wait(Seconds)
   | pause(Travel)
   | lower
@@ -126,6 +127,7 @@ fn request_for(vehicle: Vehicle, meddling: Meddling) -> Request {
     :retract => :retract
     :level => :level
     :blocks(corner, support, count) => :blocks(corner, support, count)
+    :books(bay, weight) => :books(bay, weight)
     :wait(seconds) => :wait(seconds)
     :pause(seconds) => :wait(seconds)
     :lower => :lower_lift
