@@ -62,7 +62,7 @@ Every request but `SUPPORTS` is answered with the status, unless it's refused:
 | Refusal | Why |
 |-|-|
 | `ERR twist reach=436,0,0,0 low=FR,RL` | The frame would twist too far. The jacks could have got as far as `reach`. Raising the `low` corners eases it, with their jacks or with blocks under their wheels |
-| `ERR needs_blocks block=…` | A jack is too short, or could be once its ground has sunk |
+| `ERR needs_blocks block=…` | A jack is too short, or could be once its ground has sunk or the books have changed |
 | `ERR repark block=…` | The same, and four blocks wouldn't be enough |
 | `ERR not_level` | The lift needs a level floor |
 | `ERR lift_out` | The lift isn't stowed, and this would drive off with it or could strand it |
@@ -78,7 +78,7 @@ Every request but `SUPPORTS` is answered with the status, unless it's refused:
 - For each tonne, a wheel gives 40 mm and a jack 2 mm. A retracted jack is 350 mm above the bottom of an unloaded wheel.
 - The frame twists 25 mm when each corner of one diagonal gains a tonne, and **25 mm is its limit**.
 - The floor is **level** when pitch and roll are within 10 mm per metre, and the twist is within its limit.
-- A jack has its **reserve** if it could still hold the lowest flat floor after its ground had sunk under the most that its corner can ever bear.
+- A jack has its **reserve** if it could still hold the lowest flat floor, with any load of books, after its ground had sunk under the most that its corner can ever bear.
 - Each second, soft ground sinks a 300th of what it has left to sink, and it never rises again. A block is 50 mm high, and ground under blocks sinks a quarter as far.
 
 The bays are 0.2 m in from each side. While the frame isn't twisted, the corners bear these shares of a bay's books. A twist adds the same load to both corners of one diagonal, and takes it off the other two.
@@ -104,7 +104,7 @@ These hold for the simulated vehicle, whatever commands it's given, apart from `
 
 **The lift isn't stranded**
 - While the lift is out, no jack command takes a level floor out of level.
-- The lift is lowered only where every jack has its reserve. While it's out they keep that reserve, however the ground settles, unless a caller changes the ground or the books.
+- The lift is lowered only where every jack has its reserve. While it's out they keep that reserve, however the ground settles and whatever books are loaded or carried off. Only `GROUND` can take it away.
 - With that reserve, `LEVEL` always makes the floor level, wherever the jacks start from, if the vehicle is parked and the lift isn't running.
 - So while the lift is out with that reserve, none of `LIFT halt`, `LEVEL`, `LIFT stow` and `WAIT 20` is refused in that order. They stow the lift unless the ground sinks further meanwhile, which it can't do for ever. The proof gives no useful limit on the number of tries.
 
@@ -124,7 +124,7 @@ These hold for the simulated vehicle, whatever commands it's given, apart from `
 ## What's only tested
 - The proofs stop at the vehicle. That a line is parsed into the right request and sent to the right part of the vehicle, and that the reply describes the result, is tested. So are the limits on a connection, and callers acting at the same time.
 - That the reserve is no larger than described above. The proofs show that it's enough.
-- That 40 tries bring the lift back, whether it was lowered on the wheels, on jacks set by hand or after `LEVEL`, and after `JACK`, `RETRACT` and `BLOCKS` were used while it was out.
+- That 40 tries bring the lift back, whether it was lowered on the wheels, on jacks set by hand or after `LEVEL`, and after `JACK`, `RETRACT`, `BLOCKS` and `BOOKS` were used while it was out.
 - That `LEVEL`, with the lift stowed, makes the floor flat to 2 mm, and that following the advice for several jacks at once is enough. NOTES.md has a rare exception to the second.
 - How far and how fast the ground sinks, and which reason the other refusals give.
 

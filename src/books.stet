@@ -24,6 +24,10 @@ pub type Tenths = Int where 0 <= it <= 10
 
 pub data Books { bays: [BayKg; 6] = [0; 6] }
 
+// The least and the most that each corner's weight can be, whatever books are loaded.
+pub const empty_weights = Books {}.corner_weights()
+pub const full_weights = Books { bays: [500; 6] }.corner_weights()
+
 // What each corner bears while the frame isn't twisted.
 pub fn Books.corner_weights(self) -> [CornerWeight; 4] {
   // Every kilogram of the 7-tonne vehicle and of its books rests on some corner.

@@ -3,7 +3,7 @@ must not panic
 
 part proofs/chassis
 
-import ./books { Bay, BayKg, Books, CornerWeight }
+import ./books { Bay, BayKg, Books, CornerWeight, full_weights }
 import ./corners { Corner, mm, per_corner }
 import ./ground { Blocks, Patch, Site, Support }
 import ./statics { Footing, Stance }
@@ -124,6 +124,12 @@ pub fn Chassis.settle(edit self) {
   }
 
   stance = @stance()
+  prove every corner: Corner {
+    stance.carried(corner) <= statics.greatest_load(full_weights, corner)
+  } by {
+    cases corner
+  }
+
   for corner in Corner.all {
     @site.patch(corner, :wheel).settle(stance.load(corner, :wheel))
     @site.patch(corner, :jack).settle(stance.load(corner, :jack))
@@ -131,7 +137,7 @@ pub fn Chassis.settle(edit self) {
 }
 
 spec fn Chassis.lowest_jack_surface(self, corner: Corner) -> Int {
-  @site.patch(corner, :jack).final_surface(statics.greatest_load(@books.corner_weights(), corner))
+  @site.patch(corner, :jack).final_surface(statics.greatest_load(full_weights, corner))
 }
 
 // The same chassis with its jacks somewhere else.

@@ -292,30 +292,32 @@ test "a slope that four blocks can't make up for calls for another spot" {
   expect send(edit vehicle, "LEVEL") == "ERR repark block=FR:6,RR:6"
 }
 
-// The floor can be no lower than -44 mm. A jack reaches 200 mm below the ground at 0, less the 3.2
-// mm that the front gives and the 3.8 mm that the rear does. At worst it bears 3.2 t or 3.5 t.
+// With no books, the floor can be no lower than -44 mm. A jack reaches 200 mm below the ground at
+// 0. With every bay full, it gives 4.6 mm at the front and 5.4 mm at the rear, and at worst it
+// bears 4.6 t or 5 t. The books that are on board now make no difference.
 test "the advice changes at the very millimetre where a jack could fall short" {
+  books = each("BOOKS FL 0", "BOOKS FL 500", "BOOKS RR 500")
   for (jack, expected) in [
-    ("FR jack -240 0", "lift_use=ok block=none"),
-    ("FR jack -241 0", "lift_use=needs_blocks block=FR:1"),
-    ("FR jack -290 0", "lift_use=needs_blocks block=FR:1"),
-    ("FR jack -291 0", "lift_use=needs_blocks block=FR:2"),
-    ("FR jack -440 0", "lift_use=needs_blocks block=FR:4"),
-    ("FR jack -441 0", "lift_use=repark block=FR:5"),
-    ("FL jack -80 50", "lift_use=ok block=none"),
-    ("FL jack -81 50", "lift_use=needs_blocks block=FL:1"),
-    ("FL jack -250 50", "lift_use=needs_blocks block=FL:1"),
-    ("FL jack -251 50", "lift_use=needs_blocks block=FL:2"),
-    ("RR jack 110 100", "lift_use=ok block=none"),
-    ("RR jack 109 100", "lift_use=needs_blocks block=RR:1"),
+    ("FR jack -239 0", "lift_use=ok block=none"),
+    ("FR jack -240 0", "lift_use=needs_blocks block=FR:1"),
+    ("FR jack -289 0", "lift_use=needs_blocks block=FR:1"),
+    ("FR jack -290 0", "lift_use=needs_blocks block=FR:2"),
+    ("FR jack -439 0", "lift_use=needs_blocks block=FR:4"),
+    ("FR jack -440 0", "lift_use=repark block=FR:5"),
+    ("FL jack -9 50", "lift_use=ok block=none"),
+    ("FL jack -10 50", "lift_use=needs_blocks block=FL:1"),
+    ("FL jack -231 50", "lift_use=needs_blocks block=FL:1"),
+    ("FL jack -232 50", "lift_use=needs_blocks block=FL:2"),
+    ("RR jack 262 100", "lift_use=ok block=none"),
+    ("RR jack 261 100", "lift_use=needs_blocks block=RR:1"),
   ] {
-    var vehicle = Vehicle.new()
+    var vehicle = vehicle_after([books])
     expect fields(send(edit vehicle, "GROUND {jack}"), "lift_use block") == expected
   }
 }
 
 test "where exactly four blocks will do, they're asked for and they do" {
-  var vehicle = vehicle_after(["GROUND FR jack -440 0", "BLOCKS FR jack {each(0..4)}"])
+  var vehicle = vehicle_after(["GROUND FR jack -439 0", "BLOCKS FR jack {each(0..4)}"])
   for line in ["LEVEL", "LIFT lower"] {
     expect send(edit vehicle, line) == "ERR needs_blocks block=FR:4"
   }
@@ -326,10 +328,9 @@ test "where exactly four blocks will do, they're asked for and they do" {
 
 // The block is so close under the retracted jack that the floor can't go as low as before.
 test "a block under one jack can leave another one short, which is then named" {
-  books = ["FL", "FR", "ML", "MR", "RL", "RR"].map(bay => "BOOKS {bay} 500")
-  site: List<Text> = ["GROUND RL wheel 16 0", "GROUND RL jack 233 100", "GROUND FR jack -266 0"]
-  var vehicle = vehicle_after(books + site)
-  expect fields(send(edit vehicle, "JACK FL 400"), "block") == "block=RL:1"
+  var vehicle =
+    vehicle_after(["GROUND RL wheel 16 0", "GROUND RL jack 265 100", "GROUND FR jack -235 0"])
+  expect fields(send(edit vehicle, "JACK FL 420"), "block") == "block=RL:1"
   expect fields(send(edit vehicle, "BLOCKS RL jack 1"), "block") == "block=FR:1"
   expect fields(send(edit vehicle, "BLOCKS FR jack 1"), "block") == "block=none"
 }
@@ -467,7 +468,7 @@ test "if LEVEL has to stop on the very edge of level, the lift comes back after 
     "GROUND FR wheel -2 100",
     "GROUND RL wheel 4 100",
     "GROUND RR wheel -3 84",
-    "GROUND FL jack 9 64",
+    "GROUND FL jack 59 64",
     "GROUND FR jack 3 30",
     "GROUND RL jack 13 100",
     "GROUND RR jack 70 27",

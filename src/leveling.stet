@@ -3,6 +3,7 @@ must not panic
 
 part proofs/leveling
 
+import ./books { CornerWeight, empty_weights, full_weights }
 import ./chassis { Chassis, Extension, jack_clearance, stroke_mm }
 import ./corners { Corner, kg, mm, per_corner }
 import ./ground { Blocks, Patch, block_height }
@@ -18,7 +19,7 @@ pub fn plan(chassis: Chassis) -> [Extension; 4]? {
     if result is some(targets) { plan_is_level(chassis, targets) }
   }
 
-  height = floor_height(chassis)
+  height = floor_height(chassis, chassis.books.corner_weights())
   [
     try extension_for(chassis, :front_left, height),
     try extension_for(chassis, :front_right, height),
@@ -28,15 +29,14 @@ pub fn plan(chassis: Chassis) -> [Extension; 4]? {
 }
 
 // The lowest that a flat floor can be, which leaves the jacks the most stroke.
-fn floor_height(chassis: Chassis) -> Int {
-  lowest = per_corner(corner => lowest_at(chassis, corner))
+fn floor_height(chassis: Chassis, weights: [CornerWeight; 4]) -> Int {
+  lowest = per_corner(corner => lowest_at(chassis, corner, weights[Int(corner)]))
   max(max(lowest[0], lowest[1]), max(lowest[2], lowest[3]))
 }
 
 // A corner has to be high enough to load its jack, and can't be lower than a retracted jack lets
 // it.
-fn lowest_at(chassis: Chassis, corner: Corner) -> Int {
-  weight = chassis.weight(corner)
+fn lowest_at(chassis: Chassis, corner: Corner, weight: CornerWeight) -> Int {
   footing = chassis.footing_at(corner, 0)
   max(footing.height_on_wheel(weight - firm_load), footing.height_under(weight))
 }
@@ -46,7 +46,8 @@ inline fn extension_for(chassis: Chassis, corner: Corner, height: Int) -> Extens
   Extension.of(travel.ceil_div(mm))
 }
 
-// Whether the jacks will still be long enough to level the floor, however the ground settles.
+// Whether the jacks will still be long enough to level the floor, however the ground settles and
+// whatever books are loaded or carried off.
 pub fn has_reserve(chassis: Chassis) -> Bool {
   Corner.all.all(corner => jack_has_reserve(chassis, corner))
 }
@@ -93,15 +94,15 @@ pub fn blocks_needed(chassis: Chassis, corner: Corner) -> Int? {
 }
 
 // How much too short a jack on this patch could turn out to be. It assumes the worst: that the jack
-// bears all that its corner ever can until the ground stops sinking, and that no other corner
-// sinks.
+// bears all that its corner ever can, with every bay full, until the ground stops sinking, that no
+// other corner sinks, and that the wheels then rise because the books have all gone.
 fn shortfall(chassis: Chassis, corner: Corner, patch: Patch) -> Int {
-  greatest_load = statics.greatest_load(chassis.books.corner_weights(), corner)
+  greatest_load = statics.greatest_load(full_weights, corner)
   held_at = patch.final_surface(greatest_load)
     + stroke_mm * mm
     - jack_clearance
-    - statics.jack_squeeze(chassis.weight(corner))
-  floor_height(chassis) - held_at
+    - statics.jack_squeeze(full_weights[Int(corner)])
+  floor_height(chassis, empty_weights) - held_at
 }
 
 // Sinking never uses up the reserve, so a site that has it can always be planned for.
@@ -109,11 +110,14 @@ pub proof fn settling_keeps_the_reserve(before: Chassis) {
   claim if has_reserve(before) { has_reserve(settled(before)) }
 
   after = settled(before)
-  prove every corner: Corner { lowest_at(after, corner) <= lowest_at(before, corner) } by {
+  prove every corner: Corner {
+    weight = empty_weights[Int(corner)]
+    lowest_at(after, corner, weight) <= lowest_at(before, corner, weight)
+  } by {
     cases corner
   }
 
-  prove floor_height(after) <= floor_height(before)
+  prove floor_height(after, empty_weights) <= floor_height(before, empty_weights)
 }
 
 fn settled(take chassis: Chassis) -> Chassis {

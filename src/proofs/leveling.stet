@@ -2,7 +2,7 @@
 part of leveling
 
 proof fn plan_is_level(chassis: Chassis, targets: [Extension; 4]) {
-  spec height = floor_height(chassis)
+  spec height = floor_height(chassis, chassis.books.corner_weights())
 
   require every corner: Corner {
     extension_for(chassis, corner, height) == targets[Int(corner)]
@@ -22,7 +22,7 @@ proof fn plan_is_level(chassis: Chassis, targets: [Extension; 4]) {
 }
 
 proof fn holds_at_floor_height(chassis: Chassis, corner: Corner, extension: Extension) {
-  spec height = floor_height(chassis)
+  spec height = floor_height(chassis, chassis.books.corner_weights())
 
   require extension_for(chassis, corner, height) == extension
 
