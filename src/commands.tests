@@ -491,6 +491,32 @@ test "if LEVEL has to stop on the very edge of level, the lift comes back after 
   }
 }
 
+// Here the way to a flat floor first touches level with pitch, roll and twist all at their limits.
+test "LEVEL takes a floor that has sunk under the lift all the way to flat, so one try stows it" {
+  var vehicle = vehicle_after([
+    "GROUND FL wheel -1 0",
+    "GROUND FR wheel -1 100",
+    "GROUND RL wheel 0 100",
+    "GROUND RR wheel -2 84",
+    "GROUND FL jack 161 42",
+    "GROUND FR jack -99 0",
+    "GROUND RL jack -123 100",
+    "GROUND RR jack -17 27",
+    "BOOKS FL 299",
+    "BOOKS FR 346",
+    "BOOKS ML 449",
+    "BOOKS MR 295",
+    "BOOKS RL 332",
+    "BOOKS RR 262",
+    "BLOCKS RL jack 1",
+    "LIFT lower",
+    "WAIT 348",
+  ])
+  expect fields(send(edit vehicle, "STATUS"), "level lift") == "level=no lift=down"
+  for line in ["LEVEL", "LIFT stow"] { expect send(edit vehicle, line).starts_with("OK ") }
+  expect fields(send(edit vehicle, "WAIT 20"), "level lift") == "level=yes lift=stowed"
+}
+
 test "if a jack's ground washes out under a lowered lift, blocks and LEVEL bring the lift back" {
   var vehicle = vehicle_after(ground_at("FR RR", -150, 0) + ["LEVEL", "LIFT lower", "WAIT 20"])
   expect fields(send(edit vehicle, "GROUND RR jack -330 0"), "level") == "level=no"
