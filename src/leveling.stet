@@ -15,8 +15,8 @@ const firm_load = 500 * kg
 // The extensions that make the floor flat, or none if a jack is too short.
 pub fn plan(chassis: Chassis) -> [Extension; 4]? {
   claim if has_reserve(chassis) { result is not none }
-  claim if result is some(targets) { chassis.with_jacks(targets).is_level() } by {
-    if result is some(targets) { plan_is_level(chassis, targets) }
+  claim if result is some(targets) { chassis.with_jacks(targets).stance().is_flat() } by {
+    if result is some(targets) { plan_is_flat(chassis, targets) }
   }
 
   height = floor_height(chassis, chassis.books.corner_weights())

@@ -222,6 +222,11 @@ pub fn Stance.low_diagonal(self) -> [Corner; 2] {
   if @twist > 0 { [:front_right, :rear_left] } else { [:front_left, :rear_right] }
 }
 
+// Pitch, roll and twist are each within a quarter of what counts as level, so there's room to sink.
+pub spec fn Stance.is_flat(self) -> Bool {
+  @pitch().abs() <= 2_500 and @roll().abs() <= 2_500 and @twist.abs() <= 6_250_000
+}
+
 // A saddle can have no pitch or roll at all, so the twist counts too.
 pub fn Stance.is_level(self) -> Bool {
   // On a level floor, one side is at most 20 mm above the other, and one end at most 50 mm, to

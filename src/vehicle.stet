@@ -268,6 +268,9 @@ pub fn Vehicle.level(edit self) fails Refusal {
   claim if fails :repark { leveling.is_beyond_blocks(@chassis) }
   claim if fails :needs_blocks { leveling.can_be_blocked(@chassis) }
 
+  // It settles for less than flat only if the lift was out and could already run.
+  claim if succeeds { @chassis.stance().is_flat() or (old self).holds_lift_level() }
+
   @check_at_rest()
   targets = leveling.plan(@chassis) else fail @site_refusal()
   var trial = copy self

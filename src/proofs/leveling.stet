@@ -1,20 +1,20 @@
-// Why the planned extensions make the floor level.
+// Why the planned extensions make the floor flat.
 part of leveling
 
-proof fn plan_is_level(chassis: Chassis, targets: [Extension; 4]) {
+proof fn plan_is_flat(chassis: Chassis, targets: [Extension; 4]) {
   spec height = floor_height(chassis, chassis.books.corner_weights())
 
   require every corner: Corner {
     extension_for(chassis, corner, height) == targets[Int(corner)]
   }
 
-  claim chassis.with_jacks(targets).is_level()
+  claim chassis.with_jacks(targets).stance().is_flat()
 
   holds_at_floor_height(chassis, :front_left, targets[0])
   holds_at_floor_height(chassis, :front_right, targets[1])
   holds_at_floor_height(chassis, :rear_left, targets[2])
   holds_at_floor_height(chassis, :rear_right, targets[3])
-  statics.flat_is_level(
+  statics.even_corners_are_flat(
     chassis.with_jacks(targets).footings(),
     chassis.books.corner_weights(),
     height,

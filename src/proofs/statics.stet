@@ -134,13 +134,17 @@ pub proof fn twist_follows_jacks(
 }
 
 // If every corner would hold its own weight within a millimetre or so of one height, the floor is
-// level.
-pub proof fn flat_is_level(footings: [Footing; 4], weights: [CornerWeight; 4], height: Int) {
+// flat.
+pub proof fn even_corners_are_flat(
+  footings: [Footing; 4],
+  weights: [CornerWeight; 4],
+  height: Int,
+) {
   require every i in 0..4 {
     0 <= footings[i].height_under(weights[i]) - height <= mm + 100
   }
 
-  claim solve(footings, weights).is_level()
+  claim solve(footings, weights).is_flat()
 
   warp = find_warp(footings, weights)
   warp_is_near(footings, weights, 0)
