@@ -3,7 +3,7 @@
 ## Open questions about the spec
 - **What if the ground has already twisted the frame past its limit?** Locking the jacks would leave no way out, so a jack may then move as long as the twist gets no worse.
 - **What if the floor sinks out of level while the lift is out?** The spec says that the lift runs only on a level floor, so it halts, and can't even be stowed. The jacks may then move to level the floor again. There is no hand crank.
-- **What counts as stranding the lift?** We take it to mean leaving it out on a floor that isn't level. So no jack may tip a level floor while the lift is out, and the lift isn't lowered where sinking or a change of books could use up a jack's stroke.
+- **What counts as stranding the lift?** We take it to mean leaving it out on a floor that isn't level. So no jack command may tip a level floor while the lift is out, and the lift isn't lowered where sinking or a change of books could use up a jack's stroke.
 - **May `RESET` be used with the lift out or the jacks down?** We say yes, since a test has to be able to start again from any state. It replaces the vehicle and doesn't move it, so rules 1, 2 and 4 don't apply across it.
 - **The spec gives no numbers.** The vehicle's size, weight and stiffness, the twist limit and what counts as level are our choices, and README.md lists them.
 - **Do callers share a vehicle?** We say yes, so that a test can change the ground on one connection while the tablet works on another. Tests that run side by side need a server each.
@@ -12,13 +12,13 @@
 1. No jack moves in a way that twists the frame past its limit.
 2. The wheelchair lift runs only while the floor is level.
 3. Driving is permitted only when every jack reads exactly zero and the lift is stowed.
-4. The lift isn't stranded: no jack tips a level floor while it's out, and however the ground then settles or the books change, automatic leveling can bring the floor back.
+4. The lift isn't stranded: no jack command tips a level floor while it's out, and however the ground then settles or the books change, automatic leveling can bring the floor back.
 5. The wheels and jacks carry exactly the weight of the vehicle and its books, and none of them pulls on the ground.
 6. A command that is refused changes nothing.
 
 ## Other rules
 - `LEVEL` picks the lowest flat floor at which every jack bears about 500 kg or more, so wheels may stay on the ground.
-- With the lift out, `LEVEL` stops short of flat if every further step would take the floor out of level. That's rare, but the floor is then on the edge, and the lift may halt a few times before it's back.
+- With the lift out on a floor that's level already, `LEVEL` stops short of flat if every further step would take it out of level. That's rare, but the floor is then on the edge, and the lift may halt once more. From a floor that isn't level, `LEVEL` goes all the way to flat, even if it passes in and out of level on the way.
 - Block advice assumes the worst load that a corner could ever bear, whatever books are on board now. So `LEVEL` can succeed while the lift still waits for a block, and a floor that's level on its wheels can need one too.
 - Block advice is about jacks only, and doesn't check that the blocks fit. The jack may have to be drawn up first, and now and then there's no room even so.
 - Each jack's advice takes the other corners as they are. A block close under a retracted jack can keep the floor a few millimetres higher, and another jack may then ask for one.

@@ -78,6 +78,7 @@ Every request but `SUPPORTS` is answered with the status, unless it's refused:
 - For each tonne, a wheel gives 40 mm and a jack 2 mm. A retracted jack is 350 mm above the bottom of an unloaded wheel.
 - The frame twists 25 mm when each corner of one diagonal gains a tonne, and **25 mm is its limit**.
 - The floor is **level** when pitch and roll are within 10 mm per metre, and the twist is within its limit.
+- It's **flat** when all three are within a quarter of those limits.
 - A jack has its **reserve** if it could still hold the lowest flat floor, with any load of books, after its ground had sunk under the most that its corner can ever bear.
 - Each second, soft ground sinks a 300th of what it has left to sink, and it never rises again. A block is 50 mm high, and ground under blocks sinks a quarter as far.
 
@@ -103,9 +104,9 @@ These hold for the simulated vehicle, whatever commands it's given, apart from `
 - The vehicle can drive exactly when every jack is at zero and the lift is stowed, and they stay that way until it parks.
 
 **The lift isn't stranded**
-- While the lift is out, no jack command takes a level floor out of level.
+- While the lift is out, a jack command that begins on a level floor leaves it level.
 - The lift is lowered only where every jack has its reserve. While it's out they keep that reserve, however the ground settles and whatever books are loaded or carried off. Only `GROUND` can take it away.
-- With that reserve, `LEVEL` always makes the floor level, wherever the jacks start from, if the vehicle is parked and the lift isn't running.
+- With that reserve, `LEVEL` always makes the floor level, wherever the jacks start from, if the vehicle is parked and the lift isn't running. It makes it flat too, unless the lift is out and the floor was level already.
 - So while the lift is out with that reserve, none of `LIFT halt`, `LEVEL`, `LIFT stow` and `WAIT 20` is refused in that order. They stow the lift unless the ground sinks further meanwhile, which it can't do for ever. The proof gives no useful limit on the number of tries.
 
 **Loads and blocks**

@@ -462,8 +462,9 @@ test "a lift lowered on the wheels comes back, after jacks and blocks were tried
   }
 }
 
-// A long random search found this stop. Every step toward a flat floor would cross some limit.
-test "if LEVEL has to stop on the very edge of level, the lift comes back after a few tries" {
+// A long random search found this stop. The jacks are set by hand to where the floor is only just
+// level, and every step toward a flat floor would cross some limit.
+test "if LEVEL has to stop on the very edge of level, the lift comes back at the second try" {
   var vehicle = vehicle_after([
     "GROUND FR wheel -2 100",
     "GROUND RL wheel 4 100",
@@ -481,11 +482,15 @@ test "if LEVEL has to stop on the very edge of level, the lift comes back after 
     "BLOCKS RL jack 1",
     "LIFT lower",
     "WAIT 350",
+    "JACK FL 166",
+    "JACK FR 190",
+    "JACK RL 101",
+    "JACK RR 91",
   ])
   expect fields(send(edit vehicle, "LEVEL"), "level pitch roll twist")
     == "level=yes pitch=9.9 roll=9.9 twist=24.9"
 
-  for expected in ["lift=halted", "lift=halted", "lift=stowed"] {
+  for expected in ["lift=halted", "lift=stowed"] {
     for line in ["LEVEL", "LIFT stow"] { expect send(edit vehicle, line).starts_with("OK ") }
     expect fields(send(edit vehicle, "WAIT 20"), "lift") == expected
   }

@@ -273,12 +273,12 @@ pub fn Vehicle.level(edit self) fails Refusal {
 
   @check_at_rest()
   targets = leveling.plan(@chassis) else fail @site_refusal()
-  var trial = copy self
-  trial.move_toward(targets)
 
-  // With the lift out, the jacks may stop short so as to keep a floor that is already level.
-  if not trial.chassis.is_level() { fail trial.obstacle(targets) }
-  self = trial
+  // With the lift out, the jacks may stop short so as to keep a floor that is already level. One
+  // that isn't has nothing to keep, and mustn't be held at the edge where it first becomes level.
+  var moved = if @chassis.is_level() { copy self } else { @without_lift() }
+  moved.move_toward(targets)
+  @chassis = moved.chassis
 }
 
 // What to do about a site where some jack has no reserve.
@@ -363,10 +363,11 @@ fn Vehicle.tips_lift(self, before: Chassis, after: Chassis) -> Bool {
 // Only then may the jacks stop short for the lift's sake.
 spec fn Vehicle.holds_lift_level(self) -> Bool { not @lift.is_stowed() and @chassis.is_level() }
 
+fn Vehicle.without_lift(self) -> Vehicle { Vehicle { ..self, lift: Lift.new() } }
+
 // Why the jacks have stopped short of their targets.
 fn Vehicle.obstacle(self, targets: [Extension; 4]) -> Refusal {
   // With the lift stowed, only the frame could hold them back.
-  without_lift = Vehicle { ..self, lift: Lift.new() }
-  if without_lift.next_step(targets) is not none { return :lift_out }
+  if @without_lift().next_step(targets) is not none { return :lift_out }
   :twist(@chassis.jacks, @chassis.stance().low_diagonal())
 }
