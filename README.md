@@ -125,7 +125,7 @@ These hold for the simulated vehicle, whatever commands it's given, apart from `
 ## What's only tested
 - The proofs stop at the vehicle. That a line is parsed into the right request and sent to the right part of the vehicle, and that the reply describes the result, is tested. So are the limits on a connection, and callers acting at the same time.
 - That the reserve is no larger than described above. The proofs show that it's enough.
-- That 40 tries bring the lift back, whether it was lowered on the wheels, on jacks set by hand or after `LEVEL`, and after `JACK`, `RETRACT`, `BLOCKS` and `BOOKS` were used while it was out.
+- That four tries bring the lift back, whether it was lowered on the wheels, on jacks set by hand or after `LEVEL`, and after `JACK`, `RETRACT`, `BLOCKS` and `BOOKS` were used while it was out.
 - That `LEVEL`, with the lift stowed, makes the floor flat to 2 mm, and that following the advice for several jacks at once is enough. NOTES.md has a rare exception to the second.
 - How far and how fast the ground sinks, and which reason the other refusals give.
 

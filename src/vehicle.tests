@@ -46,10 +46,11 @@ test "the blocks asked for are enough, and LEVEL then makes the floor flat" (sto
   expect heights[3] - heights[0] < 2 * mm
 }
 
-// Each try gains at least a second, unless the floor was on the very edge of level.
+// The first try may be lost on the very edge of level. The others begin on a flat floor, which
+// even the softest ground takes several seconds to tip.
 fn bring_lift_back(edit vehicle: Vehicle) {
   vehicle.halt_lift()
-  for _ in 0..40 {
+  for _ in 0..4 {
     vehicle.level()
     vehicle.stow_lift()
     vehicle.wait(20)
