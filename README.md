@@ -128,5 +128,3 @@ These hold for the simulated vehicle, whatever commands it's given, apart from `
 - That four tries bring the lift back, whether it was lowered on the wheels, on jacks set by hand or after `LEVEL`, and after `JACK`, `RETRACT`, `BLOCKS` and `BOOKS` were used while it was out.
 - That `LEVEL`, with the lift stowed, makes the floor flat to 2 mm, and that following the advice for several jacks at once is enough. NOTES.md has a rare exception to the second.
 - How far and how fast the ground sinks, and which reason the other refusals give.
-
-Nothing tests `ERR full`.
