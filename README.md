@@ -105,7 +105,7 @@ These hold for the simulated vehicle, whatever commands it's given, apart from `
 
 **The lift isn't stranded**
 - While the lift is out, a jack command that begins on a level floor leaves it level.
-- The lift is lowered only where every jack has its reserve. While it's out they keep that reserve, however the ground settles and whatever books are loaded or carried off. Only `GROUND` can take it away.
+- `LIFT lower` is accepted only where every jack has its reserve. While it's out they keep that reserve, however the ground settles and whatever books are loaded or carried off. Only `GROUND` can take it away, and then the lift can be stranded.
 - With that reserve, `LEVEL` always makes the floor level, wherever the jacks start from, if the vehicle is parked and the lift isn't running. It makes it flat too, unless the lift is out and the floor was level already.
 - So while the lift is out with that reserve, none of `LIFT halt`, `LEVEL`, `LIFT stow` and `WAIT 20` is refused in that order. They stow the lift unless the ground sinks further meanwhile, which it can't do for ever. The proof gives no useful limit on the number of tries.
 
@@ -116,7 +116,7 @@ These hold for the simulated vehicle, whatever commands it's given, apart from `
 - Blocks are advised for a jack exactly when it lacks its reserve. A count of up to four is the fewest that give that jack one. `LEVEL` and `LIFT lower` say `repark` only if no stack would do for some jack, and `needs_blocks` only if each jack that's short has a stack that would.
 
 **Commands**
-- On a parked vehicle with the lift stowed, `JACK` and `RETRACT` are never refused if the frame would end within its limit.
+- On a parked vehicle with the lift stowed, `JACK` and `RETRACT` are never refused if the frame would end within its limit. Where the wheels alone would twist it further, the jacks may have to stay down.
 - If `JACK`, `RETRACT` or `LEVEL` succeeds, that jack alone has moved to its target, the jacks are at zero, or the floor is level.
 - Nothing else moves a jack. Only `LIFT` starts the lift, `LIFT halt` always stops it, and only `DRIVE` and `PARK` start and end a drive.
 - A command that isn't answered with `OK` changes nothing.
@@ -126,5 +126,5 @@ These hold for the simulated vehicle, whatever commands it's given, apart from `
 - The proofs stop at the vehicle. That a line is parsed into the right request and sent to the right part of the vehicle, and that the reply describes the result, is tested. So are the limits on a connection, and callers acting at the same time.
 - That the reserve is no larger than described above. The proofs show that it's enough.
 - That four tries bring the lift back, whether it was lowered on the wheels, on jacks set by hand or after `LEVEL`, and after `JACK`, `RETRACT`, `BLOCKS` and `BOOKS` were used while it was out.
-- That `LEVEL`, with the lift stowed, makes the floor flat to 2 mm, and that following the advice for several jacks at once is enough. NOTES.md has a rare exception to the second.
+- That `LEVEL`, with the lift stowed, brings the corners within 2 mm of each other, and that following the advice for several jacks at once is enough. NOTES.md has a rare exception to the second.
 - How far and how fast the ground sinks, and which reason the other refusals give.
