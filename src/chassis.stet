@@ -126,8 +126,6 @@ pub fn Chassis.settle(edit self) {
   stance = @stance()
   prove every corner: Corner {
     stance.carried(corner) <= statics.greatest_load(full_weights, corner)
-  } by {
-    cases corner
   }
 
   for corner in Corner.all {

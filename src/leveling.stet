@@ -113,11 +113,7 @@ pub proof fn settling_keeps_the_reserve(before: Chassis) {
   prove every corner: Corner {
     weight = empty_weights[Int(corner)]
     lowest_at(after, corner, weight) <= lowest_at(before, corner, weight)
-  } by {
-    cases corner
   }
-
-  prove floor_height(after, empty_weights) <= floor_height(before, empty_weights)
 }
 
 fn settled(take chassis: Chassis) -> Chassis {

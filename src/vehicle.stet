@@ -315,6 +315,8 @@ fn Vehicle.move_toward(edit self, targets: [Extension; 4]) {
 
   loop {
     decreases chassis.travel(@chassis.jacks, targets)
+
+    // What each step keeps, the whole move keeps.
     invariant spares_frame(old @chassis, @chassis) and not @tips_lift(old @chassis, @chassis)
 
     @chassis = @next_step(targets) else return
