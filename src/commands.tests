@@ -531,6 +531,100 @@ test "if a jack's ground washes out under a lowered lift, blocks and LEVEL bring
   }
 }
 
+// ## Jacks on a floor that isn't level, with the lift out
+
+// A refusal has to match in full and change nothing. Of a status, only the given fields are
+// checked.
+fn expect_reply(edit vehicle: Vehicle, line: Str, expected: Str) {
+  before = vehicle
+  reply = send(edit vehicle, line)
+  if expected.starts_with("ERR ") { expect reply == expected and vehicle == before }
+  for word in expected.words() { expect reply.words().has(word) }
+}
+
+// README.md's stop, an hour after the lift went down.
+fn sunken_stop() -> Vehicle {
+  vehicle_after([
+    "GROUND FR wheel -120 10",
+    "GROUND RR wheel -120 10",
+    "GROUND FR jack -130 10",
+    "GROUND RR jack -180 60",
+    "BOOKS RR 400",
+    "BLOCKS RR jack 1",
+    "LEVEL",
+    "LIFT lower",
+    "WAIT 3600",
+  ])
+}
+
+test "a floor that has sunk under the lift isn't tipped further until the lift is stowed" {
+  var vehicle = sunken_stop()
+  for (line, expected) in [
+    ("STATUS", "OK level=no pitch=0.9 roll=11.8 jacks=307,440,308,441 lift=down block=none"),
+    ("RETRACT", "ERR lift_out"),
+    ("JACK RR 430", "ERR lift_out"),
+    ("JACK FL 317", "ERR lift_out"),
+    ("JACK RL 400", "ERR twist reach=307,440,350,441 low=FL,RR"),
+    ("JACK RR 445", "OK level=no pitch=0.5 roll=10.8"),
+    ("LEVEL", "OK jacks=307,459,308,470"),
+    ("LIFT stow", "OK"),
+    ("WAIT 20", "OK"),
+    ("RETRACT", "OK roll=63.2 jacks=0,0,0,0 lift=stowed"),
+  ] {
+    expect_reply(edit vehicle, line, expected)
+  }
+}
+
+// At 300 mm the pitch would be within its limit, but the roll would be 44.1.
+test "under the lift, a better pitch doesn't excuse a worse roll" {
+  var vehicle = vehicle_after(["LIFT lower", "WAIT 7"])
+  for (line, expected) in [
+    ("GROUND FL wheel -100 0", "OK"),
+    ("GROUND FR wheel -100 0", "OK"),
+    ("GROUND RL wheel 50 0", "OK pitch=-22.6 roll=12.5 lift=halted"),
+    ("JACK FL 100", "OK pitch=-22.6 roll=12.5 jacks=100,0,0,0"),
+    ("JACK FL 300", "ERR lift_out"),
+  ] {
+    expect_reply(edit vehicle, line, expected)
+  }
+}
+
+// On the wheels the pitch would be -17.6.
+test "under the lift, the pitch may not get worse, but a roll may grow within its limit" {
+  var vehicle = vehicle_after(ground_at("FL FR", -100, 0) + ["LEVEL", "LIFT lower", "WAIT 7"])
+  for (line, expected) in [
+    ("GROUND FL jack -170 0", "OK"),
+    ("GROUND FR jack -170 0", "OK pitch=-13.6 roll=0.0 lift=halted block=none"),
+    ("RETRACT", "ERR lift_out"),
+    ("JACK FL 410", "OK pitch=-12.5 roll=2.9"),
+  ] {
+    expect_reply(edit vehicle, line, expected)
+  }
+}
+
+test "under the lift, RETRACT is allowed where it rights the floor" {
+  var vehicle = vehicle_after(["LEVEL", "LIFT lower", "WAIT 20", "GROUND FL jack 40 0"])
+  expect_reply(edit vehicle, "GROUND RL jack 40 0", "OK level=no roll=19.0")
+  expect_reply(edit vehicle, "RETRACT", "OK level=yes roll=0.0 jacks=0,0,0,0 lift=down")
+}
+
+test "under the lift, the floor may be tipped further while a jack needs blocks" {
+  var vehicle = vehicle_after(ground_at("FR RR", -150, 0) + ["LEVEL", "LIFT lower", "WAIT 20"])
+  for (line, expected) in [
+    ("GROUND FR jack -300 0", "OK"),
+    ("GROUND RR jack -300 0", "OK roll=73.8 block=FR:2,RR:2"),
+    ("BLOCKS FR jack 2", "ERR no_room"),
+    ("RETRACT", "OK roll=75.0"),
+    ("BLOCKS FR jack 2", "OK"),
+    ("BLOCKS RR jack 2", "OK"),
+    ("LEVEL", "OK"),
+    ("LIFT stow", "OK"),
+    ("WAIT 20", "OK jacks=307,510,308,510 lift=stowed"),
+  ] {
+    expect_reply(edit vehicle, line, expected)
+  }
+}
+
 // ## Driving
 
 test "one millimetre on any jack forbids driving" {
