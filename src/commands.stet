@@ -3,7 +3,7 @@ must not panic
 
 import ./protocol { Request }
 import ./replies
-import ./vehicle { Refusal, Vehicle, keeps_interlocks, keeps_reserve }
+import ./vehicle { Refusal, Vehicle, keeps_interlocks, keeps_reserve, spares_rider }
 
 // Returns the reply, which for most requests is the status that they leave.
 pub fn run(edit vehicle: Vehicle, request: Request) -> Text {
@@ -11,7 +11,7 @@ pub fn run(edit vehicle: Vehicle, request: Request) -> Text {
   claim if request is :reset {
     vehicle == Vehicle.new()
   } else {
-    keeps_interlocks(old vehicle, vehicle)
+    keeps_interlocks(old vehicle, vehicle) and spares_rider(old vehicle, vehicle)
   }
 
   claim request is :ground(_, _, _) or keeps_reserve(old vehicle, vehicle)

@@ -28,6 +28,9 @@ pub type Vehicle {
   // Only new ground can take away the jacks' reserve.
   claim every method except [set_ground] { keeps_reserve(old self, self) }
 
+  // This is about whole commands, so it leaves out the private steps that they try on a copy.
+  claim every pub method { spares_rider(old self, self) }
+
 // The rules about a change. commands.stet claims them too, since code outside this module could
 // replace the whole vehicle without calling a method.
 pub spec fn keeps_interlocks(before: Vehicle, after: Vehicle) -> Bool {
@@ -50,6 +53,19 @@ pub spec fn keeps_reserve(before: Vehicle, after: Vehicle) -> Bool {
   after.lift.is_stowed()
     or leveling.has_reserve(after.chassis)
     or (not before.lift.is_stowed() and not leveling.has_reserve(before.chassis))
+}
+
+// While the lift is out and every jack has its reserve, the jacks leave the pitch and the roll each
+// within 10 mm per metre, or else no further from zero than they found it.
+pub spec fn spares_rider(before: Vehicle, after: Vehicle) -> Bool {
+  was = before.chassis.stance()
+  now = after.chassis.stance()
+
+  after.chassis.jacks == before.chassis.jacks
+    or before.lift.is_stowed()
+    or not leveling.has_reserve(before.chassis)
+    or ((now.pitch().abs() <= 10_000 or now.pitch().abs() <= was.pitch().abs())
+      and (now.roll().abs() <= 10_000 or now.roll().abs() <= was.roll().abs()))
 }
 
 pub type Seconds = Int where 0 <= it <= 86_400
