@@ -448,11 +448,13 @@ test "a lift lowered on the wheels comes back, after jacks and blocks were tried
   for (line, expected) in [
     ("WAIT 3600", "level=no lift=down"),
     ("BLOCKS RR jack 2", "level=no lift=down"),
-    ("JACK FL 380", "level=no lift=down"),
+    ("JACK FL 380", "ERR lift_out"),
+    ("JACK FL 200", "level=no lift=down"),
     ("LIFT stow", "ERR not_level"),
     ("RETRACT", "level=no lift=down"),
     ("BLOCKS RR jack 0", "level=no lift=down"),
-    ("JACK RL 340", "level=no lift=down"),
+    ("JACK RL 340", "ERR lift_out"),
+    ("JACK RR 240", "level=no lift=down"),
     ("LEVEL", "level=yes lift=down"),
     ("RETRACT", "ERR lift_out"),
     ("LIFT stow", "level=yes lift=stowing"),
@@ -482,9 +484,11 @@ test "if LEVEL has to stop on the very edge of level, the lift comes back at the
     "BLOCKS RL jack 1",
     "LIFT lower",
     "WAIT 350",
+    "GROUND FL jack -500 0",  // The next moves tip the floor, which a jack with no reserve allows.
     "JACK FL 166",
     "JACK FR 190",
     "JACK RL 101",
+    "GROUND FL jack 59 64",
     "JACK RR 91",
   ])
   expect fields(send(edit vehicle, "LEVEL"), "level pitch roll twist")

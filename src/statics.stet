@@ -243,3 +243,9 @@ pub fn Stance.is_level(self) -> Bool {
 
   @pitch().abs() <= level_limit and @roll().abs() <= level_limit and @twist.abs() <= twist_limit
 }
+
+// Whether the pitch or the roll is both outside its limit and further from zero than it was.
+pub fn Stance.tilts_worse_than(self, before: Stance) -> Bool {
+  @pitch().abs() > max(level_limit, before.pitch().abs())
+    or @roll().abs() > max(level_limit, before.roll().abs())
+}

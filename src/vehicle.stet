@@ -318,6 +318,14 @@ fn Vehicle.move_jacks(edit self, targets: [Extension; 4]) fails Refusal {
   var trial = copy self
   trial.move_toward(targets)
   if trial.chassis.jacks != targets { fail trial.obstacle(targets) }
+
+  // A jack that lacks its reserve may have to be drawn up for blocks, however that tips the floor.
+  if not @lift.is_stowed()
+      and leveling.has_reserve(@chassis)
+      and trial.chassis.stance().tilts_worse_than(@chassis.stance()) {
+    fail Refusal.lift_out
+  }
+
   self = trial
 }
 
