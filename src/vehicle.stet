@@ -258,9 +258,25 @@ spec fn Vehicle.is_free_to_reach(self, jacks: [Extension; 4]) -> Bool {
   not @is_driving and @lift.is_stowed() and @chassis.can_rest_at(jacks)
 }
 
+// Whether the jacks can get there a millimetre at a time, sparing the frame and any level floor
+// under the lift.
+spec fn Vehicle.can_step_to(self, jacks: [Extension; 4]) -> Bool {
+  if not @is_at_rest() { return false }
+  var trial = self
+  trial.move_toward(jacks)
+  trial.chassis.jacks == jacks
+}
+
+// Beyond that, a move is refused only for the rider's sake.
+spec fn Vehicle.may_reach(self, jacks: [Extension; 4]) -> Bool {
+  @can_step_to(jacks)
+    and spares_rider(self, Vehicle { ..self, chassis: @chassis.with_jacks(jacks) })
+}
+
 pub fn Vehicle.move_jack(edit self, corner: Corner, target: Extension) fails Refusal {
   spec wanted = (old @chassis).with_jack(corner, target)
   claim if (old self).is_free_to_reach(wanted.jacks) { succeeds }
+  claim succeeds == (old self).may_reach(wanted.jacks)
   claim if succeeds { @chassis == wanted } else { self == old self }
 
   var targets = copy @chassis.jacks
@@ -270,6 +286,7 @@ pub fn Vehicle.move_jack(edit self, corner: Corner, target: Extension) fails Ref
 
 pub fn Vehicle.retract(edit self) fails Refusal {
   claim if (old self).is_free_to_reach([0; 4]) { succeeds }
+  claim succeeds == (old self).may_reach([0; 4])
   claim if succeeds { @chassis == (old @chassis).with_jacks([0; 4]) } else { self == old self }
 
   @move_jacks([0; 4])
