@@ -20,6 +20,15 @@ fn fields(reply: Str, names: Str) -> Text {
     .join(" ")
 }
 
+// A refusal has to match in full and change nothing. Of a status, only the given fields are
+// checked.
+fn expect_reply(edit vehicle: Vehicle, line: Str, expected: Str) {
+  before = vehicle
+  reply = send(edit vehicle, line)
+  if expected.starts_with("ERR ") { expect reply == expected and vehicle == before }
+  for word in expected.words() { expect reply.words().has(word) }
+}
+
 // ## Ground and books
 
 test "an empty vehicle on flat ground rests on its wheels, a little lower at the rear" {
@@ -537,15 +546,6 @@ test "if a jack's ground washes out under a lowered lift, blocks and LEVEL bring
 
 // ## Jacks on a floor that isn't level, with the lift out
 
-// A refusal has to match in full and change nothing. Of a status, only the given fields are
-// checked.
-fn expect_reply(edit vehicle: Vehicle, line: Str, expected: Str) {
-  before = vehicle
-  reply = send(edit vehicle, line)
-  if expected.starts_with("ERR ") { expect reply == expected and vehicle == before }
-  for word in expected.words() { expect reply.words().has(word) }
-}
-
 // README.md's stop, an hour after the lift went down.
 fn sunken_stop() -> Vehicle {
   vehicle_after([
@@ -606,6 +606,70 @@ test "under the lift, the pitch may not get worse, but a roll may grow within it
   }
 }
 
+// The pitch stays outside its limit, so the floor is never level on the way.
+test "under the lift, the roll may swing to the other side, but no further than it was" {
+  var vehicle = vehicle_after(["LIFT lower", "WAIT 7", "GROUND RL wheel 50 0"])
+  for (line, expected) in [
+    ("GROUND FL wheel -100 0", "OK"),
+    ("GROUND FR wheel -100 0", "OK pitch=-22.6 roll=12.5"),
+    ("JACK FR 259", "ERR lift_out"),
+    ("JACK FR 258", "OK pitch=-12.6 roll=-12.4"),
+  ] {
+    expect_reply(edit vehicle, line, expected)
+  }
+}
+
+// The roll would go from 15.0 to -11.4.
+test "under the lift, a jack may not pass through level, even to a smaller tilt" {
+  var vehicle = vehicle_after(["LIFT lower", "WAIT 20", "GROUND RL wheel 20 0"])
+  for (line, expected) in [
+    ("GROUND FR wheel -30 0", "OK"),
+    ("GROUND RR wheel -10 0", "OK pitch=-1.6 roll=15.0"),
+    ("JACK FR 343", "ERR lift_out"),
+    ("JACK FR 337", "OK level=yes roll=-9.5"),
+  ] {
+    expect_reply(edit vehicle, line, expected)
+  }
+}
+
+test "under the lift, a floor that is only twisted may be tilted up to the limit" {
+  var vehicle = vehicle_after(["LIFT lower", "WAIT 20", "GROUND FL wheel 140 0"])
+  for (line, expected) in [
+    ("GROUND RR wheel 140 0", "OK level=no pitch=2.4 roll=0.0 twist=37.8"),
+    ("JACK FR 379", "ERR lift_out"),
+    ("JACK FR 378", "OK level=no pitch=6.3 roll=-9.8 twist=32.5"),
+  ] {
+    expect_reply(edit vehicle, line, expected)
+  }
+}
+
+// A kilogram of books lowers the corner just enough for the jack to touch at 286 mm.
+test "under the lift, a roll that grows by too little to show is refused too" {
+  var vehicle = vehicle_after(["BOOKS FL 1", "LIFT lower", "WAIT 20", "GROUND FR wheel -30 0"])
+  expect_reply(edit vehicle, "GROUND RR wheel -30 0", "OK roll=15.0")
+  expect_reply(edit vehicle, "JACK FL 286", "ERR lift_out")
+
+  var stowed = vehicle_after(["BOOKS FL 1", "GROUND FR wheel -30 0", "GROUND RR wheel -30 0"])
+  expect_reply(edit stowed, "JACK FL 286", "OK roll=15.0")
+}
+
+// RETRACT begins with the longer jacks, which are on the low side.
+test "under the lift, a move may tip the floor further on its way to a better place" {
+  var vehicle = vehicle_up_on_its_jacks()
+  for (line, expected) in [
+    ("JACK FR 510", "OK"),
+    ("JACK RR 510", "OK"),
+    ("LIFT lower", "OK"),
+    ("WAIT 20", "OK"),
+    ("GROUND FR jack -40 0", "OK"),
+    ("GROUND RR jack -40 0", "OK level=no roll=15.0"),
+    ("JACK FR 509", "ERR lift_out"),
+    ("RETRACT", "OK level=yes jacks=0,0,0,0 lift=down"),
+  ] {
+    expect_reply(edit vehicle, line, expected)
+  }
+}
+
 test "under the lift, RETRACT is allowed where it rights the floor" {
   var vehicle = vehicle_after(["LEVEL", "LIFT lower", "WAIT 20", "GROUND FL jack 40 0"])
   expect_reply(edit vehicle, "GROUND RL jack 40 0", "OK level=no roll=19.0")
@@ -624,6 +688,19 @@ test "under the lift, the floor may be tipped further while a jack needs blocks"
     ("LEVEL", "OK"),
     ("LIFT stow", "OK"),
     ("WAIT 20", "OK jacks=307,510,308,510 lift=stowed"),
+  ] {
+    expect_reply(edit vehicle, line, expected)
+  }
+}
+
+test "under the lift, one jack that needs a block frees them all, until it has the block" {
+  var vehicle = vehicle_after(["LIFT lower", "WAIT 20", "GROUND FR wheel -50 0"])
+  for (line, expected) in [
+    ("GROUND RR jack -250 0", "OK level=no roll=12.5 block=RR:1"),
+    ("JACK FL 300", "OK level=no jacks=300,0,0,0"),
+    ("BLOCKS RR jack 1", "OK block=none"),
+    ("JACK FL 301", "ERR lift_out"),
+    ("BLOCKS RR jack 0", "ERR lift_out"),
   ] {
     expect_reply(edit vehicle, line, expected)
   }
@@ -709,7 +786,6 @@ test "the stop in README.md" {
     ("RETRACT", "OK jacks=0,0,0,0"),
     ("DRIVE", "OK driving=yes"),
   ] {
-    reply = send(edit vehicle, line)
-    for word in expected.words() { expect reply.words().has(word) }
+    expect_reply(edit vehicle, line, expected)
   }
 }
