@@ -779,6 +779,7 @@ test "the stop in README.md" {
     ("LIFT lower", "OK lift=lowering"),
     ("WAIT 3600", "OK level=no roll=11.8 lift=down"),
     ("LIFT stow", "ERR not_level"),
+    ("RETRACT", "ERR lift_out"),
     ("LEVEL", "OK level=yes jacks=307,459,308,470"),
     ("LIFT stow", "OK lift=stowing"),
     ("WAIT 20", "OK lift=stowed"),
