@@ -107,7 +107,7 @@ These hold for the simulated vehicle, whatever commands it's given, apart from `
 **The lift isn't stranded**
 - While the lift is out, a jack command that begins on a level floor leaves it level.
 - While the lift is out and every jack has its reserve, no jack command ends with the pitch or the roll outside its limit and further from zero than it began.
-- That rule refuses nothing else. `JACK` and `RETRACT` succeed exactly when they keep it and their steps, each checked for the frame and for a level floor under the lift, get there. So it never holds back a jack while one of them needs blocks.
+- That rule refuses nothing else. If the vehicle is parked and the lift isn't running, `JACK` and `RETRACT` succeed exactly when they keep it and their steps, each checked for the frame and for a level floor under the lift, get there. So it never holds back a jack while one of them needs blocks.
 - `LIFT lower` is accepted only where every jack has its reserve. While it's out they keep that reserve, however the ground settles and whatever books are loaded or carried off. Only `GROUND` can take it away, and then the lift can be stranded.
 - With that reserve, `LEVEL` always makes the floor level, wherever the jacks start from, if the vehicle is parked and the lift isn't running. It makes it flat too, unless the lift is out and the floor was level already.
 - So while the lift is out with that reserve, none of `LIFT halt`, `LEVEL`, `LIFT stow` and `WAIT 20` is refused in that order. They stow the lift unless the ground sinks further meanwhile, which it can't do for ever. The proof gives no useful limit on the number of tries.
