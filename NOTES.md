@@ -1,24 +1,29 @@
 # Notes
 
 ## Open questions about the spec
-None.
+- Has a timed `LEVEL` "nowhere to go" when it isn't at its targets, but the lift holds back every step? It's taken to be `running` until its first second, since the ground may shift by then. Only a move whose jacks are all at their targets is `done` at once.
 
 ## Rules that must always hold
 1. No jack moves in a way that twists the frame past its limit. Once the ground has twisted it further than that, a jack may move as long as the twist gets no worse.
 2. The wheelchair lift runs only while the floor is level.
 3. Driving is permitted only when every jack reads exactly zero and the lift is stowed.
-4. The lift isn't stranded, which means left out on a floor that isn't level. No jack command tips a level floor while it's out, and however the ground then settles or the books change, automatic leveling can bring the floor back. Only `GROUND` is let off.
+4. The lift isn't stranded, which means left out on a floor that isn't level. No jack command at `PUMP 0` tips a level floor while it's out, and however the ground then settles or the books change, automatic leveling can bring the floor back at any speed. Only `GROUND` is let off.
 5. The wheels and jacks carry exactly the weight of the vehicle and its books, and none of them pulls on the ground.
 6. A command that is refused changes nothing.
-7. While the lift is out and every jack has its reserve, no jack command ends with the pitch or the roll outside its limit and further from zero than it began.
+7. While the lift is out and every jack has its reserve, no jack command at `PUMP 0` ends with the pitch or the roll outside its limit and further from zero than it began.
+8. Each step of a timed move is judged by the ground and the books as they are then. It keeps rule 1, and these too while the lift is out:
+   - It doesn't take a level floor out of level, unless the move is a `LEVEL` that began on a floor that wasn't level.
+   - If the move is a `JACK` or `RETRACT` and every jack has its reserve, it doesn't leave the pitch or the roll outside its limit and further from zero than before that step.
+9. While a move is running, the lift doesn't run and the vehicle doesn't drive. While none is, waiting moves no jack. A move that has ended never resumes.
+10. At any speed, a move that's left to run comes to an end. If every jack has its reserve, a `LEVEL` ends as `done`, on a level floor.
 
-`RESET` is allowed at any time. It replaces the vehicle and doesn't move it, so rules 1, 2, 4 and 7 don't apply across it.
+`RESET` is allowed at any time. It replaces the vehicle and doesn't move it, so rules 1, 2, 4, 7 and 8 don't apply across it.
 
 ## Other rules
 - The spec gives no numbers. The vehicle's size, weight and stiffness, the twist limit and what counts as level are the ones in README.md.
 - All callers share one vehicle, so a test can change the ground on one connection while the tablet works on another. Tests that run side by side need a server each.
 - If the floor sinks out of level while the lift is out, the lift halts, and can't even be stowed until the jacks have leveled the floor again. There is no hand crank.
-- `JACK` and `RETRACT` are refused with `lift_out` where they'd break rule 7. Pitch and roll are judged each on its own, and only at the start and the end of the move. A move that the frame stops is still refused for `twist`.
+- `JACK` and `RETRACT` are refused with `lift_out` where they'd break rule 7 if they were made at once, whatever the speed. Pitch and roll are judged each on its own, and only at the start and the end of the move. A move that the frame stops is still refused for `twist`.
 - While `block=` isn't `none`, rule 7 doesn't apply to any jack, so that jacks can be drawn up to get blocks under them.
 - With the lift out, `JACK` and `RETRACT` may not leave a level floor at any step, even one that they only reach on the way.
 - The lift isn't lowered where sinking or any change of books could use up a jack's stroke. That turns away some steep or soft sites that would do if the books stayed put.
@@ -38,4 +43,8 @@ None.
 - `DRIVE` keeps the books, and leaves the ground and blocks behind. The next stop is flat and hard until it's described, and doesn't sink until `PARK`. Meanwhile the status shows how the vehicle would stand there.
 - `RETRACT` is refused if standing on the wheels would twist the frame past its limit, even if the vehicle arrived that way. Blocks under the low wheels are the way out, where four are enough.
 - Readings are rounded to a tenth, but the rules go by finer values. So `roll=10.0` can come with `level=no`, and rule 7 can refuse a move that wouldn't have changed a reading.
+- A timed `JACK` or `RETRACT` is accepted by where it would end, and then held to rule 8 at each step. So it can end as `lift_out` though nothing has changed, even before its first step.
+- `move` says how the last move ended until the next move, `PUMP` or `RESET`, even across a drive. The rest of a `WAIT` passes after the move ends, so `move=done` can come with `level=no`.
+- A running `LEVEL` shows its old `target` after `GROUND` or `BOOKS`, until the next second passes.
+- Whether a `LEVEL` began on a level floor is settled when it's accepted, and not in its first second.
 - An empty line isn't a command, so it closes the connection.
