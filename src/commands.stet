@@ -7,10 +7,12 @@ import ./vehicle { Refusal, Vehicle, keeps_interlocks, keeps_reserve, spares_rid
 
 // Returns the reply, which for most requests is the status that they leave.
 pub fn run(edit vehicle: Vehicle, request: Request) -> Text {
-  // RESET swaps in a new vehicle, and moves no part of the old one. Nothing else is let off.
+  // RESET swaps in a new vehicle, and moves no part of the old one. A timed move is judged step by
+  // step instead. Nothing else is let off.
+  spec runs_a_move = request is :wait(_) and (old vehicle).move.is_running()
   claim if request is :reset {
     vehicle == Vehicle.new()
-  } else {
+  } else if not runs_a_move {
     keeps_interlocks(old vehicle, vehicle) and spares_rider(old vehicle, vehicle)
   }
 
@@ -19,6 +21,7 @@ pub fn run(edit vehicle: Vehicle, request: Request) -> Text {
   // Nothing moves that wasn't asked to.
   claim vehicle.chassis.jacks == old vehicle.chassis.jacks
     or request is :jack(_, _) | :level | :retract | :reset
+    or runs_a_move
   claim vehicle.lift.travel == old vehicle.lift.travel or request is :wait(_) | :reset
   claim vehicle.is_driving == old vehicle.is_driving or request is :drive | :park | :reset
   claim if vehicle.lift.is_running() and vehicle.lift.motor != old vehicle.lift.motor {
@@ -42,6 +45,7 @@ fn carry_out(edit vehicle: Vehicle, request: Request) -> Text fails Refusal {
     :jack(corner, target) => vehicle.move_jack(corner, target)
     :level => vehicle.level()
     :retract => vehicle.retract()
+    :pump(speed) => vehicle.set_speed(speed)
     :lower_lift => vehicle.lower_lift()
     :stow_lift => vehicle.stow_lift()
     :halt_lift => vehicle.halt_lift()

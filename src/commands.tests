@@ -706,6 +706,107 @@ test "under the lift, one jack that needs a block frees them all, until it has t
   }
 }
 
+// ## Moves that take time
+
+test "above speed 0, a jack moves only as the seconds pass" {
+  var vehicle = Vehicle.new()
+  expect send(edit vehicle, "PUMP 10")
+    == "OK level=yes pitch=2.4 roll=0.0 twist=0.0 jacks=0,0,0,0 lift=stowed travel=0 lift_use=ok block=none driving=no pump=10 move=none target=none"
+  for (line, expected) in [
+    ("JACK FL 25", "OK jacks=0,0,0,0 lift_use=jacks_moving move=running target=25,0,0,0"),
+    ("DRIVE", "ERR jacks_moving"),
+    ("LIFT lower", "ERR jacks_moving"),
+    ("LEVEL", "ERR jacks_moving"),
+    ("BLOCKS RR jack 1", "ERR jacks_moving"),
+    ("PUMP 0", "ERR jacks_moving"),
+    ("LIFT stow", "OK"),
+    ("WAIT 2", "OK jacks=20,0,0,0 move=running"),
+    ("WAIT 1", "OK jacks=25,0,0,0 move=done target=none"),
+    ("JACK FL 25", "OK move=done"),
+  ] {
+    expect_reply(edit vehicle, line, expected)
+  }
+
+  expect send(edit vehicle, "PUMP 0").ends_with(" driving=no")
+  expect_reply(edit vehicle, "RETRACT", "OK jacks=0,0,0,0")
+}
+
+test "a move ends where new ground would make it twist the frame, and doesn't resume" {
+  var vehicle = vehicle_after(["PUMP 10"])
+  for (line, expected) in [
+    ("JACK FL 500", "ERR twist reach=436,0,0,0 low=FR,RL"),
+    ("JACK FL 320", "OK"),
+    ("WAIT 10", "OK"),
+    ("GROUND FL jack 150 0", "OK"),
+    ("WAIT 60", "OK twist=25.0 jacks=286,0,0,0 move=twist"),
+    ("GROUND FL jack 0 0", "OK"),
+    ("WAIT 60", "OK jacks=286,0,0,0 move=twist"),
+  ] {
+    expect_reply(edit vehicle, line, expected)
+  }
+}
+
+test "a second's last step can finish a move, but it's held up only when the next is due" {
+  var vehicle = vehicle_after(["PUMP 11", "JACK FL 22"])
+  for (line, expected) in [
+    ("WAIT 2", "OK jacks=22,0,0,0 move=done"),
+    ("JACK FL 320", "OK"),
+    ("GROUND FL jack 150 0", "OK"),
+    ("WAIT 24", "OK jacks=286,0,0,0 move=running"),
+    ("WAIT 1", "OK jacks=286,0,0,0 move=twist"),
+  ] {
+    expect_reply(edit vehicle, line, expected)
+  }
+}
+
+// The lift is out on a floor that isn't level, at a site that's beyond blocks.
+test "during a move, jacks_moving comes before any other refusal" {
+  var vehicle = vehicle_after(["LIFT lower", "WAIT 20", "PUMP 1", "JACK FL 25", "WAIT 1"])
+  expect_reply(edit vehicle, "GROUND FL wheel 500 0", "OK level=no lift_use=jacks_moving")
+  line = each(
+    "JACK FL 550",
+    "LEVEL",
+    "RETRACT",
+    "BLOCKS FL wheel 1",
+    "PUMP 1",
+    "DRIVE",
+    "LIFT lower",
+    "LIFT stow",
+  )
+  expect_reply(edit vehicle, line, "ERR jacks_moving")
+}
+
+test "a move carries on through the requests that aren't refused" {
+  line = each("BOOKS RR 100", "LIFT halt", "LIFT stow", "PARK", "STATUS", "SUPPORTS jack", "WAIT 0")
+  var vehicle = vehicle_after(["PUMP 10", "JACK FL 25", line])
+  expect_reply(edit vehicle, "WAIT 1", "OK jacks=10,0,0,0 move=running target=25,0,0,0")
+}
+
+test "the speed can be set on the road or while the lift runs, which forgets the last move" {
+  var vehicle = vehicle_after(["PUMP 10", "RETRACT"])
+  for (line, expected) in [
+    ("DRIVE", "OK driving=yes pump=10 move=done"),
+    ("PUMP 10", "OK driving=yes pump=10 move=none"),
+    ("JACK FL 1", "ERR driving"),
+    ("PARK", "OK pump=10"),
+    ("LIFT lower", "OK"),
+    ("PUMP 100", "OK lift=lowering pump=100"),
+    ("RETRACT", "ERR lift_running"),
+  ] {
+    expect_reply(edit vehicle, line, expected)
+  }
+}
+
+test "under the lift, a move ends where new ground would make it tip a level floor" {
+  var vehicle =
+    vehicle_after(["LIFT lower", "WAIT 20", "PUMP 10", "JACK FL 280", "GROUND FL jack 100 0"])
+  expect_reply(
+    edit vehicle,
+    "WAIT 60",
+    "OK level=yes roll=9.9 jacks=219,0,0,0 lift=down move=lift_out",
+  )
+}
+
 // ## Driving
 
 test "one millimetre on any jack forbids driving" {
@@ -757,7 +858,8 @@ test "RESET gives a new vehicle from any state" {
     ground_at("FR RR", -150, 10) + ["LEVEL", "LIFT lower", "WAIT 5", "GROUND RR jack -500 0"]
   running: List<Text> = ["BOOKS ML 300", "BLOCKS FL jack 1", "LEVEL", "LIFT lower", "WAIT 5"]
   on_the_road: List<Text> = ["DRIVE", "GROUND FL wheel 400 0"]
-  var vehicle = vehicle_after(each(stranded, running, on_the_road))
+  moving: List<Text> = ["PUMP 10", "JACK FL 25", "WAIT 1"]
+  var vehicle = vehicle_after(each(stranded, running, on_the_road, moving))
   expect send(edit vehicle, "RESET")
     == "OK level=yes pitch=2.4 roll=0.0 twist=0.0 jacks=0,0,0,0 lift=stowed travel=0 lift_use=ok block=none driving=no"
   expect vehicle == Vehicle.new()

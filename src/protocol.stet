@@ -5,6 +5,7 @@ import ./books { Bay, BayKg }
 import ./chassis { Extension }
 import ./corners { Corner }
 import ./ground { Blocks, HeightMm, Patch, Softness, Support }
+import ./pump { Speed }
 import ./vehicle { Seconds }
 
 pub type Request =
@@ -16,6 +17,7 @@ pub type Request =
   | jack(corner: Corner, target: Extension)
   | level
   | retract
+  | pump(Speed)
   | lower_lift
   | stow_lift
   | halt_lift
@@ -44,6 +46,7 @@ table Verb | arguments: Str {
   jack     | "FL|FR|RL|RR 0..550"
   level    | ""
   retract  | ""
+  pump     | "0..100"
   lift     | "lower|stow|halt"
   drive    | ""
   park     | ""
@@ -70,6 +73,7 @@ fn parse_arguments(verb: Verb, arguments: [Str]) -> Request? {
     }
     (:level, []) => :level
     (:retract, []) => :retract
+    (:pump, [speed]) => :pump(try Speed.of(try speed.to_int()))
     (:lift, ["lower"]) => :lower_lift
     (:lift, ["stow"]) => :stow_lift
     (:lift, ["halt"]) => :halt_lift

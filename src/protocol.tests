@@ -11,6 +11,7 @@ test "a number is accepted up to each end of its range, and no further" {
     ("WAIT #", 0, 86_400),
     ("BLOCKS RL jack #", 0, 4),
     ("JACK FR #", 0, 550),
+    ("PUMP #", 0, 100),
   ] {
     for number in [Int.min_value(), low - 1, low, high, high + 1, Int.max_value()] {
       expect is_accepted(form.replace("#", "{number}")) == (low <= number <= high)
@@ -24,6 +25,7 @@ test "a known command with the wrong words gets its usage" {
 }
 
 expect parse("BOOKS L 1") fails :bad_arguments("BOOKS FL|FR|ML|MR|RL|RR 0..500")
+expect parse("PUMP 101") fails :bad_arguments("PUMP 0..100")
 expect parse("LEVEL now") fails :bad_arguments("LEVEL")
 expect parse("level") fails :unknown_command
 expect parse("") fails :unknown_command

@@ -3,11 +3,12 @@ import ./corners { Corner, kg, mm }
 import ./ground { Support }
 import ./leveling
 import ./lift { Lift }
+import ./pump { Move }
 import ./vehicle { Refusal, Vehicle }
 
 pub fn status(vehicle: Vehicle) -> Text {
   stance = vehicle.chassis.stance()
-  ok([
+  var reply = ok([
     "level={yes_or_no(stance.is_level())}",
     "pitch={to_tenths(stance.pitch(), 1_000)}",
     "roll={to_tenths(stance.roll(), 1_000)}",
@@ -19,6 +20,11 @@ pub fn status(vehicle: Vehicle) -> Text {
     "block={blocks_needed(vehicle)}",
     "driving={yes_or_no(vehicle.is_driving)}",
   ])
+  if vehicle.speed > 0 {
+    reply.add(" pump={vehicle.speed} {move_fields(vehicle.move)}")
+  }
+
+  reply
 }
 
 pub fn supports(vehicle: Vehicle, support: Support) -> Text {
@@ -37,8 +43,8 @@ pub fn refusal(vehicle: Vehicle, reason: Refusal) -> Text {
   match reason {
     :twist(reach, [a, b]) => "ERR {code(reason)} reach={numbers(reach)} low={a.code},{b.code}"
     :needs_blocks | :repark => "ERR {code(reason)} block={blocks_needed(vehicle)}"
-    :lift_out | :not_level | :lift_running | :driving | :jacks_down | :no_room | :under_load =>
-      "ERR {code(reason)}"
+    :lift_out | :not_level | :lift_running | :jacks_moving | :driving | :jacks_down | :no_room
+      | :under_load => "ERR {code(reason)}"
   }
 }
 
@@ -49,6 +55,7 @@ table code(reason: Refusal) -> Str {
   :repark       => "repark"
   :not_level    => "not_level"
   :lift_running => "lift_running"
+  :jacks_moving => "jacks_moving"
   :driving      => "driving"
   :jacks_down   => "jacks_down"
   :no_room      => "no_room"
@@ -62,6 +69,14 @@ fn lift_state(platform: Lift) -> Str {
     :off if platform.travel == 0 => "stowed"
     :off if platform.travel == lift.full_travel => "down"
     :off => "halted"
+  }
+}
+
+fn move_fields(move: Move) -> Text {
+  match move {
+    :idle => "move=none target=none"
+    :running(targets) => "move=running target={numbers(targets)}"
+    :ended(ending) => "move={ending.name} target=none"
   }
 }
 

@@ -1,7 +1,7 @@
 // The bookmobile as callers see it, and the interlocks between its parts.
 must not panic
 
-part proofs/vehicle
+part timed_moves, proofs/vehicle
 
 import ./books { Bay, BayKg }
 import ./chassis { Chassis, Extension, spares_frame }
@@ -9,11 +9,14 @@ import ./corners { Corner }
 import ./ground { Blocks, Patch, Support }
 import ./leveling
 import ./lift { Lift }
+import ./pump { Move, Speed }
 
 pub type Vehicle {
   pub readonly chassis: Chassis = Chassis.new(),
   pub readonly lift: Lift = Lift.new(),
   pub readonly is_driving: Bool = false,
+  pub readonly speed: Speed = 0,
+  pub readonly move: Move = :idle,
 }
   // It drives only with every jack at exactly zero and the lift stowed.
   claim if @is_driving {
@@ -23,13 +26,19 @@ pub type Vehicle {
   // The lift runs only while the floor is level.
   claim if @lift.is_running() { @chassis.is_level() }
 
-  claim every method { keeps_interlocks(old self, self) }
+  // While a move is running, the lift doesn't run and the vehicle doesn't drive.
+  claim if @move.is_running() { @speed > 0 and not @lift.is_running() and not @is_driving }
+
+  // A timed move is judged step by step instead, since the ground shifts under it.
+  claim every method except [wait, tick, advance_move, take_step] {
+    keeps_interlocks(old self, self)
+  }
 
   // Only new ground can take away the jacks' reserve.
   claim every method except [set_ground] { keeps_reserve(old self, self) }
 
   // This is about whole commands, so it leaves out the private steps that they try on a copy.
-  claim every pub method { spares_rider(old self, self) }
+  claim every pub method except [wait] { spares_rider(old self, self) }
 
 // The rules about a change. commands.stet claims them too, since code outside this module could
 // replace the whole vehicle without calling a method.
@@ -77,6 +86,7 @@ pub type Refusal =
   | repark  // Even a full stack of blocks wouldn't be enough.
   | not_level
   | lift_running
+  | jacks_moving
   | driving
   | jacks_down
   | no_room
@@ -150,6 +160,7 @@ fn Vehicle.tick(edit self) {
   @chassis.settle()
   if not @chassis.is_level() { @lift.halt() }
   @lift.advance()
+  @advance_move()
 }
 
 // ## Driving
@@ -157,9 +168,11 @@ fn Vehicle.tick(edit self) {
 // Leaves the stop's ground and blocks behind. Ground that's described from now on is the next
 // stop's.
 pub fn Vehicle.drive(edit self) fails Refusal {
-  claim succeeds == (old @chassis.jacks == [0; 4] and (old @lift).is_stowed())
+  claim succeeds
+    == (old @chassis.jacks == [0; 4] and (old @lift).is_stowed() and not (old @move).is_running())
   claim if succeeds { @is_driving } else { self == old self }
 
+  @check_no_move()
   if @is_driving { return }
   if not @lift.is_stowed() { fail Refusal.lift_out }
   if @chassis.jacks != [0; 4] { fail Refusal.jacks_down }
@@ -173,6 +186,7 @@ pub fn Vehicle.park(edit self) { @is_driving = false }
 
 // Why the lift can't be lowered now, or none if it can.
 pub fn Vehicle.lift_refusal(self) -> Refusal? {
+  if @move.is_running() { return :jacks_moving }
   if @is_driving { return :driving }
   if not leveling.has_reserve(@chassis) { return @site_refusal() }
   if not @chassis.is_level() { return :not_level }
@@ -181,7 +195,10 @@ pub fn Vehicle.lift_refusal(self) -> Refusal? {
 
 pub fn Vehicle.lower_lift(edit self) fails Refusal {
   claim succeeds
-    == (not old @is_driving and (old @chassis).is_level() and leveling.has_reserve(old @chassis))
+    == (not old @is_driving
+      and not (old @move).is_running()
+      and (old @chassis).is_level()
+      and leveling.has_reserve(old @chassis))
   claim if fails { self == old self }
   claim if fails :repark { leveling.is_beyond_blocks(@chassis) }
   claim if fails :needs_blocks { leveling.can_be_blocked(@chassis) }
@@ -191,11 +208,14 @@ pub fn Vehicle.lower_lift(edit self) fails Refusal {
 }
 
 pub fn Vehicle.stow_lift(edit self) fails Refusal {
-  // A level floor is all that it takes to bring the lift back.
-  claim succeeds == ((old @chassis).is_level() or (old @lift).is_stowed())
+  // A level floor and still jacks are all that it takes to bring the lift back.
+  claim succeeds
+    == (((old @chassis).is_level() and not (old @move).is_running()) or (old @lift).is_stowed())
   claim if fails { self == old self }
 
-  if not @lift.is_stowed() and not @chassis.is_level() { fail Refusal.not_level }
+  if @lift.is_stowed() { return }
+  @check_no_move()
+  if not @chassis.is_level() { fail Refusal.not_level }
   @lift.stow()
 }
 
@@ -206,13 +226,17 @@ pub fn Vehicle.halt_lift(edit self) {
   @lift.halt()
 }
 
-// Jacks and blocks are left alone on the road, and while someone may be riding the lift.
+// Jacks and blocks are left alone during a move, on the road, and while someone may be riding the
+// lift.
 fn Vehicle.check_at_rest(self) fails Refusal {
+  @check_no_move()
   if @is_driving { fail Refusal.driving }
   if @lift.is_running() { fail Refusal.lift_running }
 }
 
-spec fn Vehicle.is_at_rest(self) -> Bool { not @is_driving and not @lift.is_running() }
+spec fn Vehicle.is_at_rest(self) -> Bool {
+  not @move.is_running() and not @is_driving and not @lift.is_running()
+}
 
 // ## Blocks
 
@@ -255,7 +279,7 @@ pub fn Vehicle.set_blocks(edit self, corner: Corner, support: Support, blocks: B
 
 // With the lift stowed, a move that ends within the frame's limit is never refused.
 spec fn Vehicle.is_free_to_reach(self, jacks: [Extension; 4]) -> Bool {
-  not @is_driving and @lift.is_stowed() and @chassis.can_rest_at(jacks)
+  @is_at_rest() and @lift.is_stowed() and @chassis.can_rest_at(jacks)
 }
 
 // Whether the jacks can get there a millimetre at a time, sparing the frame and any level floor
@@ -273,11 +297,22 @@ spec fn Vehicle.may_reach(self, jacks: [Extension; 4]) -> Bool {
     and spares_rider(self, Vehicle { ..self, chassis: @chassis.with_jacks(jacks) })
 }
 
+// At speed 0 the jacks are there at once. Otherwise they haven't moved yet.
+spec fn Vehicle.sent_to(self, jacks: [Extension; 4]) -> Vehicle {
+  require @is_at_rest()
+
+  if @speed == 0 {
+    return Vehicle { ..self, chassis: @chassis.with_jacks(jacks) }
+  }
+
+  Vehicle { ..self, move: if jacks == @chassis.jacks { :ended(:done) } else { :running(jacks) } }
+}
+
 pub fn Vehicle.move_jack(edit self, corner: Corner, target: Extension) fails Refusal {
   spec wanted = (old @chassis).with_jack(corner, target)
   claim if (old self).is_free_to_reach(wanted.jacks) { succeeds }
   claim succeeds == (old self).may_reach(wanted.jacks)
-  claim if succeeds { @chassis == wanted } else { self == old self }
+  claim if succeeds { self == (old self).sent_to(wanted.jacks) } else { self == old self }
 
   var targets = copy @chassis.jacks
   targets[Int(corner)] = target
@@ -287,7 +322,7 @@ pub fn Vehicle.move_jack(edit self, corner: Corner, target: Extension) fails Ref
 pub fn Vehicle.retract(edit self) fails Refusal {
   claim if (old self).is_free_to_reach([0; 4]) { succeeds }
   claim succeeds == (old self).may_reach([0; 4])
-  claim if succeeds { @chassis == (old @chassis).with_jacks([0; 4]) } else { self == old self }
+  claim if succeeds { self == (old self).sent_to([0; 4]) } else { self == old self }
 
   @move_jacks([0; 4])
 }
@@ -329,7 +364,7 @@ fn Vehicle.site_refusal(self) -> Refusal {
   if needs_too_many { :repark } else { :needs_blocks }
 }
 
-// The whole move is tried on a copy first, so the jacks go all the way or not at all.
+// The whole move is tried on a copy first, so the jacks set out only if they could go all the way.
 fn Vehicle.move_jacks(edit self, targets: [Extension; 4]) fails Refusal {
   @check_at_rest()
   var trial = copy self
@@ -343,7 +378,7 @@ fn Vehicle.move_jacks(edit self, targets: [Extension; 4]) fails Refusal {
     fail Refusal.lift_out
   }
 
-  self = trial
+  if @speed == 0 { self = trial } else { @aim(targets) }
 }
 
 // Moves the jacks until each is at its target or can't go on.
