@@ -475,8 +475,8 @@ test "a lift lowered on the wheels comes back, after jacks and blocks were tried
 
 // A long random search found this stop. The jacks are set by hand to where the floor is only just
 // level, and every step toward a flat floor would cross some limit.
-test "if LEVEL has to stop on the very edge of level, the lift comes back at the second try" {
-  var vehicle = vehicle_after([
+fn stop_on_the_edge_of_level() -> Vehicle {
+  vehicle_after([
     "GROUND FR wheel -2 100",
     "GROUND RL wheel 4 100",
     "GROUND RR wheel -3 84",
@@ -500,6 +500,10 @@ test "if LEVEL has to stop on the very edge of level, the lift comes back at the
     "GROUND FL jack 59 64",
     "JACK RR 91",
   ])
+}
+
+test "if LEVEL has to stop on the very edge of level, the lift comes back at the second try" {
+  var vehicle = stop_on_the_edge_of_level()
   expect fields(send(edit vehicle, "LEVEL"), "level pitch roll twist")
     == "level=yes pitch=9.9 roll=9.9 twist=24.9"
 
@@ -510,8 +514,8 @@ test "if LEVEL has to stop on the very edge of level, the lift comes back at the
 }
 
 // Here the way to a flat floor first touches level with pitch, roll and twist all at their limits.
-test "LEVEL takes a floor that has sunk under the lift all the way to flat, so one try stows it" {
-  var vehicle = vehicle_after([
+fn stop_sunk_past_the_edge() -> Vehicle {
+  vehicle_after([
     "GROUND FL wheel -1 0",
     "GROUND FR wheel -1 100",
     "GROUND RL wheel 0 100",
@@ -530,6 +534,10 @@ test "LEVEL takes a floor that has sunk under the lift all the way to flat, so o
     "LIFT lower",
     "WAIT 348",
   ])
+}
+
+test "LEVEL takes a floor that has sunk under the lift all the way to flat, so one try stows it" {
+  var vehicle = stop_sunk_past_the_edge()
   expect fields(send(edit vehicle, "STATUS"), "level lift") == "level=no lift=down"
   for line in ["LEVEL", "LIFT stow"] { expect send(edit vehicle, line).starts_with("OK ") }
   expect fields(send(edit vehicle, "WAIT 20"), "level lift") == "level=yes lift=stowed"
@@ -546,19 +554,18 @@ test "if a jack's ground washes out under a lowered lift, blocks and LEVEL bring
 
 // ## Jacks on a floor that isn't level, with the lift out
 
+const the_dip: List<Text> = [
+  "GROUND FR wheel -120 10",
+  "GROUND RR wheel -120 10",
+  "GROUND FR jack -130 10",
+  "GROUND RR jack -180 60",
+  "BOOKS RR 400",
+  "BLOCKS RR jack 1",
+]
+
 // README.md's stop, an hour after the lift went down.
 fn sunken_stop() -> Vehicle {
-  vehicle_after([
-    "GROUND FR wheel -120 10",
-    "GROUND RR wheel -120 10",
-    "GROUND FR jack -130 10",
-    "GROUND RR jack -180 60",
-    "BOOKS RR 400",
-    "BLOCKS RR jack 1",
-    "LEVEL",
-    "LIFT lower",
-    "WAIT 3600",
-  ])
+  vehicle_after(the_dip + ["LEVEL", "LIFT lower", "WAIT 3600"])
 }
 
 test "a floor that has sunk under the lift isn't tipped further until the lift is stowed" {
@@ -805,6 +812,57 @@ test "under the lift, a move ends where new ground would make it tip a level flo
     "WAIT 60",
     "OK level=yes roll=9.9 jacks=219,0,0,0 lift=down move=lift_out",
   )
+}
+
+test "a timed LEVEL follows the ground as it sinks" {
+  var vehicle = vehicle_after(the_dip + ["PUMP 10"])
+  for (line, expected) in [
+    ("LEVEL", "OK target=307,440,308,441"),
+    ("WAIT 150", "OK jacks=307,441,307,445 move=running target=307,442,308,446"),
+    ("WAIT 1", "OK level=yes jacks=307,442,308,446 lift_use=ok move=done"),
+  ] {
+    expect_reply(edit vehicle, line, expected)
+  }
+}
+
+test "a timed LEVEL ends if a jack's ground washes out, and works again with blocks" {
+  var vehicle = vehicle_after(["PUMP 10", "LEVEL", "WAIT 10"])
+  for (line, expected) in [
+    (
+      "GROUND RR jack -300 0",
+      "OK jacks=25,25,25,25 block=RR:2 move=running target=307,307,308,308",
+    ),
+    ("WAIT 60", "OK jacks=25,25,25,25 move=needs_blocks"),
+    ("BLOCKS RR jack 2", "OK"),
+    ("LEVEL", "OK"),
+    ("WAIT 300", "OK jacks=307,307,308,508 move=done"),
+    ("PUMP 10", "OK move=none"),
+    ("LEVEL", "OK move=done"),
+  ] {
+    expect_reply(edit vehicle, line, expected)
+  }
+}
+
+test "a timed LEVEL gives up only where a new one would be refused, and with the same word" {
+  for (ground, expected) in [
+    ("GROUND RR jack -500 0", "OK jacks=25,25,25,25 move=repark"),
+    ("GROUND RL jack 0 90", "OK level=yes block=RL:1 move=done"),
+  ] {
+    var vehicle = vehicle_after(["PUMP 100", "LEVEL", "WAIT 1", ground])
+    expect_reply(edit vehicle, "WAIT 12", expected)
+  }
+}
+
+test "a timed LEVEL that the lift holds on the edge of level ends as done" {
+  var vehicle = stop_on_the_edge_of_level()
+  for (line, expected) in [
+    ("LEVEL", "OK level=yes"),
+    ("PUMP 100", "OK"),
+    ("LEVEL", "OK move=running target=227,287,228,220"),
+    ("WAIT 1", "OK level=yes pitch=9.9 roll=10.0 twist=24.8 jacks=166,190,101,91 move=done"),
+  ] {
+    expect_reply(edit vehicle, line, expected)
+  }
 }
 
 // ## Driving

@@ -6,11 +6,15 @@ import ./chassis { Extension }
 // How many steps of a millimetre the jacks take between them each second. At 0 they arrive at once.
 pub type Speed = Int where 0 <= it <= 100
 
-pub type Ending = done | twist | lift_out
+pub type Kind =
+  | by_hand  // JACK or RETRACT
+  | level(began_level: Bool)
+
+pub type Ending = done | twist | lift_out | needs_blocks | repark
 
 pub type Move =
   | idle  // There has been no move since the speed was set.
-  | running(targets: [Extension; 4])
+  | running(kind: Kind, targets: [Extension; 4])
   | ended(Ending)
 
-pub fn Move.is_running(self) -> Bool { self is :running(_) }
+pub fn Move.is_running(self) -> Bool { self is :running(_, _) }

@@ -75,7 +75,7 @@ fn lift_state(platform: Lift) -> Str {
 fn move_fields(move: Move) -> Text {
   match move {
     :idle => "move=none target=none"
-    :running(targets) => "move=running target={numbers(targets)}"
+    :running(_, targets) => "move=running target={numbers(targets)}"
     :ended(ending) => "move={ending.name} target=none"
   }
 }

@@ -9,7 +9,7 @@ import ./corners { Corner }
 import ./ground { Blocks, Patch, Support }
 import ./leveling
 import ./lift { Lift }
-import ./pump { Move, Speed }
+import ./pump { Kind, Move, Speed }
 
 pub type Vehicle {
   pub readonly chassis: Chassis = Chassis.new(),
@@ -305,7 +305,10 @@ spec fn Vehicle.sent_to(self, jacks: [Extension; 4]) -> Vehicle {
     return Vehicle { ..self, chassis: @chassis.with_jacks(jacks) }
   }
 
-  Vehicle { ..self, move: if jacks == @chassis.jacks { :ended(:done) } else { :running(jacks) } }
+  Vehicle {
+    ..self,
+    move: if jacks == @chassis.jacks { :ended(:done) } else { :running(:by_hand, jacks) },
+  }
 }
 
 pub fn Vehicle.move_jack(edit self, corner: Corner, target: Extension) fails Refusal {
@@ -331,16 +334,19 @@ pub fn Vehicle.level(edit self) fails Refusal {
   // The reserve is all that it takes, wherever the jacks are and whether or not the lift is out.
   claim if (old self).is_at_rest() and leveling.has_reserve(old @chassis) { succeeds }
   claim succeeds == ((old self).is_at_rest() and leveling.plan(old @chassis) is not none)
-  claim if succeeds { @chassis.is_level() }
+  claim if succeeds and @speed == 0 { @chassis.is_level() }
   claim if fails { self == old self }
   claim if fails :repark { leveling.is_beyond_blocks(@chassis) }
   claim if fails :needs_blocks { leveling.can_be_blocked(@chassis) }
 
   // It settles for less than flat only if the lift was out and could already run.
-  claim if succeeds { @chassis.stance().is_flat() or (old self).holds_lift_level() }
+  claim if succeeds and @speed == 0 { @chassis.stance().is_flat() or (old self).holds_lift_level() }
 
   @check_at_rest()
   targets = leveling.plan(@chassis) else fail @site_refusal()
+  if @speed > 0 {
+    return @aim(:level(began_level: @chassis.is_level()), targets)
+  }
 
   // With the lift out, the jacks may stop short so as to keep a floor that is already level. One
   // that isn't has nothing to keep, and mustn't be held at the edge where it first becomes level.
@@ -378,7 +384,7 @@ fn Vehicle.move_jacks(edit self, targets: [Extension; 4]) fails Refusal {
     fail Refusal.lift_out
   }
 
-  if @speed == 0 { self = trial } else { @aim(targets) }
+  if @speed == 0 { self = trial } else { @aim(:by_hand, targets) }
 }
 
 // Moves the jacks until each is at its target or can't go on.
