@@ -46,6 +46,7 @@ fn carry_out(edit vehicle: Vehicle, request: Request) -> Text fails Refusal {
     :level => vehicle.level()
     :retract => vehicle.retract()
     :pump(speed) => vehicle.set_speed(speed)
+    :stop => vehicle.stop()
     :lower_lift => vehicle.lower_lift()
     :stow_lift => vehicle.stow_lift()
     :halt_lift => vehicle.halt_lift()

@@ -730,6 +730,7 @@ test "above speed 0, a jack moves only as the seconds pass" {
     ("WAIT 2", "OK jacks=20,0,0,0 move=running"),
     ("WAIT 1", "OK jacks=25,0,0,0 move=done target=none"),
     ("JACK FL 25", "OK move=done"),
+    ("STOP", "OK move=done"),
   ] {
     expect_reply(edit vehicle, line, expected)
   }
@@ -860,6 +861,49 @@ test "a timed LEVEL that the lift holds on the edge of level ends as done" {
     ("PUMP 100", "OK"),
     ("LEVEL", "OK move=running target=227,287,228,220"),
     ("WAIT 1", "OK level=yes pitch=9.9 roll=10.0 twist=24.8 jacks=166,190,101,91 move=done"),
+  ] {
+    expect_reply(edit vehicle, line, expected)
+  }
+}
+
+// ## Stopping a move
+
+test "STOP leaves the jacks where they are" {
+  var vehicle = vehicle_after(["PUMP 7"])
+  for (line, expected) in [
+    ("LEVEL", "OK target=307,307,308,308"),
+    ("WAIT 1", "OK jacks=2,1,2,2"),
+    ("STOP", "OK move=stopped target=none"),
+    ("WAIT 100", "OK jacks=2,1,2,2 move=stopped"),
+    ("DRIVE", "ERR jacks_down"),
+    ("RETRACT", "OK"),
+    ("WAIT 1", "OK jacks=0,0,0,0 move=done"),
+    ("DRIVE", "OK driving=yes pump=7"),
+  ] {
+    expect_reply(edit vehicle, line, expected)
+  }
+}
+
+test "with no move running, STOP changes nothing" {
+  var vehicle =
+    vehicle_after(["PUMP {each(0, 10)}", each("STATUS", "RETRACT", "DRIVE", "LIFT lower")])
+  before = vehicle
+  expect send(edit vehicle, "STOP") == replies.status(before)
+  expect vehicle == before
+}
+
+test "a LEVEL can be stopped as soon as the floor is level, to stow the lift" {
+  var vehicle = sunken_stop()
+  for (line, expected) in [
+    ("PUMP 5", "OK level=no roll=11.8 lift=down"),
+    ("RETRACT", "ERR lift_out"),
+    ("LEVEL", "OK"),
+    ("WAIT 3", "OK level=yes roll=8.1 jacks=307,443,308,453 move=running target=307,459,308,470"),
+    ("LIFT stow", "ERR jacks_moving"),
+    ("STOP", "OK"),
+    ("LIFT stow", "OK lift=stowing"),
+    ("LEVEL", "ERR lift_running"),
+    ("WAIT 20", "OK jacks=307,443,308,453 lift=stowed move=stopped"),
   ] {
     expect_reply(edit vehicle, line, expected)
   }

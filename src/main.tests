@@ -42,6 +42,26 @@ test "when one caller drives off as another lowers a jack or the lift, only one 
   })
 }
 
+test "when one caller starts a timed move as another starts something else, only one succeeds" {
+  lines = ["JACK FL 25", each("DRIVE", "LIFT lower", "LEVEL")]
+  with_server(() => {
+    expect send("rig", "PUMP 10").starts_with("OK ")
+    replies = simulate(only: [], () => tasks.map_index(2, i => send("caller-{i}", lines[i])))
+    expect replies.count(reply => reply.starts_with("OK ")) == 1
+    expect replies.count(reply => reply.starts_with("ERR ")) == 1
+  })
+}
+
+test "when one caller stops a move as others wait, the jacks stay where its reply shows them" {
+  lines = ["STOP", "WAIT 1", "WAIT 2"]
+  with_server(() => {
+    for line in ["PUMP 10", "LEVEL"] { expect send("rig", line).starts_with("OK ") }
+    replies = simulate(only: [], () => tasks.map_index(3, i => send("caller-{i}", lines[i])))
+    expect replies[0].contains(" move=stopped ")
+    expect send("rig", "WAIT 60") == replies[0]
+  })
+}
+
 test "bad arguments get the command's usage, and the connection stays open" {
   with_server(() => {
     reply = write_bytes("rig", "BOOKS FL 501\r\n", 1s)

@@ -18,6 +18,7 @@ pub type Request =
   | level
   | retract
   | pump(Speed)
+  | stop
   | lower_lift
   | stow_lift
   | halt_lift
@@ -47,6 +48,7 @@ table Verb | arguments: Str {
   level    | ""
   retract  | ""
   pump     | "0..100"
+  stop     | ""
   lift     | "lower|stow|halt"
   drive    | ""
   park     | ""
@@ -74,6 +76,7 @@ fn parse_arguments(verb: Verb, arguments: [Str]) -> Request? {
     (:level, []) => :level
     (:retract, []) => :retract
     (:pump, [speed]) => :pump(try Speed.of(try speed.to_int()))
+    (:stop, []) => :stop
     (:lift, ["lower"]) => :lower_lift
     (:lift, ["stow"]) => :stow_lift
     (:lift, ["halt"]) => :halt_lift

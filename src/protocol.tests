@@ -26,6 +26,7 @@ test "a known command with the wrong words gets its usage" {
 
 expect parse("BOOKS L 1") fails :bad_arguments("BOOKS FL|FR|ML|MR|RL|RR 0..500")
 expect parse("PUMP 101") fails :bad_arguments("PUMP 0..100")
+expect parse("STOP now") fails :bad_arguments("STOP")
 expect parse("LEVEL now") fails :bad_arguments("LEVEL")
 expect parse("level") fails :unknown_command
 expect parse("") fails :unknown_command

@@ -10,7 +10,7 @@ pub type Kind =
   | by_hand  // JACK or RETRACT
   | level(began_level: Bool)
 
-pub type Ending = done | twist | lift_out | needs_blocks | repark
+pub type Ending = done | stopped | twist | lift_out | needs_blocks | repark
 
 pub type Move =
   | idle  // There has been no move since the speed was set.

@@ -7,6 +7,10 @@ pub fn Vehicle.set_speed(edit self, speed: Speed) fails Refusal {
   @speed = speed
 }
 
+pub fn Vehicle.stop(edit self) {
+  if @move.is_running() { @move = :ended(:stopped) }
+}
+
 fn Vehicle.check_no_move(self) fails Refusal {
   if @move.is_running() { fail Refusal.jacks_moving }
 }
