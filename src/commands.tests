@@ -909,6 +909,60 @@ test "a LEVEL can be stopped as soon as the floor is level, to stow the lift" {
   }
 }
 
+// ## Timed moves on a floor that isn't level, with the lift out
+
+fn nose_down_under_the_lift() -> Vehicle {
+  vehicle_after([
+    "LIFT lower",
+    "WAIT 7",
+    "GROUND RL wheel 50 0",
+    "GROUND FL wheel -100 0",
+    "GROUND FR wheel -100 0",
+  ])
+}
+
+test "under the lift, no step of a JACK takes the roll outside its limit" {
+  var vehicle = nose_down_under_the_lift()
+  for (line, expected) in [
+    ("PUMP 10", "OK pitch=-22.6 roll=12.5 lift=halted"),
+    ("JACK FR 258", "OK"),
+    ("WAIT 60", "OK pitch=-13.6 roll=-9.9 jacks=0,250,0,0 move=lift_out"),
+  ] {
+    expect_reply(edit vehicle, line, expected)
+  }
+}
+
+test "under the lift, a JACK is let off that rule once some jack needs blocks" {
+  var vehicle = nose_down_under_the_lift()
+  for (line, expected) in [
+    ("PUMP 10", "OK"),
+    ("JACK FR 258", "OK block=none"),
+    ("GROUND RR jack -300 0", "OK block=RR:2"),
+    ("WAIT 60", "OK roll=-12.4 jacks=0,258,0,0 move=done"),
+  ] {
+    expect_reply(edit vehicle, line, expected)
+  }
+}
+
+// The longer jacks would go first, but they're on the low side.
+test "under the lift, a jack that would tip the floor further waits for the others" {
+  var vehicle = vehicle_up_on_its_jacks()
+  for (line, expected) in [
+    ("JACK FR 510", "OK"),
+    ("JACK RR 510", "OK"),
+    ("LIFT lower", "OK"),
+    ("WAIT 20", "OK"),
+    ("GROUND FR jack -40 0", "OK"),
+    ("GROUND RR jack -40 0", "OK level=no roll=15.0"),
+    ("PUMP 4", "OK"),
+    ("RETRACT", "OK"),
+    ("WAIT 1", "OK roll=14.0 jacks=498,510,498,510"),
+    ("WAIT 600", "OK level=yes jacks=0,0,0,0 move=done"),
+  ] {
+    expect_reply(edit vehicle, line, expected)
+  }
+}
+
 // ## Driving
 
 test "one millimetre on any jack forbids driving" {

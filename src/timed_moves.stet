@@ -45,7 +45,8 @@ fn Vehicle.follow_ground(edit self) {
 fn Vehicle.take_step(edit self) {
   :running(kind, targets) = @move else return
   step = match kind {
-    :by_hand | :level(true) => @next_step(targets)
+    :by_hand => @next_step(targets, may_end_here: true)
+    :level(true) => @next_step(targets)
     :level(false) => @without_lift().next_step(targets)
   }
 

@@ -376,14 +376,7 @@ fn Vehicle.move_jacks(edit self, targets: [Extension; 4]) fails Refusal {
   var trial = copy self
   trial.move_toward(targets)
   if trial.chassis.jacks != targets { fail trial.obstacle(targets) }
-
-  // A jack that lacks its reserve may have to be drawn up for blocks, however that tips the floor.
-  if not @lift.is_stowed()
-      and leveling.has_reserve(@chassis)
-      and trial.chassis.stance().tilts_worse_than(@chassis.stance()) {
-    fail Refusal.lift_out
-  }
-
+  if @tips_rider_further(trial.chassis) { fail Refusal.lift_out }
   if @speed == 0 { self = trial } else { @aim(:by_hand, targets) }
 }
 
@@ -405,8 +398,9 @@ fn Vehicle.move_toward(edit self, targets: [Extension; 4]) {
   }
 }
 
-// The jack with the furthest to go moves first, unless it has to wait for the others.
-fn Vehicle.next_step(self, targets: [Extension; 4]) -> Chassis? {
+// The jack with the furthest to go moves first, unless it has to wait for the others. If the move
+// `may_end_here`, the step is also held to the rule on where a move ends.
+fn Vehicle.next_step(self, targets: [Extension; 4], may_end_here: Bool = false) -> Chassis? {
   claim if result is some(next) {
     spares_frame(@chassis, next)
       and not @tips_lift(@chassis, next)
@@ -416,7 +410,7 @@ fn Vehicle.next_step(self, targets: [Extension; 4]) -> Chassis? {
   }
 
   // The jacks never jam on the way to a place where the frame is within its limit.
-  claim if result is none and @chassis.can_rest_at(targets) {
+  claim if result is none and not may_end_here and @chassis.can_rest_at(targets) {
     @chassis.jacks == targets or @holds_lift_level()
   }
 
@@ -431,7 +425,8 @@ fn Vehicle.next_step(self, targets: [Extension; 4]) -> Chassis? {
     var next = copy @chassis
     if jacks[Int(corner)] != target
         and next.nudge(corner, target)
-        and not @tips_lift(@chassis, next) {
+        and not @tips_lift(@chassis, next)
+        and not (may_end_here and @tips_rider_further(next)) {
       proof chassis.nudge_gets_nearer(@chassis, corner, targets)
       return next
     }
@@ -442,6 +437,13 @@ fn Vehicle.next_step(self, targets: [Extension; 4]) -> Chassis? {
 
 fn Vehicle.tips_lift(self, before: Chassis, after: Chassis) -> Bool {
   not @lift.is_stowed() and before.is_level() and not after.is_level()
+}
+
+// A jack that lacks its reserve may have to be drawn up for blocks, however that tips the floor.
+fn Vehicle.tips_rider_further(self, after: Chassis) -> Bool {
+  not @lift.is_stowed()
+    and leveling.has_reserve(@chassis)
+    and after.stance().tilts_worse_than(@chassis.stance())
 }
 
 // Only then may the jacks stop short for the lift's sake.
