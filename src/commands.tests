@@ -1,5 +1,6 @@
 // Each command, from its line to its reply.
 import ./protocol
+import ./leveling
 
 fn send(edit vehicle: Vehicle, line: Str) -> Text { run(edit vehicle, protocol.parse(line)) }
 
@@ -958,6 +959,38 @@ test "under the lift, a jack that would tip the floor further waits for the othe
     ("RETRACT", "OK"),
     ("WAIT 1", "OK roll=14.0 jacks=498,510,498,510"),
     ("WAIT 600", "OK level=yes jacks=0,0,0,0 move=done"),
+  ] {
+    expect_reply(edit vehicle, line, expected)
+  }
+}
+
+// The books go back before the first step, which leaves the floor on the edge of level.
+test "a LEVEL that began on a floor that wasn't level isn't held at the edge" {
+  var vehicle = stop_on_the_edge_of_level()
+  for (line, expected) in [
+    ("PUMP 100", "OK level=yes"),
+    ("BOOKS RR 500", "OK level=no"),
+    ("LEVEL", "OK"),
+    ("BOOKS RR 239", "OK level=yes"),
+    ("WAIT 1", "OK move=running"),
+    ("WAIT 4", "OK level=yes move=done"),
+  ] {
+    expect_reply(edit vehicle, line, expected)
+  }
+
+  expect leveling.plan(vehicle.chassis) == vehicle.chassis.jacks
+}
+
+test "under the lift, a LEVEL may tip the floor further, and be stopped there" {
+  var vehicle = vehicle_after(["LEVEL", "LIFT lower", "WAIT 20", "PUMP 1", "GROUND FL jack -1 0"])
+  for (line, expected) in [
+    ("LEVEL", "OK level=yes move=running"),
+    ("GROUND RR wheel 150 0", "OK level=no block=none"),
+    ("WAIT 61", "OK roll=-19.7"),
+    ("WAIT 1", "OK roll=-20.1"),
+    ("STOP", "OK roll=-20.1 move=stopped"),
+    ("LEVEL", "OK"),
+    ("WAIT 600", "OK level=yes move=done"),
   ] {
     expect_reply(edit vehicle, line, expected)
   }
