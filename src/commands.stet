@@ -3,7 +3,9 @@ must not panic
 
 import ./protocol { Request }
 import ./replies
-import ./vehicle { Refusal, Vehicle, keeps_interlocks, keeps_reserve, spares_rider }
+import ./vehicle {
+  Refusal, Vehicle, keeps_interlocks, keeps_reserve, keeps_step_rules, spares_rider,
+}
 
 // Returns the reply, which for most requests is the status that they leave.
 pub fn run(edit vehicle: Vehicle, request: Request) -> Text {
@@ -12,7 +14,10 @@ pub fn run(edit vehicle: Vehicle, request: Request) -> Text {
   spec runs_a_move = request is :wait(_) and (old vehicle).move.is_running()
   claim if request is :reset {
     vehicle == Vehicle.new()
-  } else if not runs_a_move {
+  } else if runs_a_move {
+    keeps_step_rules(old vehicle, vehicle)
+      or vehicle.chassis.site.sunk() > (old vehicle).chassis.site.sunk()
+  } else {
     keeps_interlocks(old vehicle, vehicle) and spares_rider(old vehicle, vehicle)
   }
 
@@ -27,6 +32,16 @@ pub fn run(edit vehicle: Vehicle, request: Request) -> Text {
   claim if vehicle.lift.is_running() and vehicle.lift.motor != old vehicle.lift.motor {
     request is :lower_lift | :stow_lift
   }
+
+  // The lift stays where it is during a move, and a move that has ended never resumes.
+  claim if (old vehicle).move.is_running() {
+    vehicle.lift == old vehicle.lift or request is :reset
+  } else {
+    not vehicle.move.is_running() or request is :jack(_, _) | :level | :retract
+  }
+
+  claim if request is :stop { not vehicle.move.is_running() }
+  claim vehicle.speed == old vehicle.speed or request is :pump(_) | :reset
 
   // A request that isn't answered with OK changes nothing.
   claim result.starts_with("OK ") or vehicle == old vehicle

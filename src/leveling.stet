@@ -116,7 +116,7 @@ pub proof fn settling_keeps_the_reserve(before: Chassis) {
   }
 }
 
-fn settled(take chassis: Chassis) -> Chassis {
+pub fn settled(take chassis: Chassis) -> Chassis {
   chassis.settle()
   chassis
 }

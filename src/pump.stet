@@ -18,3 +18,7 @@ pub type Move =
   | ended(Ending)
 
 pub fn Move.is_running(self) -> Bool { self is :running(_, _) }
+
+pub spec fn Move.kind(self) -> Kind? {
+  if self is :running(kind, _) { kind } else { none }
+}

@@ -1,13 +1,35 @@
 // Moves that take time. A command only aims the jacks, and they step as the seconds pass.
 part of vehicle
 
+// The rules for a step of the move that's running in `before`. They also hold across several steps,
+// so long as the ground and the books stay the same.
+pub spec fn keeps_step_rules(before: Vehicle, after: Vehicle) -> Bool {
+  spares_frame(before.chassis, after.chassis)
+    // A level floor under the lift stays level, unless a LEVEL began on one that wasn't.
+    and (not before.holds_lift_level()
+      or after.chassis.is_level()
+      or before.move is :running(:level(false), _))
+    // JACK and RETRACT can be stopped anywhere.
+    and (before.move is not :running(:by_hand, _) or spares_rider(before, after))
+}
+
 pub fn Vehicle.set_speed(edit self, speed: Speed) fails Refusal {
+  claim fails == (old @move).is_running()
+  claim self == if succeeds { Vehicle { ..old self, speed, move: :idle } } else { old self }
+
   @check_no_move()
   @move = :idle
   @speed = speed
 }
 
 pub fn Vehicle.stop(edit self) {
+  claim self
+    == if (old @move).is_running() {
+      Vehicle { ..old self, move: :ended(:stopped) }
+    } else {
+      old self
+    }
+
   if @move.is_running() { @move = :ended(:stopped) }
 }
 
@@ -24,11 +46,27 @@ fn Vehicle.aim(edit self, kind: Kind, targets: [Extension; 4]) {
 
 // The jacks' part of one second, once the ground has settled.
 fn Vehicle.advance_move(edit self) {
+  claim only_the_move_differs(old self, self)
+  claim (old @move).is_running() or self == old self
+  claim keeps_step_rules(old self, self)
+
   @follow_ground()
   for _ in 0..@speed {
+    invariant only_the_move_differs(old self, self) and keeps_step_rules(old self, self)
+    invariant (old @move).is_running() or self == old self
+
     if not @move.is_running() { return }
     @take_step()
   }
+}
+
+// Nothing has changed but the jacks and the move's progress.
+spec fn only_the_move_differs(before: Vehicle, after: Vehicle) -> Bool {
+  after.chassis == before.chassis.with_jacks(after.chassis.jacks)
+    and after.lift == before.lift
+    and after.is_driving == before.is_driving
+    and after.speed == before.speed
+    and (not after.move.is_running() or after.move.kind() == before.move.kind())
 }
 
 // A LEVEL works out its targets afresh, or ends if there are none.
@@ -43,6 +81,19 @@ fn Vehicle.follow_ground(edit self) {
 
 // Takes the step that's due, or ends the move if no jack may.
 fn Vehicle.take_step(edit self) {
+  claim keeps_step_rules(old self, self)
+  claim chassis.travel(old @chassis.jacks, @chassis.jacks) <= 1
+  claim only_the_move_differs(old self, self)
+
+  // Nothing but those rules holds the jacks back.
+  claim if old @move is :running(_, wanted) and @chassis == old @chassis {
+    every corner: Corner {
+      nudged = (old @chassis).nudged(corner, wanted[Int(corner)])
+      nudged == old @chassis
+        or not keeps_step_rules(old self, Vehicle { ..old self, chassis: nudged })
+    }
+  }
+
   :running(kind, targets) = @move else return
   step = match kind {
     :by_hand => @next_step(targets, may_end_here: true)

@@ -102,6 +102,7 @@ pub fn Vehicle.new() -> Vehicle {
   }
 
   claim result.chassis.jacks == [0; 4] and result.lift.travel == 0 and result.lift.motor is :off
+  claim result.speed == 0 and result.move is :idle
 
   Vehicle {}
 }
@@ -134,9 +135,26 @@ pub fn Vehicle.wait(edit self, seconds: Seconds) {
     @lift.is_stowed() or @chassis.site.sunk() > (old @chassis).site.sunk()
   }
 
+  // Waiting moves a jack only by the steps of a running move, and never starts or resumes one.
+  claim never uses Chassis.nudge except [Vehicle.take_step]
+  claim (old @move).is_running() or (@chassis.jacks == old @chassis.jacks and @move == old @move)
+  claim (old @move).is_running() or keeps_interlocks(old self, self)
+
+  // However long the wait, only sinking ground can do what a step may not.
+  claim keeps_step_rules(old self, self) or @chassis.site.sunk() > (old @chassis).site.sunk()
+
   if @is_driving { return }  // Nothing stands on the next stop's ground yet.
   for second in 0..seconds {
     invariant @chassis.site.sunk() >= (old @chassis).site.sunk()
+    invariant (old @lift).is_running() or @lift == old @lift
+    invariant not @lift.is_running() or @lift.motor == old @lift.motor
+    invariant (old @move).is_running()
+      or (@chassis.jacks == old @chassis.jacks and @move == old @move)
+    invariant if (old @move).is_running() and @chassis.site.sunk() == (old @chassis).site.sunk() {
+      only_the_move_differs(old self, self)
+    }
+
+    invariant keeps_step_rules(old self, self) or @chassis.site.sunk() > (old @chassis).site.sunk()
     invariant if (old @lift).motor is :stowing
         and @chassis.site.sunk() == (old @chassis).site.sunk() {
       @lift.is_stowed() or (@lift.motor is :stowing and @lift.travel == old @lift.travel - second)
@@ -155,6 +173,19 @@ fn Vehicle.tick(edit self) {
   // The lift moves only in a second that both begins and ends with a level floor.
   claim @lift.travel == old @lift.travel or ((old @chassis).is_level() and @chassis.is_level())
   claim if leveling.has_reserve(old @chassis) { leveling.has_reserve(@chassis) }
+
+  claim (old @lift).is_running() or @lift == old @lift
+  claim not @lift.is_running() or @lift.motor == old @lift.motor
+
+  // The second's steps are judged by the ground as it is once it has settled.
+  spec settled = leveling.settled(old @chassis)
+  claim @chassis == settled.with_jacks(@chassis.jacks)
+  claim if (old @move).is_running() {
+    keeps_step_rules(Vehicle { ..old self, chassis: settled }, self)
+      and only_the_move_differs(Vehicle { ..old self, chassis: settled }, self)
+  } else {
+    @chassis == settled and @move == old @move
+  }
 
   proof leveling.settling_keeps_the_reserve(@chassis)
   @chassis.settle()
@@ -404,9 +435,15 @@ fn Vehicle.next_step(self, targets: [Extension; 4], may_end_here: Bool = false) 
   claim if result is some(next) {
     spares_frame(@chassis, next)
       and not @tips_lift(@chassis, next)
+      and not (may_end_here and @tips_rider_further(next))
+      and chassis.travel(@chassis.jacks, next.jacks) == 1
       and next.site == @chassis.site
       and next.books == @chassis.books
       and chassis.travel(next.jacks, targets) < chassis.travel(@chassis.jacks, targets)
+  }
+
+  claim if result is none {
+    every corner: Corner { not @may_step(corner, targets[Int(corner)], may_end_here) }
   }
 
   // The jacks never jam on the way to a place where the frame is within its limit.
@@ -418,8 +455,7 @@ fn Vehicle.next_step(self, targets: [Extension; 4], may_end_here: Bool = false) 
   jacks = @chassis.jacks
   order = Corner.all.sorted_by(each => -(targets[Int(each)] - jacks[Int(each)]).abs())
   for at, corner in order {
-    invariant @holds_lift_level()
-      or every tried in order[..at] { not @chassis.can_nudge(tried, targets[Int(tried)]) }
+    invariant every tried in order[..at] { not @may_step(tried, targets[Int(tried)], may_end_here) }
 
     target = targets[Int(corner)]
     var next = copy @chassis
@@ -433,6 +469,13 @@ fn Vehicle.next_step(self, targets: [Extension; 4], may_end_here: Bool = false) 
   }
 
   none
+}
+
+spec fn Vehicle.may_step(self, corner: Corner, target: Extension, may_end_here: Bool) -> Bool {
+  next = @chassis.nudged(corner, target)
+  @chassis.can_nudge(corner, target)
+    and not @tips_lift(@chassis, next)
+    and not (may_end_here and @tips_rider_further(next))
 }
 
 fn Vehicle.tips_lift(self, before: Chassis, after: Chassis) -> Bool {
