@@ -13,6 +13,38 @@ pub spec fn keeps_step_rules(before: Vehicle, after: Vehicle) -> Bool {
     and (before.move is not :running(:by_hand, _) or spares_rider(before, after))
 }
 
+// Where the jacks would be heading if the ground stayed as it is.
+spec fn Vehicle.heading(self) -> [Extension; 4]? {
+  match @move {
+    :running(:by_hand, targets) => targets
+    :running(:level(_), _) => leveling.plan(@chassis)
+    :idle | :ended(_) => none
+  }
+}
+
+spec fn Vehicle.steps_left(self) -> Int {
+  claim result >= 0
+
+  chassis.travel(@chassis.jacks, @heading() else @chassis.jacks)
+}
+
+spec fn Vehicle.is_leveling(self) -> Bool { @move is :running(:level(_), _) }
+
+// It settles for less than flat only under the lift, and if it began on a level floor.
+spec fn Vehicle.has_leveled(self, began_level: Bool) -> Bool {
+  @move == :ended(:done)
+    and @chassis.is_level()
+    and (@chassis.stance().is_flat() or (began_level and not @lift.is_stowed()))
+}
+
+// A LEVEL that ends as done has leveled the floor, and with the reserve it ends no other way.
+spec fn ends_level(before: Vehicle, after: Vehicle) -> Bool {
+  :running(:level(began_level), _) = before.move else return true
+  after.move.kind() == before.move.kind()
+    or after.has_leveled(began_level)
+    or (after.move is :ended(:needs_blocks | :repark) and not leveling.has_reserve(before.chassis))
+}
+
 pub fn Vehicle.set_speed(edit self, speed: Speed) fails Refusal {
   claim fails == (old @move).is_running()
   claim self == if succeeds { Vehicle { ..old self, speed, move: :idle } } else { old self }
@@ -49,9 +81,16 @@ fn Vehicle.advance_move(edit self) {
   claim only_the_move_differs(old self, self)
   claim (old @move).is_running() or self == old self
   claim keeps_step_rules(old self, self)
+  claim ends_level(old self, self)
+  claim if @move.is_running() { @steps_left() < (old self).steps_left() }
 
   @follow_ground()
-  for _ in 0..@speed {
+  for steps in 0..@speed {
+    invariant ends_level(old self, self)
+    invariant if @move is :running(_, targets) {
+      @heading() == targets and @steps_left() <= (old self).steps_left() - steps
+    }
+
     invariant only_the_move_differs(old self, self) and keeps_step_rules(old self, self)
     invariant (old @move).is_running() or self == old self
 
@@ -81,6 +120,13 @@ fn Vehicle.follow_ground(edit self) {
 
 // Takes the step that's due, or ends the move if no jack may.
 fn Vehicle.take_step(edit self) {
+  proved require @move is :running(_, wanted) and @heading() == wanted
+
+  claim ends_level(old self, self)
+  claim if @move is :running(_, wanted) {
+    @heading() == wanted and @steps_left() < (old self).steps_left()
+  }
+
   claim keeps_step_rules(old self, self)
   claim chassis.travel(old @chassis.jacks, @chassis.jacks) <= 1
   claim only_the_move_differs(old self, self)
@@ -102,6 +148,7 @@ fn Vehicle.take_step(edit self) {
   }
 
   if step is some(next) {
+    proof leveling.plan_ignores_the_jacks(@chassis, next)
     @chassis = next
     @aim(kind, targets)
   } else if kind is :level(_) {

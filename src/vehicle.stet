@@ -143,6 +143,20 @@ pub fn Vehicle.wait(edit self, seconds: Seconds) {
   // However long the wait, only sinking ground can do what a step may not.
   claim keeps_step_rules(old self, self) or @chassis.site.sunk() > (old @chassis).site.sunk()
 
+  // A move gets nearer its end unless the ground sinks, which it can't do for ever.
+  claim if @move.is_running() and @chassis.site.sunk() <= (old @chassis).site.sunk() {
+    @steps_left() <= (old self).steps_left() - seconds
+  }
+
+  claim @chassis.site.sunk() >= (old @chassis).site.sunk()
+  claim if leveling.has_reserve(old @chassis) { leveling.has_reserve(@chassis) }
+
+  // In a longer wait, the floor may sink again after a LEVEL has ended.
+  claim if seconds == 1 { ends_level(old self, self) }
+  claim if (old self).is_leveling() and leveling.has_reserve(old @chassis) {
+    @is_leveling() or @move == :ended(:done)
+  }
+
   if @is_driving { return }  // Nothing stands on the next stop's ground yet.
   for second in 0..seconds {
     invariant @chassis.site.sunk() >= (old @chassis).site.sunk()
@@ -155,6 +169,17 @@ pub fn Vehicle.wait(edit self, seconds: Seconds) {
     }
 
     invariant keeps_step_rules(old self, self) or @chassis.site.sunk() > (old @chassis).site.sunk()
+    invariant if @move.is_running() and @chassis.site.sunk() == (old @chassis).site.sunk() {
+      @steps_left() <= (old self).steps_left() - second
+    }
+
+    invariant if leveling.has_reserve(old @chassis) { leveling.has_reserve(@chassis) }
+    invariant if second == 0 { self == old self }
+    invariant if second == 1 { ends_level(old self, self) }
+    invariant if (old self).is_leveling() and leveling.has_reserve(old @chassis) {
+      @is_leveling() or @move == :ended(:done)
+    }
+
     invariant if (old @lift).motor is :stowing
         and @chassis.site.sunk() == (old @chassis).site.sunk() {
       @lift.is_stowed() or (@lift.motor is :stowing and @lift.travel == old @lift.travel - second)
@@ -185,6 +210,11 @@ fn Vehicle.tick(edit self) {
       and only_the_move_differs(Vehicle { ..old self, chassis: settled }, self)
   } else {
     @chassis == settled and @move == old @move
+  }
+
+  claim ends_level(old self, self)
+  claim if @move.is_running() and @chassis.site.sunk() == (old @chassis).site.sunk() {
+    @steps_left() < (old self).steps_left()
   }
 
   proof leveling.settling_keeps_the_reserve(@chassis)
@@ -369,6 +399,12 @@ pub fn Vehicle.level(edit self) fails Refusal {
   claim if fails { self == old self }
   claim if fails :repark { leveling.is_beyond_blocks(@chassis) }
   claim if fails :needs_blocks { leveling.can_be_blocked(@chassis) }
+
+  // Above speed 0, it only sets out.
+  claim if succeeds and @speed > 0 {
+    @chassis == old @chassis
+      and (@move.kind() == :level(@chassis.is_level()) or @has_leveled(began_level: false))
+  }
 
   // It settles for less than flat only if the lift was out and could already run.
   claim if succeeds and @speed == 0 { @chassis.stance().is_flat() or (old self).holds_lift_level() }

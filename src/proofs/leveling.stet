@@ -30,3 +30,9 @@ proof fn holds_at_floor_height(chassis: Chassis, corner: Corner, extension: Exte
     <= chassis.footing_at(corner, extension).height_under(chassis.weight(corner)) - height
     <= mm + 100
 }
+
+pub proof fn plan_ignores_the_jacks(before: Chassis, after: Chassis) {
+  require before.site == after.site and before.books == after.books
+
+  claim plan(before) == plan(after)
+}
