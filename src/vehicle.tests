@@ -52,6 +52,7 @@ fn bring_lift_back(edit vehicle: Vehicle) {
   vehicle.halt_lift()
   for _ in 0..4 {
     vehicle.level()
+    while vehicle.move.is_running() { vehicle.wait(1) }
     vehicle.stow_lift()
     vehicle.wait(20)
     if vehicle.lift.is_stowed() { return }
@@ -184,6 +185,24 @@ test "a lift comes back however it was lowered, and whatever was done while it w
     _ = commands.run(edit vehicle, request_for(vehicle, meddling))
   }
 
+  bring_lift_back(edit vehicle)
+  expect vehicle.lift.is_stowed()
+}
+
+test "a lift comes back at any speed, wherever a move was stopped" (
+  stop: Stop,
+  trims: [TrimMm; 4],
+  speed: Speed,
+  meddlings: Meddlings,
+) {
+  setup = each(Setup.on_wheels, :by_hand(trims), :leveled)
+  var vehicle = with_lift_down(stop, setup) else return
+  vehicle.set_speed(speed)
+  for meddling in meddlings {
+    _ = commands.run(edit vehicle, request_for(vehicle, meddling))
+  }
+
+  vehicle.stop()
   bring_lift_back(edit vehicle)
   expect vehicle.lift.is_stowed()
 }
