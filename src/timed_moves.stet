@@ -86,7 +86,6 @@ fn Vehicle.advance_move(edit self) {
 
   @follow_ground()
   for steps in 0..@speed {
-    invariant ends_level(old self, self)
     invariant if @move is :running(_, targets) {
       @heading() == targets and @steps_left() <= (old self).steps_left() - steps
     }
@@ -127,6 +126,7 @@ fn Vehicle.take_step(edit self) {
     @heading() == wanted and @steps_left() < (old self).steps_left()
   }
 
+  // One jack moves a millimetre at most, by the rules, on the ground as it is now.
   claim keeps_step_rules(old self, self)
   claim chassis.travel(old @chassis.jacks, @chassis.jacks) <= 1
   claim only_the_move_differs(old self, self)

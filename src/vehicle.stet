@@ -162,6 +162,8 @@ pub fn Vehicle.wait(edit self, seconds: Seconds) {
     invariant @chassis.site.sunk() >= (old @chassis).site.sunk()
     invariant (old @lift).is_running() or @lift == old @lift
     invariant not @lift.is_running() or @lift.motor == old @lift.motor
+
+    // While the ground stays put, the seconds' steps add up.
     invariant (old @move).is_running()
       or (@chassis.jacks == old @chassis.jacks and @move == old @move)
     invariant if (old @move).is_running() and @chassis.site.sunk() == (old @chassis).site.sunk() {
@@ -173,6 +175,7 @@ pub fn Vehicle.wait(edit self, seconds: Seconds) {
       @steps_left() <= (old self).steps_left() - second
     }
 
+    // The reserve lasts, so a LEVEL always has somewhere to go.
     invariant if leveling.has_reserve(old @chassis) { leveling.has_reserve(@chassis) }
     invariant if second == 0 { self == old self }
     invariant if second == 1 { ends_level(old self, self) }
@@ -199,6 +202,7 @@ fn Vehicle.tick(edit self) {
   claim @lift.travel == old @lift.travel or ((old @chassis).is_level() and @chassis.is_level())
   claim if leveling.has_reserve(old @chassis) { leveling.has_reserve(@chassis) }
 
+  // A lift never starts by itself, or turns back.
   claim (old @lift).is_running() or @lift == old @lift
   claim not @lift.is_running() or @lift.motor == old @lift.motor
 

@@ -19,23 +19,15 @@ pub fn wait_for_the_move(edit vehicle: Vehicle) {
   claim vehicle.chassis.site.sunk() >= (old vehicle).chassis.site.sunk()
 
   while vehicle.move.is_running() {
+    // The ground has only so far to sink, and in any other second the jacks get nearer.
     decreases (
       8 * 700_000_000 - vehicle.chassis.site.sunk(),
       if vehicle.move.is_running() { vehicle.steps_left() + 1 } else { 0 },
     )
-    invariant (old vehicle).move.is_running() or vehicle == old vehicle
-    invariant vehicle.is_driving == old vehicle.is_driving
     invariant if had_reserve { leveling.has_reserve(vehicle.chassis) }
     invariant ends_level(old vehicle, vehicle)
-    invariant vehicle.chassis.site.sunk() >= (old vehicle).chassis.site.sunk()
 
-    spec before = vehicle
     vehicle.wait(1)
-    prove vehicle.chassis.site.sunk() <= 8 * 700_000_000
-    prove if vehicle.move.is_running()
-        and vehicle.chassis.site.sunk() == before.chassis.site.sunk() {
-      vehicle.steps_left() < before.steps_left()
-    }
   }
 }
 
