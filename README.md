@@ -44,10 +44,12 @@ Each request is a line of up to 256 bytes, and gets one line in reply. Case matt
 | `JACK corner mm` | Moves one jack to an extension of 0 to 550 mm |
 | `LEVEL` | Moves all the jacks to make the floor flat |
 | `RETRACT` | Brings all the jacks back to zero |
+| `PUMP n` | Sets how many 1 mm steps the jacks take between them each second, from 0 to 100. It starts at 0, which means at once, and driving keeps it |
+| `STOP` | Ends a running move, and leaves the jacks where they are. It's never refused |
 | `BLOCKS corner wheel\|jack count` | Sets how many blocks are stacked there, from 0 to 4 |
 | `LIFT lower\|stow\|halt` | Starts or halts the lift, which takes 20 seconds each way |
 | `DRIVE`, `PARK` | Leaves a stop, and arrives at the next. Describe its ground between the two |
-| `RESET` | Starts again with an empty vehicle, parked on flat, hard ground |
+| `RESET` | Starts again with an empty vehicle, parked on flat, hard ground, at `PUMP 0` |
 | `STATUS` | Changes nothing |
 | `SUPPORTS wheel\|jack` | Lists each one's `contact`, `load` in kg, `gap` below it and `sunk` in mm, and `blocks` |
 
@@ -68,11 +70,35 @@ Every request but `SUPPORTS` is answered with the status, unless it's refused:
 | `ERR not_level` | The lift needs a level floor |
 | `ERR lift_out` | The lift isn't stowed, and this would drive off with it, could strand it, or would tip a floor that isn't level further |
 | `ERR lift_running` | Jacks and blocks wait until the lift has stopped |
+| `ERR jacks_moving` | A move is running, so wait for it or `STOP` it |
 | `ERR jacks_down` | A jack isn't at zero |
 | `ERR driving` | `PARK` first |
 | `ERR no_room`, `ERR under_load` | The blocks don't fit in the gap, or there's weight on them |
 | `ERR usage …` | The arguments are wrong, and the rest of the line says what they should be |
 | `ERR unknown_command`, `ERR too_long`, `ERR full` | The line isn't a command, it's too long, or the server has too many clients. The connection is then closed, as it is after 60 idle seconds |
+
+## Moves that take time
+Above `PUMP 0`, `JACK`, `LEVEL` and `RETRACT` are accepted or refused just as at 0, but the jacks then move only during `WAIT`. The status ends with three more fields:
+
+    PUMP 10       OK jacks=0,0,0,0 pump=10 move=none target=none
+    JACK FL 25    OK jacks=0,0,0,0 pump=10 move=running target=25,0,0,0
+    DRIVE         ERR jacks_moving
+    WAIT 2        OK jacks=20,0,0,0 pump=10 move=running target=25,0,0,0
+    WAIT 1        OK jacks=25,0,0,0 pump=10 move=done target=none
+
+In each second the ground settles, a `LEVEL` works out its targets afresh, and the jacks take their steps. The one with furthest to go steps first, ties go in the corners' order, and one that may not step waits for the others. The rules on a step are under "What's proved".
+
+| `move` | Meaning |
+|-|-|
+| `none` | There has been no move since `PUMP` |
+| `running` | The jacks are on their way to `target` |
+| `done` | Every jack reached its target, or a `LEVEL` stopped short of flat to keep the floor level under the lift |
+| `stopped` | `STOP` ended it |
+| `lift_out` | No jack could step, and the lift alone held one back |
+| `twist` | No jack could step without twisting the frame too far |
+| `needs_blocks`, `repark` | A `LEVEL` could no longer reach a flat floor |
+
+While a move is running, `JACK`, `LEVEL`, `RETRACT`, `BLOCKS`, `PUMP`, `DRIVE`, `LIFT lower`, and `LIFT stow` with the lift out, get `ERR jacks_moving`. Only `ERR usage` comes before that. Every other request works as usual.
 
 ## The vehicle
 - Its corners are 5 m by 2 m apart, each with a wheel and a jack side by side. Empty, it has 1,600 kg on each front corner and 1,900 kg on each rear one.
@@ -97,20 +123,29 @@ The bays are 0.2 m in from each side. While the frame isn't twisted, the corners
 Angles are taken to be small, so the vehicle never slides or topples, and tilt doesn't shift its weight downhill.
 
 ## What's proved
-These hold for the simulated vehicle, whatever commands it's given, apart from `RESET`. That swaps the vehicle for a new one at any time, so across it a caller can see the lift and the jacks jump home. The new vehicle is proved to be empty and parked on flat, hard ground, with its jacks at zero and its lift stowed.
+These hold for the simulated vehicle, whatever commands it's given, apart from `RESET`. That swaps the vehicle for a new one at any time, so across it a caller can see the lift and the jacks jump home. The new vehicle is proved to be empty and parked on flat, hard ground, with its jacks at zero, its lift stowed and its speed at 0.
 
 **The spec's three rules**
 - Jacks move a millimetre at a time, and no step twists the frame past its limit. If the ground has already done that, no step makes it worse. Each step is checked before it's taken.
-- The lift runs only while the floor is level, and it can always be told to stow on a level floor.
-- The vehicle can drive exactly when every jack is at zero and the lift is stowed, and they stay that way until it parks.
+- The lift runs only while the floor is level, and it can always be told to stow on a level floor if no move is running.
+- The vehicle can drive exactly when every jack is at zero, the lift is stowed and no move is running, and they stay that way until it parks.
 
 **The lift isn't stranded**
-- While the lift is out, a jack command that begins on a level floor leaves it level.
-- While the lift is out and every jack has its reserve, no jack command ends with the pitch or the roll outside its limit and further from zero than it began.
-- That rule refuses nothing else. If the vehicle is parked and the lift isn't running, `JACK` and `RETRACT` succeed exactly when they keep it and their steps, each checked for the frame and for a level floor under the lift, get there. So it never holds back a jack while one of them needs blocks.
+- While the lift is out, a jack command at `PUMP 0` that begins on a level floor leaves it level.
+- While the lift is out and every jack has its reserve, no jack command at `PUMP 0` ends with the pitch or the roll outside its limit and further from zero than it began.
+- That rule refuses nothing else. If the vehicle is parked and neither the lift nor a move is running, `JACK` and `RETRACT` are accepted at any speed exactly when, made at once, they'd keep it and their steps, each checked for the frame and for a level floor under the lift, would get there. So it never holds back a jack while one of them needs blocks.
 - `LIFT lower` is accepted only where every jack has its reserve. While it's out they keep that reserve, however the ground settles and whatever books are loaded or carried off. Only `GROUND` can take it away, and then the lift can be stranded.
-- With that reserve, `LEVEL` always makes the floor level, wherever the jacks start from, if the vehicle is parked and the lift isn't running. It makes it flat too, unless the lift is out and the floor was level already.
-- So while the lift is out with that reserve, none of `LIFT halt`, `LEVEL`, `LIFT stow` and `WAIT 20` is refused in that order. They stow the lift unless the ground sinks further meanwhile, which it can't do for ever. The proof gives no useful limit on the number of tries.
+- With that reserve, `LEVEL` is always accepted, wherever the jacks start from, if the vehicle is parked and neither the lift nor a move is running. Left to run, it makes the floor level. It makes it flat too, unless the lift is out and the floor was level already.
+- So while the lift is out with that reserve, none of `STOP`, `LIFT halt`, `LEVEL`, `WAIT 1` until no move is running, `LIFT stow` and `WAIT 20` is refused in that order, at any speed. They stow the lift unless the ground sinks further meanwhile, which it can't do for ever. The proof gives no useful limit on the number of tries.
+
+**Moves that take time**
+- Each step is judged by the ground and the books as they are then, once that second's settling is done. The rule on twist always applies.
+- With the lift out, no step takes a level floor out of level, unless the move is a `LEVEL` that began on a floor that wasn't level.
+- With the lift out, and while every jack has its reserve, no step of a `JACK` or `RETRACT` leaves the pitch or the roll outside its limit and further from zero. A `LEVEL` may, and can be stopped there.
+- When a step is due, some jack takes it unless those rules hold back every one that has further to go.
+- While a move is running, the lift doesn't run and the vehicle doesn't drive. While none is, waiting moves no jack, and only `JACK`, `LEVEL` and `RETRACT` start one.
+- `STOP` ends a running move as `stopped`, and changes nothing else. `PUMP` is refused exactly when a move is running.
+- At any speed, a move that's left to run comes to an end, though the proof gives no useful limit on when. If every jack has its reserve, a `LEVEL` ends as `done`, and the floor is level in that second.
 
 **Loads and blocks**
 - The wheels and jacks carry exactly the weight of the vehicle and its books, and none pulls on the ground.
@@ -119,15 +154,16 @@ These hold for the simulated vehicle, whatever commands it's given, apart from `
 - Blocks are advised for a jack exactly when it lacks its reserve. A count of up to four is the fewest that give that jack one. `LEVEL` and `LIFT lower` say `repark` only if no stack would do for some jack, and `needs_blocks` only if each jack that's short has a stack that would.
 
 **Commands**
-- On a parked vehicle with the lift stowed, `JACK` and `RETRACT` are never refused if the frame would end within its limit. Where the wheels alone would twist it further, the jacks may have to stay down.
-- If `JACK`, `RETRACT` or `LEVEL` succeeds, that jack alone has moved to its target, the jacks are at zero, or the floor is level.
-- Nothing else moves a jack. Only `LIFT` starts the lift, `LIFT halt` always stops it, and only `DRIVE` and `PARK` start and end a drive.
+- On a parked vehicle with the lift stowed and no move running, `JACK` and `RETRACT` are never refused if the frame would end within its limit. Where the wheels alone would twist it further, the jacks may have to stay down.
+- If `JACK`, `RETRACT` or `LEVEL` succeeds at `PUMP 0`, that jack alone has moved to its target, the jacks are at zero, or the floor is level. Above 0, no jack has moved yet.
+- Nothing else moves a jack, but for `WAIT` during a move. Only `LIFT` starts the lift, `LIFT halt` always stops it, and only `DRIVE` and `PARK` start and end a drive.
 - A command that isn't answered with `OK` changes nothing.
 - Every command ends. Parsing it, carrying it out and writing its reply never overflow or panic.
 
 ## What's only tested
 - The proofs stop at the vehicle. That a line is parsed into the right request and sent to the right part of the vehicle, and that the reply describes the result, is tested. So are the limits on a connection, and callers acting at the same time.
 - That the reserve is no larger than described above. The proofs show that it's enough.
-- That four tries bring the lift back, whether it was lowered on the wheels, on jacks set by hand or after `LEVEL`, and after `JACK`, `RETRACT`, `BLOCKS` and `BOOKS` were used while it was out.
+- That four tries bring the lift back, whether it was lowered on the wheels, on jacks set by hand or after `LEVEL`, and after `JACK`, `RETRACT`, `BLOCKS` and `BOOKS` were used while it was out, at any speed.
 - That `LEVEL`, with the lift stowed, brings the corners within 2 mm of each other, and that following the advice for several jacks at once is enough. NOTES.md has a rare exception to the second.
+- Which jack steps next in a timed move, how many steps a second has, and the word that a move ends with, apart from a `LEVEL` that has its reserve. Those are compared with a plain model.
 - How far and how fast the ground sinks, and which reason the other refusals give.
