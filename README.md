@@ -142,7 +142,7 @@ These hold for the simulated vehicle, whatever commands it's given, apart from `
 - Each step is judged by the ground and the books as they are then, once that second's settling is done. The rule on twist always applies.
 - With the lift out, no step takes a level floor out of level, unless the move is a `LEVEL` that began on a floor that wasn't level.
 - With the lift out, and while every jack has its reserve, no step of a `JACK` or `RETRACT` leaves the pitch or the roll outside its limit and further from zero. A `LEVEL` may, and can be stopped there.
-- When a step is due, some jack takes it unless those rules hold back every one that has further to go.
+- When a step is due, some jack takes it unless those rules hold back every one that isn't at its target.
 - While a move is running, the lift doesn't run and the vehicle doesn't drive. While none is, waiting moves no jack, and only `JACK`, `LEVEL` and `RETRACT` start one.
 - `STOP` ends a running move as `stopped`, and changes nothing else. `PUMP` is refused exactly when a move is running.
 - At any speed, a move that's left to run comes to an end, though the proof gives no useful limit on when. If every jack has its reserve, a `LEVEL` ends as `done`, and the floor is level in that second.
