@@ -1,13 +1,13 @@
 # Notes
 
 ## Open questions about the spec
-- Has a timed `LEVEL` "nowhere to go" when it isn't at its targets, but the lift holds back every step? It's taken to be `running` until its first second, since the ground may shift by then. Only a move whose jacks are all at their targets is `done` at once.
+- May rain strand the lift? The ticket for `RAIN` gives no refusal and doesn't name rule 4, but a shower under a lowered lift can let the jacks sink out of reach. Rule 4 is kept, so that shower is refused with `lift_out`. To test the tablet on it now, use `GROUND`. If rain should be let off like `GROUND`, rule 4 has to say so.
 
 ## Rules that must always hold
 1. No jack moves in a way that twists the frame past its limit. Once the ground has twisted it further than that, a jack may move as long as the twist gets no worse.
 2. The wheelchair lift runs only while the floor is level.
 3. Driving is permitted only when every jack reads exactly zero and the lift is stowed.
-4. The lift isn't stranded, which means left out on a floor that isn't level. No jack command at `PUMP 0` tips a level floor while it's out, and however the ground then settles or the books change, automatic leveling can bring the floor back at any speed. Only `GROUND` is let off.
+4. The lift isn't stranded, which means left out on a floor that isn't level. No jack command at `PUMP 0` tips a level floor while it's out, and however the ground then settles, the rain falls or the books change, automatic leveling can bring the floor back at any speed. Only `GROUND` is let off.
 5. The wheels and jacks carry exactly the weight of the vehicle and its books, and none of them pulls on the ground.
 6. A command that is refused changes nothing.
 7. While the lift is out and every jack has its reserve, no jack command at `PUMP 0` ends with the pitch or the roll outside its limit and further from zero than it began.
@@ -16,6 +16,8 @@
    - If the move is a `JACK` or `RETRACT` and every jack has its reserve, it doesn't leave the pitch or the roll outside its limit and further from zero than before that step.
 9. While a move is running, the lift doesn't run and the vehicle doesn't drive. While none is, waiting moves no jack. A move that has ended never resumes.
 10. At any speed, a move that's left to run comes to an end. If every jack has its reserve, a `LEVEL` ends as `done`, on a level floor.
+11. Rain takes no time and moves nothing. The floor, the jacks, the lift and the loads are just as they were until time passes.
+12. Rain never makes ground harder, or softer than 100.
 
 `RESET` is allowed at any time. It replaces the vehicle and doesn't move it, so rules 1, 2, 4, 7 and 8 don't apply across it.
 
@@ -27,6 +29,8 @@
 - While `block=` isn't `none`, rule 7 doesn't apply to any jack, so that jacks can be drawn up to get blocks under them.
 - With the lift out, `JACK` and `RETRACT` may not leave a level floor at any step, even one that they only reach on the way.
 - The lift isn't lowered where sinking or any change of books could use up a jack's stroke. That turns away some steep or soft sites that would do if the books stayed put.
+- While the lift is out, `RAIN` is refused with `lift_out` if every jack has its reserve and the shower would take one away. None of it falls then, even under the wheels. It goes by the reserve, so it turns away some showers that would do no harm if the books stayed put.
+- Once `GROUND` has taken away any jack's reserve, no shower is refused, even with the lift out.
 - `GROUND` may strand a lowered lift, and `LEVEL` may then say `repark` though the vehicle can't drive.
 - `LEVEL` is refused whenever it can't make the floor flat, even if `JACK` could still make it level.
 - `LEVEL` may be used where the jacks couldn't come back up. After `GROUND FR wheel -300 0`, `GROUND RL wheel -300 0` and `LEVEL`, `RETRACT` is refused even with four blocks under both wheels, so the vehicle can't drive until `GROUND` or `RESET`.
@@ -45,6 +49,7 @@
 - Readings are rounded to a tenth, but the rules go by finer values. So `roll=10.0` can come with `level=no`, and rule 7 can refuse a move that wouldn't have changed a reading.
 - A timed `JACK` or `RETRACT` is accepted by where it would end, and then held to rule 8 at each step. So it can end as `lift_out` though nothing has changed, even before its first step.
 - `move` says how the last move ended until the next move, `PUMP` or `RESET`, even across a drive. The rest of a `WAIT` passes after the move ends, so `move=done` can come with `level=no`.
+- A move is `done` at once only if every jack is at its target. A `LEVEL` whose every step the lift holds back is `running` until its first second.
 - A running `LEVEL` shows its old `target` after `GROUND` or `BOOKS`, until the next second passes.
 - Whether a `LEVEL` began on a level floor is settled when it's accepted, and not in its first second.
 - An empty line isn't a command, so it closes the connection.
