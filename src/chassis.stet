@@ -5,7 +5,7 @@ part proofs/chassis
 
 import ./books { Bay, BayKg, Books, CornerWeight, full_weights }
 import ./corners { Corner, mm, per_corner }
-import ./ground { Blocks, Patch, Site, Support }
+import ./ground { Blocks, Patch, Rainfall, Site, Support }
 import ./statics { Footing, Stance }
 
 // How far a retracted jack's foot is above the bottom of an unloaded wheel.
@@ -83,6 +83,13 @@ pub fn Chassis.load_books(edit self, bay: Bay, weight: BayKg) { @books.bays[Int(
 
 pub fn Chassis.set_ground(edit self, corner: Corner, support: Support, patch: Patch) {
   @site.patch(corner, support) = patch
+}
+
+pub fn Chassis.rain(edit self, rainfall: Rainfall) {
+  for corner in Corner.all {
+    @site.patch(corner, :wheel).soak(rainfall)
+    @site.patch(corner, :jack).soak(rainfall)
+  }
 }
 
 pub fn Chassis.set_blocks(edit self, corner: Corner, support: Support, blocks: Blocks) {

@@ -54,6 +54,7 @@ fn carry_out(edit vehicle: Vehicle, request: Request) -> Text fails Refusal {
   match request {
     :ground(corner, support, patch) => vehicle.set_ground(corner, support, patch)
     :books(bay, weight) => vehicle.load_books(bay, weight)
+    :rain(rainfall) => vehicle.rain(rainfall)
     :wait(seconds) => vehicle.wait(seconds)
     :reset => vehicle = Vehicle.new()
     :blocks(corner, support, count) => vehicle.set_blocks(corner, support, count)

@@ -7,6 +7,8 @@ import ./statics { Load }
 // Each second, the ground sinks by this fraction of what it has left to sink.
 const settling_seconds = 300
 
+const max_softness = 100
+
 pub const block_height = 50 * mm
 pub const max_blocks = 4
 
@@ -18,7 +20,10 @@ pub type Support = wheel | jack
 pub type HeightMm = Int where -500 <= it <= 500
 
 // How far the ground sinks in the end, in millimetres per tonne, or nanometres per gram.
-pub type Softness = Int where 0 <= it <= 100
+pub type Softness = Int where 0 <= it <= max_softness
+
+// How much a shower adds to the ground's softness.
+pub type Rainfall = Int where 0 <= it <= 100
 
 // The softest ground under the greatest load sinks this far.
 type Sinkage = Int where 0 <= it <= 700 * mm
@@ -54,6 +59,11 @@ pub fn Patch.settle(edit self, load: Load) {
   }
 
   @sunk += (@final_sinkage(load) - @sunk).ceil_div(settling_seconds)
+}
+
+// Ground that doesn't sink at all is paving, which rain can't soften.
+pub fn Patch.soak(edit self, rainfall: Rainfall) {
+  if @softness > 0 { @softness = min(@softness + rainfall, max_softness) }
 }
 
 fn Patch.final_sinkage(self, load: Load) -> Sinkage {

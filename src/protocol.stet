@@ -4,13 +4,14 @@ must not panic
 import ./books { Bay, BayKg }
 import ./chassis { Extension }
 import ./corners { Corner }
-import ./ground { Blocks, HeightMm, Patch, Softness, Support }
+import ./ground { Blocks, HeightMm, Patch, Rainfall, Softness, Support }
 import ./pump { Speed }
 import ./vehicle { Seconds }
 
 pub type Request =
   | ground(corner: Corner, support: Support, patch: Patch)
   | books(bay: Bay, weight: BayKg)
+  | rain(Rainfall)
   | wait(Seconds)
   | reset
   | blocks(corner: Corner, support: Support, count: Blocks)
@@ -41,6 +42,7 @@ pub fn parse(line: [u8]) -> Request fails BadLine {
 table Verb | arguments: Str {
   ground   | "FL|FR|RL|RR wheel|jack -500..500 0..100"
   books    | "FL|FR|ML|MR|RL|RR 0..500"
+  rain     | "0..100"
   wait     | "0..86400"
   reset    | ""
   blocks   | "FL|FR|RL|RR wheel|jack 0..4"
@@ -64,6 +66,7 @@ fn parse_arguments(verb: Verb, arguments: [Str]) -> Request? {
       :ground(try parse_corner(corner), try Support.from_name(support), patch)
     }
     (:books, [bay, weight]) => :books(try parse_bay(bay), try BayKg.of(try weight.to_int()))
+    (:rain, [rainfall]) => :rain(try Rainfall.of(try rainfall.to_int()))
     (:wait, [seconds]) => :wait(try Seconds.of(try seconds.to_int()))
     (:reset, []) => :reset
     (:blocks, [corner, support, count]) => {

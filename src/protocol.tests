@@ -8,6 +8,7 @@ test "a number is accepted up to each end of its range, and no further" {
     ("GROUND FL wheel # 0", -500, 500),
     ("GROUND RR jack 0 #", 0, 100),
     ("BOOKS MR #", 0, 500),
+    ("RAIN #", 0, 100),
     ("WAIT #", 0, 86_400),
     ("BLOCKS RL jack #", 0, 4),
     ("JACK FR #", 0, 550),
@@ -22,6 +23,10 @@ test "a number is accepted up to each end of its range, and no further" {
 test "a known command with the wrong words gets its usage" {
   line = each("JACK ML 1", "JACK FL", "JACK FL 1.5", "JACK FL 1 2", "JACK fl 1")
   expect parse(line) fails :bad_arguments("JACK FL|FR|RL|RR 0..550")
+}
+
+test "RAIN without a number in its range gets its usage" {
+  expect parse(each("RAIN", "RAIN -1", "RAIN 101")) fails :bad_arguments("RAIN 0..100")
 }
 
 expect parse("BOOKS L 1") fails :bad_arguments("BOOKS FL|FR|ML|MR|RL|RR 0..500")

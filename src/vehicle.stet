@@ -6,7 +6,7 @@ part timed_moves, proofs/vehicle
 import ./books { Bay, BayKg }
 import ./chassis { Chassis, Extension, spares_frame }
 import ./corners { Corner }
-import ./ground { Blocks, Patch, Support }
+import ./ground { Blocks, Patch, Rainfall, Support }
 import ./leveling
 import ./lift { Lift }
 import ./pump { Kind, Move, Speed }
@@ -123,6 +123,14 @@ pub fn Vehicle.set_ground(edit self, corner: Corner, support: Support, patch: Pa
 
   @chassis.set_ground(corner, support, patch)
   if not @chassis.is_level() { @lift.halt() }
+}
+
+// Softer ground could let a jack sink out of reach, which would strand a lift that's out.
+pub fn Vehicle.rain(edit self, rainfall: Rainfall) fails Refusal {
+  var soaked = copy @chassis
+  soaked.rain(rainfall)
+  @check_reserve_is_kept(soaked)
+  @chassis = soaked
 }
 
 pub fn Vehicle.wait(edit self, seconds: Seconds) {
@@ -303,6 +311,12 @@ spec fn Vehicle.is_at_rest(self) -> Bool {
   not @move.is_running() and not @is_driving and not @lift.is_running()
 }
 
+// A lift that's out relies on the jacks' reserve to get back.
+fn Vehicle.check_reserve_is_kept(self, changed: Chassis) fails Refusal {
+  loses_reserve = leveling.has_reserve(@chassis) and not leveling.has_reserve(changed)
+  if loses_reserve and not @lift.is_stowed() { fail Refusal.lift_out }
+}
+
 // ## Blocks
 
 // Blocks are slid in and out by hand, so they never lift the vehicle or drop it.
@@ -335,8 +349,7 @@ pub fn Vehicle.set_blocks(edit self, corner: Corner, support: Support, blocks: B
   proof chassis.idle_blocks_move_nothing(@chassis, corner, support, blocks)
   var changed = copy @chassis
   changed.set_blocks(corner, support, blocks)
-  loses_reserve = leveling.has_reserve(@chassis) and not leveling.has_reserve(changed)
-  if loses_reserve and not @lift.is_stowed() { fail Refusal.lift_out }
+  @check_reserve_is_kept(changed)
   @chassis = changed
 }
 
