@@ -62,6 +62,16 @@ test "when one caller stops a move as others wait, the jacks stay where its repl
   })
 }
 
+test "when one caller lowers the lift as another sends a downpour, only one succeeds" {
+  lines = ["LIFT lower", "RAIN 100"]
+  with_server(() => {
+    expect send("rig", "GROUND RL jack 0 10").contains(" lift_use=ok ")
+    replies = simulate(only: [], () => tasks.map_index(2, i => send("caller-{i}", lines[i])))
+    expect replies.count(reply => reply.starts_with("OK ")) == 1
+    expect replies[0] == "ERR needs_blocks block=RL:1" or replies[1] == "ERR lift_out"
+  })
+}
+
 test "bad arguments get the command's usage, and the connection stays open" {
   with_server(() => {
     reply = write_bytes("rig", "BOOKS FL 501\r\n", 1s)

@@ -3,7 +3,7 @@ import ./books { Bay, BayKg }
 import ./chassis { Chassis, stroke_mm }
 import ./commands
 import ./corners { Corner, mm, per_corner }
-import ./ground { HeightMm, Patch, Softness, Support }
+import ./ground { HeightMm, Patch, Rainfall, Softness, Support }
 import ./leveling
 import ./protocol { Request }
 import ./statics { Stance }
@@ -72,10 +72,19 @@ fn Model.work_jacks(edit self, speed: Speed) -> Ending? {
   if @chassis.jacks == @targets { :done } else { none }
 }
 
+// Of the requests that the model knows, only a shower that could strand the lift is refused.
+fn Model.refuses(self, request: Request) -> Bool {
+  :rain(rainfall) = request else return false
+  var soaked = copy @chassis
+  soaked.rain(rainfall)
+  @is_lift_out and leveling.has_reserve(@chassis) and not leveling.has_reserve(soaked)
+}
+
 fn Model.apply(edit self, request: Request, speed: Speed) {
   match request {
     :ground(corner, support, patch) => @chassis.set_ground(corner, support, patch)
     :books(bay, weight) => @chassis.load_books(bay, weight)
+    :rain(rainfall) => @chassis.rain(rainfall)
     :stop => @ending = @ending else :stopped
     :wait(seconds) => {
       for _ in 0..seconds {
@@ -96,6 +105,7 @@ type Event =
   | shift(Corner, Support, ShiftMm, Softness)
   | wash_out(Corner, HeightMm)
   | books(Bay, BayKg)
+  | rain(Rainfall)
   | wait(Pause)
 
 type Events = List<Event> where it.size <= 6
@@ -115,6 +125,7 @@ fn Event.request(self) -> Request {
       :ground(corner, support, Patch.new(height, softness / 3))
     :wash_out(corner, height) => :ground(corner, :jack, Patch.new(height, 100))
     :books(bay, weight) => :books(bay, weight)
+    :rain(rainfall) => :rain(rainfall)
     :wait(seconds) => :wait(seconds)
   }
 }
@@ -175,8 +186,14 @@ test "a timed move does what the model does, whatever happens meanwhile" (
   var model = start(edit vehicle, command, speed) else return
   expect_same(vehicle, model)
   for request in meanwhile.map(event => event.request()) + [:wait(30), :stop, :wait(2)] {
-    expect commands.run(edit vehicle, request).starts_with("OK ")
-    model.apply(request, speed)
+    reply = commands.run(edit vehicle, request)
+    if model.refuses(request) {
+      expect reply == "ERR lift_out"
+    } else {
+      expect reply.starts_with("OK ")
+      model.apply(request, speed)
+    }
+
     expect_same(vehicle, model)
   }
 }

@@ -113,6 +113,7 @@ type Meddling =
   | level
   | blocks(Corner, Support, Blocks)
   | books(Bay, BayKg)
+  | rain(Rainfall)
   | wait(Seconds)
   | pause(Travel)
   | lower
@@ -130,6 +131,7 @@ fn request_for(vehicle: Vehicle, meddling: Meddling) -> Request {
     :level => :level
     :blocks(corner, support, count) => :blocks(corner, support, count)
     :books(bay, weight) => :books(bay, weight)
+    :rain(rainfall) => :rain(rainfall)
     :wait(seconds) => :wait(seconds)
     :pause(seconds) => :wait(seconds)
     :lower => :lower_lift
@@ -184,6 +186,21 @@ test "a lift comes back however it was lowered, and whatever was done while it w
   for meddling in meddlings {
     _ = commands.run(edit vehicle, request_for(vehicle, meddling))
   }
+
+  bring_lift_back(edit vehicle)
+  expect vehicle.lift.is_stowed()
+}
+
+test "a lift comes back after the heaviest rain that may fall on it" (
+  stop: Stop,
+  trims: [TrimMm; 4],
+  bays: [BayKg; 6],
+) {
+  setup = each(Setup.on_wheels, :by_hand(trims), :leveled)
+  var vehicle = with_lift_down(stop, setup) else return
+  for _ in 0..100 { _ = commands.run(edit vehicle, :rain(1)) }
+  vehicle.wait(3_600)
+  for bay in Bay.all { vehicle.load_books(bay, bays[Int(bay)]) }
 
   bring_lift_back(edit vehicle)
   expect vehicle.lift.is_stowed()

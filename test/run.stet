@@ -16,7 +16,7 @@ fn heaviest_stop(speed: Int) -> List<Text> {
     lines.push("BLOCKS {corner} jack 2")
   }
 
-  lines.append(["LEVEL", "WAIT 86400", "LEVEL"])
+  lines.append(["RAIN 100", "LEVEL", "WAIT 86400", "LEVEL"])
   if speed > 0 { lines.push("WAIT 600") }  // The lift is refused until the move has ended.
   lines + ["LIFT lower", "WAIT 86400", "LIFT stow", "WAIT 20"]
 }
