@@ -86,10 +86,16 @@ pub fn Chassis.set_ground(edit self, corner: Corner, support: Support, patch: Pa
 }
 
 pub fn Chassis.rain(edit self, rainfall: Rainfall) {
+  claim self == (old self).after_rain(rainfall)
+
   for corner in Corner.all {
     @site.patch(corner, :wheel).soak(rainfall)
     @site.patch(corner, :jack).soak(rainfall)
   }
+}
+
+pub spec fn Chassis.after_rain(self, rainfall: Rainfall) -> Chassis {
+  Chassis { ..self, site: @site.after_rain(rainfall) }
 }
 
 pub fn Chassis.set_blocks(edit self, corner: Corner, support: Support, blocks: Blocks) {

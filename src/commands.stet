@@ -4,7 +4,7 @@ must not panic
 import ./protocol { Request }
 import ./replies
 import ./vehicle {
-  Refusal, Vehicle, keeps_interlocks, keeps_reserve, keeps_step_rules, spares_rider,
+  Refusal, Vehicle, keeps_interlocks, keeps_reserve, keeps_step_rules, only_softens, spares_rider,
 }
 
 // Returns the reply, which for most requests is the status that they leave.
@@ -22,6 +22,7 @@ pub fn run(edit vehicle: Vehicle, request: Request) -> Text {
   }
 
   claim request is :ground(_, _, _) or keeps_reserve(old vehicle, vehicle)
+  claim if request is :rain(_) { only_softens(old vehicle, vehicle) }
 
   // Nothing moves that wasn't asked to.
   claim vehicle.chassis.jacks == old vehicle.chassis.jacks

@@ -1,7 +1,7 @@
 // The ground under the wheels and the jacks.
 must not panic
 
-import ./corners { Corner, mm }
+import ./corners { Corner, mm, per_corner }
 import ./statics { Load }
 
 // Each second, the ground sinks by this fraction of what it has left to sink.
@@ -31,7 +31,7 @@ type Sinkage = Int where 0 <= it <= 700 * mm
 // The ground under one wheel or one jack, and the blocks on it.
 pub type Patch {
   height: HeightMm = 0,
-  softness: Softness = 0,
+  pub readonly softness: Softness = 0,
   pub readonly sunk: Sinkage = 0,
   pub blocks: Blocks = 0,
 }
@@ -66,6 +66,12 @@ pub fn Patch.soak(edit self, rainfall: Rainfall) {
   if @softness > 0 { @softness = min(@softness + rainfall, max_softness) }
 }
 
+// The same patch after a shower, with its height, its blocks and its rut as they were.
+spec fn Patch.after_rain(self, rainfall: Rainfall) -> Patch {
+  if @softness == 0 { return self }
+  Patch { ..self, softness: if @softness + rainfall > 100 { 100 } else { @softness + rainfall } }
+}
+
 fn Patch.final_sinkage(self, load: Load) -> Sinkage {
   spread = if @blocks > 0 { block_spread } else { 1 }
   max(@sunk, load * @softness / spread)
@@ -81,6 +87,13 @@ pub spec fn Site.sunk(self) -> Int {
   claim result <= 8 * 700 * mm
 
   Corner.all.sum(corner => @wheels[Int(corner)].sunk + @jacks[Int(corner)].sunk)
+}
+
+pub spec fn Site.after_rain(self, rainfall: Rainfall) -> Site {
+  Site {
+    wheels: per_corner(corner => @wheels[Int(corner)].after_rain(rainfall)),
+    jacks: per_corner(corner => @jacks[Int(corner)].after_rain(rainfall)),
+  }
 }
 
 pub fn Site.patch(self, corner: Corner, support: Support) -> edit Patch {

@@ -77,6 +77,22 @@ pub spec fn spares_rider(before: Vehicle, after: Vehicle) -> Bool {
       and (now.roll().abs() <= 10_000 or now.roll().abs() <= was.roll().abs()))
 }
 
+// All that rain may do. Nothing moves, no load shifts, and no ground gets harder or softer
+// than 100.
+pub spec fn only_softens(before: Vehicle, after: Vehicle) -> Bool {
+  after.chassis.stance() == before.chassis.stance()
+    and after.chassis.jacks == before.chassis.jacks
+    and after.lift == before.lift
+    and after.move == before.move
+    and every corner: Corner {
+      every support: Support {
+        was = before.chassis.site.patch(corner, support)
+        now = after.chassis.site.patch(corner, support)
+        now.surface() == was.surface() and was.softness <= now.softness <= 100
+      }
+    }
+}
+
 pub type Seconds = Int where 0 <= it <= 86_400
 
 pub type Refusal =
@@ -127,6 +143,13 @@ pub fn Vehicle.set_ground(edit self, corner: Corner, support: Support, patch: Pa
 
 // Softer ground could let a jack sink out of reach, which would strand a lift that's out.
 pub fn Vehicle.rain(edit self, rainfall: Rainfall) fails Refusal {
+  spec wanted = (old @chassis).after_rain(rainfall)
+  claim fails
+    == (not (old @lift).is_stowed()
+      and leveling.has_reserve(old @chassis)
+      and not leveling.has_reserve(wanted))
+  claim if succeeds { self == Vehicle { ..old self, chassis: wanted } } else { self == old self }
+
   var soaked = copy @chassis
   soaked.rain(rainfall)
   @check_reserve_is_kept(soaked)
