@@ -123,6 +123,7 @@ pub fn Chassis.leave_site(edit self) { @site = Site.new() }
 // Lets the ground sink for one second.
 pub fn Chassis.settle(edit self) {
   claim @books == old @books and @jacks == old @jacks
+  claim @site.softness() == (old @site).softness()
   claim self == old self or @site.sunk() > (old @site).sunk()
 
   // The ground only goes down, and never past where its corner's greatest load would take it.

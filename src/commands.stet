@@ -24,6 +24,10 @@ pub fn run(edit vehicle: Vehicle, request: Request) -> Text {
   claim request is :ground(_, _, _) or keeps_reserve(old vehicle, vehicle)
   claim if request is :rain(_) { only_softens(old vehicle, vehicle) }
 
+  // The ground never dries. Only rain changes its softness, unless it's replaced or left behind.
+  claim vehicle.chassis.site.softness() == (old vehicle).chassis.site.softness()
+    or request is :rain(_) | :ground(_, _, _) | :drive | :reset
+
   // Nothing moves that wasn't asked to.
   claim vehicle.chassis.jacks == old vehicle.chassis.jacks
     or request is :jack(_, _) | :level | :retract | :reset

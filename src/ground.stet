@@ -89,6 +89,11 @@ pub spec fn Site.sunk(self) -> Int {
   Corner.all.sum(corner => @wheels[Int(corner)].sunk + @jacks[Int(corner)].sunk)
 }
 
+// The softness under each corner's wheel and jack.
+pub spec fn Site.softness(self) -> [(Softness, Softness); 4] {
+  per_corner(corner => (@wheels[Int(corner)].softness, @jacks[Int(corner)].softness))
+}
+
 pub spec fn Site.after_rain(self, rainfall: Rainfall) -> Site {
   Site {
     wheels: per_corner(corner => @wheels[Int(corner)].after_rain(rainfall)),

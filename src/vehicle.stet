@@ -37,6 +37,11 @@ pub type Vehicle {
   // Only new ground can take away the jacks' reserve.
   claim every method except [set_ground] { keeps_reserve(old self, self) }
 
+  // The ground never dries.
+  claim every method except [rain, set_ground, drive] {
+    @chassis.site.softness() == (old @chassis).site.softness()
+  }
+
   // This is about whole commands, so it leaves out the private steps that they try on a copy.
   claim every pub method except [wait] { spares_rider(old self, self) }
 
@@ -191,6 +196,7 @@ pub fn Vehicle.wait(edit self, seconds: Seconds) {
   if @is_driving { return }  // Nothing stands on the next stop's ground yet.
   for second in 0..seconds {
     invariant @chassis.site.sunk() >= (old @chassis).site.sunk()
+    invariant @chassis.site.softness() == (old @chassis).site.softness()
     invariant (old @lift).is_running() or @lift == old @lift
     invariant not @lift.is_running() or @lift.motor == old @lift.motor
 
