@@ -91,7 +91,7 @@ fn Vehicle.advance_move(edit self) {
     }
 
     invariant only_the_move_differs(old self, self) and keeps_step_rules(old self, self)
-    invariant (old @move).is_running() or self == old self
+    invariant (old @move).is_running() or self == old self  // With no move, there's no step.
 
     if not @move.is_running() { return }
     @take_step()

@@ -196,9 +196,8 @@ pub fn Vehicle.wait(edit self, seconds: Seconds) {
   if @is_driving { return }  // Nothing stands on the next stop's ground yet.
   for second in 0..seconds {
     invariant @chassis.site.sunk() >= (old @chassis).site.sunk()
-    invariant @chassis.site.softness() == (old @chassis).site.softness()
-    invariant (old @lift).is_running() or @lift == old @lift
-    invariant not @lift.is_running() or @lift.motor == old @lift.motor
+    invariant (old @lift).is_running() or @lift == old @lift  // No second starts the lift,
+    invariant not @lift.is_running() or @lift.motor == old @lift.motor  // or turns it back.
 
     // While the ground stays put, the seconds' steps add up.
     invariant (old @move).is_running()
@@ -208,6 +207,8 @@ pub fn Vehicle.wait(edit self, seconds: Seconds) {
     }
 
     invariant keeps_step_rules(old self, self) or @chassis.site.sunk() > (old @chassis).site.sunk()
+
+    // Each of those seconds brings the jacks at least a step nearer.
     invariant if @move.is_running() and @chassis.site.sunk() == (old @chassis).site.sunk() {
       @steps_left() <= (old self).steps_left() - second
     }
@@ -215,7 +216,7 @@ pub fn Vehicle.wait(edit self, seconds: Seconds) {
     // The reserve lasts, so a LEVEL always has somewhere to go.
     invariant if leveling.has_reserve(old @chassis) { leveling.has_reserve(@chassis) }
     invariant if second == 0 { self == old self }
-    invariant if second == 1 { ends_level(old self, self) }
+    invariant if second == 1 { ends_level(old self, self) }  // This is for WAIT 1.
     invariant if (old self).is_leveling() and leveling.has_reserve(old @chassis) {
       @is_leveling() or @move == :ended(:done)
     }

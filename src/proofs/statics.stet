@@ -14,8 +14,8 @@ proof fn misfit_falls(footings: [Footing; 4], weights: [CornerWeight; 4], less: 
     <= misfit_at(less, footings, weights) - misfit_at(more, footings, weights)
     <= (more - less) * 185
 
-  sags(footings[0], weights[0] + less, weights[0] + more)
-  sags(footings[3], weights[3] + less, weights[3] + more)
+  sags(footings[0], weights[0] + less, weights[0] + more)  // One diagonal gains load,
+  sags(footings[3], weights[3] + less, weights[3] + more)  // and sinks.
   sags(footings[1], weights[1] - more, weights[1] - less)  // The other diagonal sheds that load,
   sags(footings[2], weights[2] - more, weights[2] - less)  // and rises.
 }
@@ -127,7 +127,7 @@ pub proof fn twist_follows_jacks(
 
   warp = find_warp(before, weights)
   lifts(before[0], after[0], weights[0] + warp)
-  lifts(before[1], after[1], weights[1] - warp)
+  lifts(before[1], after[1], weights[1] - warp)  // The warp unloads this diagonal.
   lifts(before[2], after[2], weights[2] - warp)  // All four corners count alike.
   lifts(before[3], after[3], weights[3] + warp)
   warp_is_near(after, weights, warp)
