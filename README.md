@@ -40,6 +40,7 @@ Each request is a line of up to 256 bytes, and gets one line in reply. Case matt
 |-|-|
 | `GROUND corner wheel\|jack height softness` | Describes the ground there: -500 to 500 mm high, and sinking 0 to 100 mm for each tonne on it |
 | `BOOKS bay kg` | Sets a bay's books, from 0 to 500 kg. The bays are `FL`, `FR`, `ML`, `MR`, `RL` and `RR` |
+| `RAIN n` | Adds 0 to 100 to the softness under every wheel and jack. See "Rain" |
 | `WAIT seconds` | Lets 0 to 86400 seconds pass, and replies at once. Nothing else takes any time |
 | `JACK corner mm` | Moves one jack to an extension of 0 to 550 mm |
 | `LEVEL` | Moves all the jacks to make the floor flat |
@@ -100,6 +101,13 @@ In each second the ground settles, a `LEVEL` works out its targets afresh, and t
 
 While a move is running, `JACK`, `LEVEL`, `RETRACT`, `BLOCKS`, `PUMP`, `DRIVE`, `LIFT lower`, and `LIFT stow` with the lift out, get `ERR jacks_moving`. Only `ERR usage` comes before that. Every other request works as usual.
 
+## Rain
+`RAIN n` softens the ground that's already there, with or without blocks on it. Softness stops at 100, and ground of softness 0 is paving, which stays at 0. Heights, blocks and ruts stay as they are, so nothing moves until the next `WAIT`, but `block` and `lift_use` change at once.
+
+Showers add up, and the ground never dries. A later `GROUND` has just the softness that it gives, and `DRIVE` leaves the rain behind with the stop. On the road, it rains on the next stop's ground as that has been described so far. A running move or lift carries on.
+
+While the lift is out, a shower that would take away the jacks' reserve could strand it, so it gets `ERR lift_out` and changes nothing. Send it before `LIFT lower` or once the lift is stowed, or put more blocks down first.
+
 ## The vehicle
 - Its corners are 5 m by 2 m apart, each with a wheel and a jack side by side. Empty, it has 1,600 kg on each front corner and 1,900 kg on each rear one.
 - For each tonne, a wheel gives 40 mm and a jack 2 mm. A retracted jack is 350 mm above the bottom of an unloaded wheel.
@@ -134,7 +142,7 @@ These hold for the simulated vehicle, whatever commands it's given, apart from `
 - While the lift is out, a jack command at `PUMP 0` that begins on a level floor leaves it level.
 - While the lift is out and every jack has its reserve, no jack command at `PUMP 0` ends with the pitch or the roll outside its limit and further from zero than it began.
 - That rule refuses nothing else. If the vehicle is parked and neither the lift nor a move is running, `JACK` and `RETRACT` are accepted at any speed exactly when, made at once, they'd keep it and their steps, each checked for the frame and for a level floor under the lift, would get there. So it never holds back a jack while one of them needs blocks.
-- `LIFT lower` is accepted only where every jack has its reserve. While it's out they keep that reserve, however the ground settles and whatever books are loaded or carried off. Only `GROUND` can take it away, and then the lift can be stranded.
+- `LIFT lower` is accepted only where every jack has its reserve. While it's out they keep that reserve, however the ground settles, whatever rain is accepted and whatever books are loaded or carried off. Only `GROUND` can take it away, and then the lift can be stranded.
 - With that reserve, `LEVEL` is always accepted, wherever the jacks start from, if the vehicle is parked and neither the lift nor a move is running. Left to run, it makes the floor level. It makes it flat too, unless the lift is out and the floor was level already.
 - So while the lift is out with that reserve, none of `STOP`, `LIFT halt`, `LEVEL`, `WAIT 1` until no move is running, `LIFT stow` and `WAIT 20` is refused in that order, at any speed. They stow the lift unless the ground sinks further meanwhile, which it can't do for ever. The proof gives no useful limit on the number of tries.
 
@@ -146,6 +154,11 @@ These hold for the simulated vehicle, whatever commands it's given, apart from `
 - While a move is running, the lift doesn't run and the vehicle doesn't drive. While none is, waiting moves no jack, and only `JACK`, `LEVEL` and `RETRACT` start one.
 - `STOP` ends a running move as `stopped`, and changes nothing else. `PUMP` is refused exactly when a move is running.
 - At any speed, a move that's left to run comes to an end, though the proof gives no useful limit on when. If every jack has its reserve, a `LEVEL` ends as `done`, and the floor is level in that second.
+
+**Rain**
+- `RAIN` adds its number to the softness under every wheel and jack, up to 100 and leaving paving at 0, and changes nothing else. So the floor, the jacks, the lift, the loads and any move are just as they were, and no ground gets harder.
+- It's refused exactly when the lift is out, every jack has its reserve, and the shower would take one away.
+- The ground never dries. Only `RAIN`, `GROUND`, `DRIVE` and `RESET` change its softness.
 
 **Loads and blocks**
 - The wheels and jacks carry exactly the weight of the vehicle and its books, and none pulls on the ground.
@@ -163,7 +176,8 @@ These hold for the simulated vehicle, whatever commands it's given, apart from `
 ## What's only tested
 - The proofs stop at the vehicle. That a line is parsed into the right request and sent to the right part of the vehicle, and that the reply describes the result, is tested. So are the limits on a connection, and callers acting at the same time.
 - That the reserve is no larger than described above. The proofs show that it's enough.
-- That four tries bring the lift back, whether it was lowered on the wheels, on jacks set by hand or after `LEVEL`, and after `JACK`, `RETRACT`, `BLOCKS` and `BOOKS` were used while it was out, at any speed.
+- That four tries bring the lift back, whether it was lowered on the wheels, on jacks set by hand or after `LEVEL`, and after `JACK`, `RETRACT`, `BLOCKS`, `BOOKS` and `RAIN` were used while it was out, at any speed.
 - That `LEVEL`, with the lift stowed, brings the corners within 2 mm of each other, and that following the advice for several jacks at once is enough. NOTES.md has a rare exception to the second.
 - Which jack steps next in a timed move, how many steps a second has, and the word that a move ends with, apart from a `LEVEL` that has its reserve. Those are compared with a plain model.
-- How far and how fast the ground sinks, and which reason the other refusals give.
+- That `DRIVE` leaves the stop's ground and its rain behind.
+- How far and how fast the ground sinks, before or after rain, and which reason the other refusals give.
