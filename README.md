@@ -138,13 +138,12 @@ These hold for the simulated vehicle, whatever commands it's given, apart from `
 - The lift runs only while the floor is level, and it can always be told to stow on a level floor if no move is running.
 - The vehicle can drive exactly when every jack is at zero, the lift is stowed and no move is running, and they stay that way until it parks.
 
-**The lift isn't stranded**
+**The lift can be brought back, unless `GROUND` strands it**
 - While the lift is out, a jack command at `PUMP 0` that begins on a level floor leaves it level.
-- While the lift is out and every jack has its reserve, no jack command at `PUMP 0` ends with the pitch or the roll outside its limit and further from zero than it began.
-- That rule refuses nothing else. If the vehicle is parked and neither the lift nor a move is running, `JACK` and `RETRACT` are accepted at any speed exactly when, made at once, they'd keep it and their steps, each checked for the frame and for a level floor under the lift, would get there. So it never holds back a jack while one of them needs blocks.
+- While the lift is out and every jack has its reserve, no jack command at `PUMP 0` ends with the pitch or the roll outside its limit and further from zero than it began. That rule refuses no other move, and is off for all four jacks while any of them needs blocks.
 - `LIFT lower` is accepted only where every jack has its reserve. While it's out they keep that reserve, however the ground settles, whatever rain is accepted and whatever books are loaded or carried off. Only `GROUND` can take it away, and then the lift can be stranded.
 - With that reserve, `LEVEL` is always accepted, wherever the jacks start from, if the vehicle is parked and neither the lift nor a move is running. Left to run, it makes the floor level. It makes it flat too, unless the lift is out and the floor was level already.
-- So while the lift is out with that reserve, none of `STOP`, `LIFT halt`, `LEVEL`, `WAIT 1` until no move is running, `LIFT stow` and `WAIT 20` is refused in that order, at any speed. They stow the lift unless the ground sinks further meanwhile, which it can't do for ever. The proof gives no useful limit on the number of tries.
+- So while the lift is out with that reserve, you can always try to bring it back, at any speed, and nothing in the try is refused: `STOP`, `LIFT halt`, `LEVEL`, `WAIT 1` until no move is running, `LIFT stow` and `WAIT 20`. That stows the lift unless the ground sinks meanwhile, which it can't do for ever. How many tries soft ground takes is only tested.
 
 **Moves that take time**
 - Each step is judged by the ground and the books as they are then, once that second's settling is done. The rule on twist always applies.
@@ -168,16 +167,18 @@ These hold for the simulated vehicle, whatever commands it's given, apart from `
 
 **Commands**
 - On a parked vehicle with the lift stowed and no move running, `JACK` and `RETRACT` are never refused if the frame would end within its limit. Where the wheels alone would twist it further, the jacks may have to stay down.
-- If `JACK`, `RETRACT` or `LEVEL` succeeds at `PUMP 0`, that jack alone has moved to its target, the jacks are at zero, or the floor is level. Above 0, no jack has moved yet.
+- When they succeed at `PUMP 0`, `JACK` has moved just its own jack to the target, `RETRACT` has brought every jack to zero, and `LEVEL` has left the floor level. Above 0, no jack has moved yet.
 - Nothing else moves a jack, but for `WAIT` during a move. Only `LIFT` starts the lift, `LIFT halt` always stops it, and only `DRIVE` and `PARK` start and end a drive.
 - A command that isn't answered with `OK` changes nothing.
 - Every command ends. Parsing it, carrying it out and writing its reply never overflow or panic.
 
 ## What's only tested
 - The proofs stop at the vehicle. That a line is parsed into the right request and sent to the right part of the vehicle, and that the reply describes the result, is tested. So are the limits on a connection, and callers acting at the same time.
-- That the reserve is no larger than described above. The proofs show that it's enough.
+- That a safe `JACK` or `RETRACT` is accepted on a level floor with the lift out, or where it would leave the frame past its limit but no worse. There, the proofs show only that unsafe moves are refused.
+- That the reserve is no larger than described above, so that the lift and rain aren't refused, or blocks advised, without need. The proofs show only that it's enough.
+- That the pitch and the roll are the slopes that the corners' heights give. Whether those heights count as level is proved.
 - That four tries bring the lift back, whether it was lowered on the wheels, on jacks set by hand or after `LEVEL`, and after `JACK`, `RETRACT`, `BLOCKS`, `BOOKS` and `RAIN` were used while it was out, at any speed.
 - That `LEVEL`, with the lift stowed, brings the corners within 2 mm of each other, and that following the advice for several jacks at once is enough. NOTES.md has a rare exception to the second.
-- Which jack steps next in a timed move, how many steps a second has, and the word that a move ends with, apart from a `LEVEL` that has its reserve. Those are compared with a plain model.
-- That `DRIVE` leaves the stop's ground and its rain behind.
+- That a timed `JACK` or `RETRACT` takes the jacks where they were sent, which jack steps next, how many steps a second has, and the word that a move ends with, apart from a `LEVEL` that has its reserve. Those are compared with a plain model.
+- That `GROUND` and `BOOKS` change only the place that they name, and that `DRIVE` keeps the books and leaves the stop's ground and its rain behind.
 - How far and how fast the ground sinks, before or after rain, and which reason the other refusals give.
