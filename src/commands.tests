@@ -684,11 +684,12 @@ test "under the lift, RETRACT is allowed where it rights the floor" {
   expect_reply(edit vehicle, "RETRACT", "OK level=yes roll=0.0 jacks=0,0,0,0 lift=down")
 }
 
-test "under the lift, the floor may be tipped further while a jack needs blocks" {
+test "under the lift, RETRACT may tip the floor further while a jack needs blocks" {
   var vehicle = vehicle_after(ground_at("FR RR", -150, 0) + ["LEVEL", "LIFT lower", "WAIT 20"])
   for (line, expected) in [
     ("GROUND FR jack -300 0", "OK"),
     ("GROUND RR jack -300 0", "OK roll=73.8 block=FR:2,RR:2"),
+    ("JACK FL 317", "ERR lift_out"),
     ("BLOCKS FR jack 2", "ERR no_room"),
     ("RETRACT", "OK roll=75.0"),
     ("BLOCKS FR jack 2", "OK"),
@@ -709,6 +710,24 @@ test "under the lift, one jack that needs a block frees them all, until it has t
     ("BLOCKS RR jack 1", "OK block=none"),
     ("JACK FL 301", "ERR lift_out"),
     ("BLOCKS RR jack 0", "ERR lift_out"),
+  ] {
+    expect_reply(edit vehicle, line, expected)
+  }
+}
+
+// The ground has gone from under the front right, and no stack of blocks would do.
+fn the_washout() -> Vehicle {
+  vehicle_after(["LIFT lower", "WAIT 20", "GROUND FR jack -500 0", "GROUND FR wheel -100 0"])
+}
+
+test "under the lift, no jack is extended to tip the floor further, even while one is short" {
+  var vehicle = the_washout()
+  for (line, expected) in [
+    ("STATUS", "OK pitch=-7.6 roll=25.0 lift=down block=FR:6"),
+    ("JACK RL 400", "ERR lift_out"),
+    ("JACK FL 550", "ERR twist reach=336,0,0,0 low=FR,RL"),
+    ("JACK RL 200", "OK pitch=-7.6 roll=25.0"),
+    ("JACK RR 265", "OK pitch=-9.1 roll=21.2"),
   ] {
     expect_reply(edit vehicle, line, expected)
   }
@@ -940,6 +959,20 @@ test "under the lift, a JACK is let off that rule once some jack needs blocks" {
     ("JACK FR 258", "OK block=none"),
     ("GROUND RR jack -300 0", "OK block=RR:2"),
     ("WAIT 60", "OK roll=-12.4 jacks=0,258,0,0 move=done"),
+  ] {
+    expect_reply(edit vehicle, line, expected)
+  }
+}
+
+test "under the lift, no step extends a jack to tip the floor further, even while one is short" {
+  var vehicle = the_washout()
+  for (line, expected) in [
+    ("PUMP 10", "OK"),
+    ("JACK RL 250", "OK"),
+    ("WAIT 5", "OK"),
+    ("GROUND RL jack 100 0", "OK jacks=0,0,50,0 move=running"),
+    ("WAIT 60", "OK roll=25.0 jacks=0,0,195,0 move=lift_out"),
+    ("JACK RL 196", "ERR lift_out"),
   ] {
     expect_reply(edit vehicle, line, expected)
   }
