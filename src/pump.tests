@@ -42,7 +42,7 @@ fn Model.lift_allows(self, corner: Corner) -> Bool {
   was = @chassis.stance()
   now = @stance_after_step(corner)
   if was.is_level() and not now.is_level() { return false }
-  if @is_leveling or not leveling.has_reserve(@chassis) { return true }
+  if @is_leveling or (@to_go(corner) < 0 and not leveling.has_reserve(@chassis)) { return true }
   not gets_worse(was.pitch(), now.pitch(), 10_000)
     and not gets_worse(was.roll(), now.roll(), 10_000)
 }

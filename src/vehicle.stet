@@ -69,15 +69,16 @@ pub spec fn keeps_reserve(before: Vehicle, after: Vehicle) -> Bool {
     or (not before.lift.is_stowed() and not leveling.has_reserve(before.chassis))
 }
 
-// While the lift is out and every jack has its reserve, the jacks leave the pitch and the roll each
-// within 10 mm per metre, or else no further from zero than they found it.
+// While the lift is out, the jacks leave the pitch and the roll each within 10 mm per metre, or
+// else no further from zero than they found it. While some jack is short, drawing up is let off.
 pub spec fn spares_rider(before: Vehicle, after: Vehicle) -> Bool {
   was = before.chassis.stance()
   now = after.chassis.stance()
+  only_draws_up = every i in 0..4 { after.chassis.jacks[i] <= before.chassis.jacks[i] }
 
   after.chassis.jacks == before.chassis.jacks
     or before.lift.is_stowed()
-    or not leveling.has_reserve(before.chassis)
+    or (only_draws_up and not leveling.has_reserve(before.chassis))
     or ((now.pitch().abs() <= 10_000 or now.pitch().abs() <= was.pitch().abs())
       and (now.roll().abs() <= 10_000 or now.roll().abs() <= was.roll().abs()))
 }
