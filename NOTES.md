@@ -10,10 +10,10 @@
 4. The lift isn't stranded, which means left out on a floor that isn't level. No jack command at `PUMP 0` tips a level floor while it's out, and however the ground then settles, the rain falls or the books change, automatic leveling can bring the floor back at any speed. Only `GROUND` is let off.
 5. The wheels and jacks carry exactly the weight of the vehicle and its books, and none of them pulls on the ground.
 6. A command that is refused changes nothing.
-7. While the lift is out and every jack has its reserve, no jack command at `PUMP 0` ends with the pitch or the roll outside its limit and further from zero than it began.
+7. While the lift is out, no jack command at `PUMP 0` ends with the pitch or the roll outside its limit and further from zero than it began. Only `RETRACT` and a `JACK` that draws up are let off, and only while some jack lacks its reserve.
 8. Each step of a timed move is judged by the ground and the books as they are then. It keeps rule 1, and these too while the lift is out:
    - It doesn't take a level floor out of level, unless the move is a `LEVEL` that began on a floor that wasn't level.
-   - If the move is a `JACK` or `RETRACT` and every jack has its reserve, it doesn't leave the pitch or the roll outside its limit and further from zero than before that step.
+   - If the move is a `JACK` or `RETRACT`, it doesn't leave the pitch or the roll outside its limit and further from zero than before that step. Only a step that draws a jack up is let off, and only while some jack lacks its reserve.
 9. While a move is running, the lift doesn't run and the vehicle doesn't drive. While none is, waiting moves no jack. A move that has ended never resumes.
 10. At any speed, a move that's left to run comes to an end. If every jack has its reserve, a `LEVEL` ends as `done`, on a level floor.
 11. Rain takes no time and moves nothing. The floor, the jacks, the lift and the loads are just as they were until time passes.
@@ -26,7 +26,7 @@
 - All callers share one vehicle, so a test can change the ground on one connection while the tablet works on another. Tests that run side by side need a server each.
 - If the floor sinks out of level while the lift is out, the lift halts, and can't even be stowed until the jacks have leveled the floor again. There is no hand crank.
 - `JACK` and `RETRACT` are refused with `lift_out` where they'd break rule 7 if they were made at once, whatever the speed. Pitch and roll are judged each on its own, and only at the start and the end of the move. A move that the frame stops is still refused for `twist`.
-- While `block=` isn't `none`, rule 7 doesn't apply to any jack, so that jacks can be drawn up to get blocks under them.
+- While `block=` isn't `none`, any jack may be drawn up though that tips the floor further, even one that needs no blocks.
 - With the lift out, `JACK` and `RETRACT` may not leave a level floor at any step, even one that they only reach on the way.
 - The lift isn't lowered where sinking or any change of books could use up a jack's stroke. That turns away some steep or soft sites that would do if the books stayed put.
 - While the lift is out, `RAIN` is refused with `lift_out` if every jack has its reserve and the shower would take one away. None of it falls then, even under the wheels. It goes by the reserve, so it turns away some showers that would do no harm if the books stayed put.

@@ -140,7 +140,7 @@ These hold for the simulated vehicle, whatever commands it's given, apart from `
 
 **The lift can be brought back, unless `GROUND` strands it**
 - While the lift is out, a jack command at `PUMP 0` that begins on a level floor leaves it level.
-- While the lift is out and every jack has its reserve, no jack command at `PUMP 0` ends with the pitch or the roll outside its limit and further from zero than it began. That rule refuses no other move, and is off for all four jacks while any of them needs blocks.
+- While the lift is out, no jack command at `PUMP 0` ends with the pitch or the roll outside its limit and further from zero than it began. That rule refuses no other move. While any jack needs blocks, `RETRACT` and a `JACK` that draws up are let off it, so that blocks can be fitted. A `JACK` that extends never is.
 - `LIFT lower` is accepted only where every jack has its reserve. While it's out they keep that reserve, however the ground settles, whatever rain is accepted and whatever books are loaded or carried off. Only `GROUND` can take it away, and then the lift can be stranded.
 - With that reserve, `LEVEL` is always accepted, wherever the jacks start from, if the vehicle is parked and neither the lift nor a move is running. Left to run, it makes the floor level. It makes it flat too, unless the lift is out and the floor was level already.
 - So while the lift is out with that reserve, you can always try to bring it back, at any speed, and nothing in the try is refused: `STOP`, `LIFT halt`, `LEVEL`, `WAIT 1` until no move is running, `LIFT stow` and `WAIT 20`. That stows the lift unless the ground sinks meanwhile, which it can't do for ever. How many tries soft ground takes is only tested.
@@ -148,7 +148,7 @@ These hold for the simulated vehicle, whatever commands it's given, apart from `
 **Moves that take time**
 - Each step is judged by the ground and the books as they are then, once that second's settling is done. The rule on twist always applies.
 - With the lift out, no step takes a level floor out of level, unless the move is a `LEVEL` that began on a floor that wasn't level.
-- With the lift out, and while every jack has its reserve, no step of a `JACK` or `RETRACT` leaves the pitch or the roll outside its limit and further from zero. A `LEVEL` may, and can be stopped there.
+- With the lift out, no step of a `JACK` or `RETRACT` leaves the pitch or the roll outside its limit and further from zero, unless it draws a jack up while some jack needs blocks. A `LEVEL` may, and can be stopped there.
 - When a step is due, some jack takes it unless those rules hold back every one that isn't at its target.
 - While a move is running, the lift doesn't run and the vehicle doesn't drive. While none is, waiting moves no jack, and only `JACK`, `LEVEL` and `RETRACT` start one.
 - `STOP` ends a running move as `stopped`, and changes nothing else. `PUMP` is refused exactly when a move is running.

@@ -494,11 +494,14 @@ fn stop_on_the_edge_of_level() -> Vehicle {
     "BLOCKS RL jack 1",
     "LIFT lower",
     "WAIT 350",
-    "GROUND FL jack -500 0",  // The next moves tip the floor, which a jack with no reserve allows.
+    // These two jacks would tip the floor, so they're extended over holes.
+    "GROUND FR jack -500 0",
+    "GROUND RL jack -500 0",
     "JACK FL 166",
     "JACK FR 190",
     "JACK RL 101",
-    "GROUND FL jack 59 64",
+    "GROUND FR jack 3 30",
+    "GROUND RL jack 63 25",  // This is as high and as firm as it was with its block.
     "JACK RR 91",
   ])
 }
@@ -702,12 +705,15 @@ test "under the lift, RETRACT may tip the floor further while a jack needs block
   }
 }
 
-test "under the lift, one jack that needs a block frees them all, until it has the block" {
+test "under the lift, one jack that needs a block lets any be drawn up, until it has the block" {
   var vehicle = vehicle_after(["LIFT lower", "WAIT 20", "GROUND FR wheel -50 0"])
   for (line, expected) in [
     ("GROUND RR jack -250 0", "OK level=no roll=12.5 block=RR:1"),
-    ("JACK FL 300", "OK level=no jacks=300,0,0,0"),
+    ("JACK FL 300", "ERR lift_out"),
+    ("JACK FR 254", "OK level=no roll=10.3"),
+    ("JACK FR 250", "OK level=no roll=11.5"),
     ("BLOCKS RR jack 1", "OK block=none"),
+    ("JACK FR 249", "ERR lift_out"),
     ("JACK FL 301", "ERR lift_out"),
     ("BLOCKS RR jack 0", "ERR lift_out"),
   ] {
@@ -725,7 +731,7 @@ test "under the lift, no jack is extended to tip the floor further, even while o
   for (line, expected) in [
     ("STATUS", "OK pitch=-7.6 roll=25.0 lift=down block=FR:6"),
     ("JACK RL 400", "ERR lift_out"),
-    ("JACK FL 550", "ERR twist reach=336,0,0,0 low=FR,RL"),
+    ("JACK FL 550", "ERR twist reach=335,0,0,0 low=FR,RL"),
     ("JACK RL 200", "OK pitch=-7.6 roll=25.0"),
     ("JACK RR 265", "OK pitch=-9.1 roll=21.2"),
   ] {
@@ -952,13 +958,15 @@ test "under the lift, no step of a JACK takes the roll outside its limit" {
   }
 }
 
-test "under the lift, a JACK is let off that rule once some jack needs blocks" {
+test "under the lift, only a JACK that draws up is let off that rule once some jack needs blocks" {
   var vehicle = nose_down_under_the_lift()
   for (line, expected) in [
     ("PUMP 10", "OK"),
     ("JACK FR 258", "OK block=none"),
     ("GROUND RR jack -300 0", "OK block=RR:2"),
-    ("WAIT 60", "OK roll=-12.4 jacks=0,258,0,0 move=done"),
+    ("WAIT 60", "OK pitch=-13.6 roll=-9.9 jacks=0,250,0,0 move=lift_out"),
+    ("JACK FR 0", "OK"),
+    ("WAIT 60", "OK pitch=-22.6 roll=12.5 jacks=0,0,0,0 move=done"),
   ] {
     expect_reply(edit vehicle, line, expected)
   }

@@ -13,6 +13,10 @@ pub spec fn keeps_step_rules(before: Vehicle, after: Vehicle) -> Bool {
     and (before.move is not :running(:by_hand, _) or spares_rider(before, after))
 }
 
+spec fn goes_one_way(from: [Extension; 4], to: [Extension; 4]) -> Bool {
+  only_draws_up(from, to) or only_draws_up(to, from)
+}
+
 // Where the jacks would be heading if the ground stayed as it is.
 spec fn Vehicle.heading(self) -> [Extension; 4]? {
   match @move {
@@ -72,6 +76,7 @@ fn Vehicle.check_no_move(self) fails Refusal {
 // A move is done as soon as every jack is at its target.
 fn Vehicle.aim(edit self, kind: Kind, targets: [Extension; 4]) {
   proved require @speed > 0 and not @lift.is_running() and not @is_driving
+  proved require kind is not :by_hand or goes_one_way(@chassis.jacks, targets)
 
   @move = if @chassis.jacks == targets { :ended(:done) } else { :running(kind, targets) }
 }
@@ -105,6 +110,18 @@ spec fn only_the_move_differs(before: Vehicle, after: Vehicle) -> Bool {
     and after.is_driving == before.is_driving
     and after.speed == before.speed
     and (not after.move.is_running() or after.move.kind() == before.move.kind())
+    and stays_on_course(before, after)
+}
+
+// A JACK or RETRACT keeps its targets, and no jack turns back or goes past its own.
+spec fn stays_on_course(before: Vehicle, after: Vehicle) -> Bool {
+  :running(:by_hand, targets) = before.move else return true
+  (not after.move.is_running() or after.move == before.move)
+    and is_on_the_way(before.chassis.jacks, after.chassis.jacks, targets)
+}
+
+spec fn is_on_the_way(from: [Extension; 4], now: [Extension; 4], to: [Extension; 4]) -> Bool {
+  every i in 0..4 { from[i] <= now[i] <= to[i] or to[i] <= now[i] <= from[i] }
 }
 
 // A LEVEL works out its targets afresh, or ends if there are none.

@@ -29,6 +29,9 @@ pub type Vehicle {
   // While a move is running, the lift doesn't run and the vehicle doesn't drive.
   claim if @move.is_running() { @speed > 0 and not @lift.is_running() and not @is_driving }
 
+  // JACK and RETRACT never extend one jack and draw up another, so their steps are judged alike.
+  claim if @move is :running(:by_hand, targets) { goes_one_way(@chassis.jacks, targets) }
+
   // A timed move is judged step by step instead, since the ground shifts under it.
   claim every method except [wait, tick, advance_move, take_step] {
     keeps_interlocks(old self, self)
@@ -74,13 +77,17 @@ pub spec fn keeps_reserve(before: Vehicle, after: Vehicle) -> Bool {
 pub spec fn spares_rider(before: Vehicle, after: Vehicle) -> Bool {
   was = before.chassis.stance()
   now = after.chassis.stance()
-  only_draws_up = every i in 0..4 { after.chassis.jacks[i] <= before.chassis.jacks[i] }
 
   after.chassis.jacks == before.chassis.jacks
     or before.lift.is_stowed()
-    or (only_draws_up and not leveling.has_reserve(before.chassis))
+    or (only_draws_up(before.chassis.jacks, after.chassis.jacks)
+      and not leveling.has_reserve(before.chassis))
     or ((now.pitch().abs() <= 10_000 or now.pitch().abs() <= was.pitch().abs())
       and (now.roll().abs() <= 10_000 or now.roll().abs() <= was.roll().abs()))
+}
+
+spec fn only_draws_up(from: [Extension; 4], to: [Extension; 4]) -> Bool {
+  every i in 0..4 { to[i] <= from[i] }
 }
 
 // All that rain may do. Nothing moves, no load shifts, and no ground gets harder or softer
@@ -408,7 +415,7 @@ spec fn Vehicle.may_reach(self, jacks: [Extension; 4]) -> Bool {
 
 // At speed 0 the jacks are there at once. Otherwise they haven't moved yet.
 spec fn Vehicle.sent_to(self, jacks: [Extension; 4]) -> Vehicle {
-  require @is_at_rest()
+  require @is_at_rest() and goes_one_way(@chassis.jacks, jacks)
 
   if @speed == 0 {
     return Vehicle { ..self, chassis: @chassis.with_jacks(jacks) }
@@ -487,6 +494,8 @@ fn Vehicle.site_refusal(self) -> Refusal {
 
 // The whole move is tried on a copy first, so the jacks set out only if they could go all the way.
 fn Vehicle.move_jacks(edit self, targets: [Extension; 4]) fails Refusal {
+  proved require goes_one_way(@chassis.jacks, targets)
+
   @check_at_rest()
   var trial = copy self
   trial.move_toward(targets)
@@ -497,7 +506,7 @@ fn Vehicle.move_jacks(edit self, targets: [Extension; 4]) fails Refusal {
 
 // Moves the jacks until each is at its target or can't go on.
 fn Vehicle.move_toward(edit self, targets: [Extension; 4]) {
-  require not @lift.is_running() and not @is_driving
+  require not @lift.is_running() and not @is_driving and not @move.is_running()
 
   claim terminates
   claim @chassis == (old @chassis).with_jacks(@chassis.jacks)
@@ -521,6 +530,7 @@ fn Vehicle.next_step(self, targets: [Extension; 4], may_end_here: Bool = false) 
       and not @tips_lift(@chassis, next)
       and not (may_end_here and @tips_rider_further(next))
       and chassis.travel(@chassis.jacks, next.jacks) == 1
+      and is_on_the_way(@chassis.jacks, next.jacks, targets)
       and next.site == @chassis.site
       and next.books == @chassis.books
       and chassis.travel(next.jacks, targets) < chassis.travel(@chassis.jacks, targets)
@@ -566,10 +576,11 @@ fn Vehicle.tips_lift(self, before: Chassis, after: Chassis) -> Bool {
   not @lift.is_stowed() and before.is_level() and not after.is_level()
 }
 
-// A jack that lacks its reserve may have to be drawn up for blocks, however that tips the floor.
+// While one lacks its reserve, the jacks may be drawn up for blocks, however that tips the floor.
 fn Vehicle.tips_rider_further(self, after: Chassis) -> Bool {
+  extends_a_jack = Corner.all.any(corner => after.jacks[Int(corner)] > @chassis.jacks[Int(corner)])
   not @lift.is_stowed()
-    and leveling.has_reserve(@chassis)
+    and (extends_a_jack or leveling.has_reserve(@chassis))
     and after.stance().tilts_worse_than(@chassis.stance())
 }
 
