@@ -453,6 +453,19 @@ test "while the lift is out, a block that a jack may need stays where it is" {
   expect send(edit vehicle, "BLOCKS RL jack 0") == "ERR lift_out"
 }
 
+test "while the lift is out, one short jack doesn't free the blocks that another needs" {
+  var vehicle =
+    vehicle_after(["GROUND RR jack -300 0", "BLOCKS RR jack 3", "LIFT lower", "WAIT 20"])
+  for (line, expected) in [
+    ("GROUND FR jack 0 60", "OK block=FR:1"),
+    ("BLOCKS RR jack 2", "OK block=FR:1"),
+    ("BLOCKS RR jack 0", "ERR lift_out"),
+    ("BLOCKS FR jack 1", "OK block=none"),
+  ] {
+    expect_reply(edit vehicle, line, expected)
+  }
+}
+
 test "a lift lowered on the wheels comes back, after jacks and blocks were tried by hand" {
   var vehicle = vehicle_after(ground_at("FR RR", 0, 40) + ["LIFT lower", "WAIT 20"])
   for (line, expected) in [
@@ -1168,6 +1181,22 @@ test "under the lift, no shower is refused once GROUND has taken the reserve awa
   var vehicle = vehicle_after(ground_at("FR RR", -150, 10) + ["LEVEL", "LIFT lower", "WAIT 20"])
   expect_reply(edit vehicle, "GROUND RR jack -150 100", "OK block=RR:1")
   expect_reply(edit vehicle, "RAIN 90", "OK lift=down block=FR:1,RR:1")
+}
+
+test "under the lift, one short jack doesn't let rain take another's reserve" {
+  site: List<Text> = ["GROUND RR wheel -180 0", "GROUND RR jack -180 10"]
+  var vehicle = vehicle_after(site + ["LEVEL", "LIFT lower", "WAIT 20"])
+  for (line, expected) in [
+    ("GROUND FR jack 0 60", "OK block=FR:1"),
+    ("RAIN 90", "ERR lift_out"),
+    ("RAIN 1", "OK block=FR:1"),
+    ("WAIT 3600", "OK level=yes roll=8.6"),
+    ("LIFT stow", "OK"),
+    ("WAIT 20", "OK"),
+    ("RAIN 90", "OK lift=stowed block=FR:1,RR:2"),
+  ] {
+    expect_reply(edit vehicle, line, expected)
+  }
 }
 
 // ## Driving
