@@ -4,7 +4,8 @@ must not panic
 import ./protocol { Request }
 import ./replies
 import ./vehicle {
-  Refusal, Vehicle, keeps_interlocks, keeps_reserve, keeps_step_rules, only_softens, spares_rider,
+  Refusal, Vehicle, keeps_each_reserve, keeps_interlocks, keeps_reserve, keeps_step_rules,
+  only_softens, spares_rider,
 }
 
 // Returns the reply, which for most requests is the status that they leave.
@@ -23,6 +24,13 @@ pub fn run(edit vehicle: Vehicle, request: Request) -> Text {
 
   claim request is :ground(_, _, _) or keeps_reserve(old vehicle, vehicle)
   claim if request is :rain(_) { only_softens(old vehicle, vehicle) }
+
+  // A block that's put in can raise the lowest flat floor, and so leave another jack short.
+  spec adds_blocks = request is :blocks(corner, support, count)
+    and count > (old vehicle).chassis.site.patch(corner, support).blocks
+  claim request is :ground(_, _, _) | :reset
+    or adds_blocks
+    or keeps_each_reserve(old vehicle, vehicle)
 
   // The ground never dries. Only rain changes its softness, unless it's replaced or left behind.
   claim vehicle.chassis.site.softness() == (old vehicle).chassis.site.softness()

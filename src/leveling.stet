@@ -56,6 +56,11 @@ pub fn jack_has_reserve(chassis: Chassis, corner: Corner) -> Bool {
   shortfall(chassis, corner, chassis.site.patch(corner, :jack)) <= 0
 }
 
+// Whether each jack that had its reserve still has it.
+pub spec fn no_jack_falls_short(before: Chassis, after: Chassis) -> Bool {
+  Corner.all.all(corner => jack_has_reserve(after, corner) or not jack_has_reserve(before, corner))
+}
+
 // Whether some jack would lack its reserve on any stack of blocks, up to the tallest.
 pub spec fn is_beyond_blocks(chassis: Chassis) -> Bool {
   any corner: Corner {
@@ -105,9 +110,9 @@ fn shortfall(chassis: Chassis, corner: Corner, patch: Patch) -> Int {
   floor_height(chassis, empty_weights) - held_at
 }
 
-// Sinking never uses up the reserve, so a site that has it can always be planned for.
+// Sinking never uses up a jack's reserve, so a site that has it can always be planned for.
 pub proof fn settling_keeps_the_reserve(before: Chassis) {
-  claim if has_reserve(before) { has_reserve(settled(before)) }
+  claim no_jack_falls_short(before, settled(before))
 
   after = settled(before)
   prove every corner: Corner {

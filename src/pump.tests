@@ -72,12 +72,16 @@ fn Model.work_jacks(edit self, speed: Speed) -> Ending? {
   if @chassis.jacks == @targets { :done } else { none }
 }
 
+fn short_jacks(chassis: Chassis) -> List<Corner> {
+  Corner.all.filter(corner => leveling.blocks_needed(chassis, corner) is not none)
+}
+
 // Of the requests that the model knows, only a shower that could strand the lift is refused.
 fn Model.refuses(self, request: Request) -> Bool {
   :rain(rainfall) = request else return false
   var soaked = copy @chassis
   soaked.rain(rainfall)
-  @is_lift_out and leveling.has_reserve(@chassis) and not leveling.has_reserve(soaked)
+  @is_lift_out and short_jacks(soaked).any(corner => not short_jacks(@chassis).has(corner))
 }
 
 fn Model.apply(edit self, request: Request, speed: Speed) {

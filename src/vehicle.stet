@@ -40,6 +40,9 @@ pub type Vehicle {
   // Only new ground can take away the jacks' reserve.
   claim every method except [set_ground] { keeps_reserve(old self, self) }
 
+  // Each jack keeps its own, even while another is short. set_blocks has its own claim on that.
+  claim every method except [set_ground, set_blocks] { keeps_each_reserve(old self, self) }
+
   // The ground never dries.
   claim every method except [rain, set_ground, drive] {
     @chassis.site.softness() == (old @chassis).site.softness()
@@ -70,6 +73,11 @@ pub spec fn keeps_reserve(before: Vehicle, after: Vehicle) -> Bool {
   after.lift.is_stowed()
     or leveling.has_reserve(after.chassis)
     or (not before.lift.is_stowed() and not leveling.has_reserve(before.chassis))
+}
+
+// While the lift is out, a jack that has its reserve keeps it.
+pub spec fn keeps_each_reserve(before: Vehicle, after: Vehicle) -> Bool {
+  before.lift.is_stowed() or leveling.no_jack_falls_short(before.chassis, after.chassis)
 }
 
 // While the lift is out, the jacks leave the pitch and the roll each within 10 mm per metre, or
@@ -222,7 +230,7 @@ pub fn Vehicle.wait(edit self, seconds: Seconds) {
     }
 
     // The reserve lasts, so a LEVEL always has somewhere to go.
-    invariant if leveling.has_reserve(old @chassis) { leveling.has_reserve(@chassis) }
+    invariant leveling.no_jack_falls_short(old @chassis, @chassis)
     invariant if second == 0 { self == old self }
     invariant if second == 1 { ends_level(old self, self) }  // This is for WAIT 1.
     invariant if (old self).is_leveling() and leveling.has_reserve(old @chassis) {
@@ -246,7 +254,7 @@ fn Vehicle.tick(edit self) {
 
   // The lift moves only in a second that both begins and ends with a level floor.
   claim @lift.travel == old @lift.travel or ((old @chassis).is_level() and @chassis.is_level())
-  claim if leveling.has_reserve(old @chassis) { leveling.has_reserve(@chassis) }
+  claim leveling.no_jack_falls_short(old @chassis, @chassis)
 
   // A lift never starts by itself, or turns back.
   claim (old @lift).is_running() or @lift == old @lift
@@ -373,6 +381,9 @@ pub fn Vehicle.set_blocks(edit self, corner: Corner, support: Support, blocks: B
         or leveling.has_reserve(wanted)
         or not leveling.has_reserve(before)))
   claim if succeeds { self == Vehicle { ..old self, chassis: wanted } } else { self == old self }
+
+  // Taking blocks out leaves every jack the reserve that it had.
+  claim if extra <= 0 { keeps_each_reserve(old self, self) }
 
   // Past the twist limit the vehicle can balance on two corners, where a touch would rock it.
   claim if before.stance().twist.abs() <= 25_000_000 {
