@@ -1,7 +1,7 @@
 # Notes
 
 ## Open questions about the spec
-- May rain strand the lift? The ticket for `RAIN` gives no refusal and doesn't name rule 4, but a shower under a lowered lift can let the jacks sink out of reach. Rule 4 is kept, so that shower is refused with `lift_out`. To test the tablet on it now, use `GROUND`. If rain should be let off like `GROUND`, rule 4 has to say so.
+None.
 
 ## Rules that must always hold
 1. No jack moves in a way that twists the frame past its limit. Once the ground has twisted it further than that, a jack may move as long as the twist gets no worse.
@@ -18,6 +18,7 @@
 10. At any speed, a move that's left to run comes to an end. If every jack has its reserve, a `LEVEL` ends as `done`, on a level floor.
 11. Rain takes no time and moves nothing. The floor, the jacks, the lift and the loads are just as they were until time passes.
 12. Rain never makes ground harder, or softer than 100.
+13. While the lift is out, a jack that has its reserve keeps it, however the ground settles, the rain falls, the books change or blocks are taken out.
 
 `RESET` is allowed at any time. It replaces the vehicle and doesn't move it, so rules 1, 2, 4, 7 and 8 don't apply across it.
 
@@ -29,8 +30,8 @@
 - While `block=` isn't `none`, any jack may be drawn up though that tips the floor further, even one that needs no blocks.
 - With the lift out, `JACK` and `RETRACT` may not leave a level floor at any step, even one that they only reach on the way.
 - The lift isn't lowered where sinking or any change of books could use up a jack's stroke. That turns away some steep or soft sites that would do if the books stayed put.
-- While the lift is out, `RAIN` is refused with `lift_out` if every jack has its reserve and the shower would take one away. None of it falls then, even under the wheels. It goes by the reserve, so it turns away some showers that would do no harm if the books stayed put.
-- Once `GROUND` has taken away any jack's reserve, no shower is refused, even with the lift out.
+- While the lift is out, none of a refused shower falls, even under the wheels. The refusal goes by the reserve, so it turns away some showers that would do no harm if the books stayed put.
+- While the lift is out, putting blocks in is refused with `lift_out` if every jack has its reserve and one would lose it. Once any jack is short, they may go in even where that leaves another short.
 - `GROUND` may strand a lowered lift, and `LEVEL` may then say `repark` though the vehicle can't drive.
 - `LEVEL` is refused whenever it can't make the floor flat, even if `JACK` could still make it level.
 - `LEVEL` may be used where the jacks couldn't come back up. After `GROUND FR wheel -300 0`, `GROUND RL wheel -300 0` and `LEVEL`, `RETRACT` is refused even with four blocks under both wheels, so the vehicle can't drive until `GROUND` or `RESET`.

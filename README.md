@@ -106,7 +106,7 @@ While a move is running, `JACK`, `LEVEL`, `RETRACT`, `BLOCKS`, `PUMP`, `DRIVE`, 
 
 Showers add up, and the ground never dries. A later `GROUND` has just the softness that it gives, and `DRIVE` leaves the rain behind with the stop. On the road, it rains on the next stop's ground as that has been described so far. A running move or lift carries on.
 
-While the lift is out, a shower that would take away the jacks' reserve could strand it, so it gets `ERR lift_out` and changes nothing. Send it before `LIFT lower` or once the lift is stowed, or put more blocks down first.
+While the lift is out, a shower that would take the reserve from any jack that has it could strand the lift, so it gets `ERR lift_out` and changes nothing. Send it before `LIFT lower` or once the lift is stowed, or put more blocks down first. A shower may still make a short jack shorter. To test a stranded lift, use `GROUND`.
 
 ## The vehicle
 - Its corners are 5 m by 2 m apart, each with a wheel and a jack side by side. Empty, it has 1,600 kg on each front corner and 1,900 kg on each rear one.
@@ -142,7 +142,8 @@ These hold for the simulated vehicle, whatever commands it's given, apart from `
 - While the lift is out, a jack command at `PUMP 0` that begins on a level floor leaves it level.
 - While the lift is out, no jack command at `PUMP 0` ends with the pitch or the roll outside its limit and further from zero than it began. That rule refuses no other move. While any jack needs blocks, `RETRACT` and a `JACK` that draws up are let off it, so that blocks can be fitted. A `JACK` that extends never is.
 - `LIFT lower` is accepted only where every jack has its reserve. While it's out they keep that reserve, however the ground settles, whatever rain is accepted and whatever books are loaded or carried off. Only `GROUND` can take it away, and then the lift can be stranded.
-- With that reserve, `LEVEL` is always accepted, wherever the jacks start from, if the vehicle is parked and neither the lift nor a move is running. Left to run, it makes the floor level. It makes it flat too, unless the lift is out and the floor was level already.
+- Even while another jack is short, one that has its reserve keeps it for as long as the lift is out, however the ground settles, the rain falls, the books change or blocks are taken out. Only `GROUND`, or putting blocks in while a jack is short, can take it.
+- While every jack has its reserve, `LEVEL` is always accepted, wherever the jacks start from, if the vehicle is parked and neither the lift nor a move is running. Left to run, it makes the floor level. It makes it flat too, unless the lift is out and the floor was level already.
 - So while the lift is out with that reserve, you can always try to bring it back, at any speed, and nothing in the try is refused: `STOP`, `LIFT halt`, `LEVEL`, `WAIT 1` until no move is running, `LIFT stow` and `WAIT 20`. That stows the lift unless the ground sinks meanwhile, which it can't do for ever. How many tries soft ground takes is only tested.
 
 **Moves that take time**
@@ -156,7 +157,7 @@ These hold for the simulated vehicle, whatever commands it's given, apart from `
 
 **Rain**
 - `RAIN` adds its number to the softness under every wheel and jack, up to 100 and leaving paving at 0, and changes nothing else. So the floor, the jacks, the lift, the loads and any move are just as they were, and no ground gets harder.
-- It's refused exactly when the lift is out, every jack has its reserve, and the shower would take one away.
+- It's refused exactly when the lift is out and the shower would take the reserve from a jack that has it.
 - The ground never dries. Only `RAIN`, `GROUND`, `DRIVE` and `RESET` change its softness.
 
 **Loads and blocks**

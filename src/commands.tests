@@ -466,6 +466,27 @@ test "while the lift is out, one short jack doesn't free the blocks that another
   }
 }
 
+test "while the lift is out, a jack that's short already may lose its blocks" {
+  var vehicle = vehicle_after(["LIFT lower", "WAIT 20", "GROUND RR jack -300 0"])
+  expect_reply(edit vehicle, "BLOCKS RR jack 1", "OK block=RR:2")
+  expect_reply(edit vehicle, "BLOCKS RR jack 0", "OK block=RR:2")
+}
+
+// A block under a wheel raises the lowest flat floor, which the rear right jack only just reaches.
+test "while the lift is out, a block that goes in may cost a reserve only if a jack is short" {
+  var vehicle = vehicle_up_on_its_jacks()
+  for (line, expected) in [
+    ("LIFT lower", "OK"),
+    ("WAIT 20", "OK"),
+    ("GROUND RR jack -238 0", "OK block=none"),
+    ("BLOCKS FL wheel 1", "ERR lift_out"),
+    ("GROUND FR jack 0 60", "OK block=FR:1"),
+    ("BLOCKS FL wheel 1", "OK block=FR:1,RR:1"),
+  ] {
+    expect_reply(edit vehicle, line, expected)
+  }
+}
+
 test "a lift lowered on the wheels comes back, after jacks and blocks were tried by hand" {
   var vehicle = vehicle_after(ground_at("FR RR", 0, 40) + ["LIFT lower", "WAIT 20"])
   for (line, expected) in [
@@ -1177,10 +1198,12 @@ test "under the lift, it can rain until a jack would need a block, and the lift 
   }
 }
 
-test "under the lift, no shower is refused once GROUND has taken the reserve away" {
+test "under the lift, rain may make a short jack shorter" {
   var vehicle = vehicle_after(ground_at("FR RR", -150, 10) + ["LEVEL", "LIFT lower", "WAIT 20"])
   expect_reply(edit vehicle, "GROUND RR jack -150 100", "OK block=RR:1")
-  expect_reply(edit vehicle, "RAIN 90", "OK lift=down block=FR:1,RR:1")
+  expect_reply(edit vehicle, "RAIN 90", "ERR lift_out")
+  expect_reply(edit vehicle, "GROUND FR jack -200 10", "OK block=FR:1,RR:1")
+  expect_reply(edit vehicle, "RAIN 90", "OK lift=down block=FR:2,RR:1")
 }
 
 test "under the lift, one short jack doesn't let rain take another's reserve" {

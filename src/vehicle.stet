@@ -166,9 +166,7 @@ pub fn Vehicle.set_ground(edit self, corner: Corner, support: Support, patch: Pa
 pub fn Vehicle.rain(edit self, rainfall: Rainfall) fails Refusal {
   spec wanted = (old @chassis).after_rain(rainfall)
   claim fails
-    == (not (old @lift).is_stowed()
-      and leveling.has_reserve(old @chassis)
-      and not leveling.has_reserve(wanted))
+    == (not (old @lift).is_stowed() and not leveling.no_jack_falls_short(old @chassis, wanted))
   claim if succeeds { self == Vehicle { ..old self, chassis: wanted } } else { self == old self }
 
   var soaked = copy @chassis
@@ -357,9 +355,12 @@ spec fn Vehicle.is_at_rest(self) -> Bool {
   not @move.is_running() and not @is_driving and not @lift.is_running()
 }
 
-// A lift that's out relies on the jacks' reserve to get back.
+// A lift that's out relies on each jack's reserve to get back.
 fn Vehicle.check_reserve_is_kept(self, changed: Chassis) fails Refusal {
-  loses_reserve = leveling.has_reserve(@chassis) and not leveling.has_reserve(changed)
+  loses_reserve = Corner.all.any(corner => {
+    leveling.jack_has_reserve(@chassis, corner) and not leveling.jack_has_reserve(changed, corner)
+  })
+
   if loses_reserve and not @lift.is_stowed() { fail Refusal.lift_out }
 }
 
@@ -378,8 +379,8 @@ pub fn Vehicle.set_blocks(edit self, corner: Corner, support: Support, blocks: B
       and (extra >= 0 or before.stance().load(corner, support) == 0)
       and extra * 50_000_000 <= before.gap(corner, support)
       and ((old @lift).is_stowed()
-        or leveling.has_reserve(wanted)
-        or not leveling.has_reserve(before)))
+        or leveling.no_jack_falls_short(before, wanted)
+        or (extra > 0 and not leveling.has_reserve(before))))
   claim if succeeds { self == Vehicle { ..old self, chassis: wanted } } else { self == old self }
 
   // Taking blocks out leaves every jack the reserve that it had.
@@ -398,7 +399,9 @@ pub fn Vehicle.set_blocks(edit self, corner: Corner, support: Support, blocks: B
   proof chassis.idle_blocks_move_nothing(@chassis, corner, support, blocks)
   var changed = copy @chassis
   changed.set_blocks(corner, support, blocks)
-  @check_reserve_is_kept(changed)
+
+  // While a jack is short, blocks may go in even where that leaves another one short.
+  if added < 0 or leveling.has_reserve(@chassis) { @check_reserve_is_kept(changed) }
   @chassis = changed
 }
 
