@@ -232,6 +232,35 @@ test "a loaded jack doesn't hold the blocks under the wheel beside it" {
   expect vehicle == vehicle_up_on_its_jacks()
 }
 
+// The front right and the rear left weigh just the same, so neither of them bears anything.
+test "blocks that a balanced vehicle leans on stay in, though they bear nothing" {
+  var vehicle = vehicle_after(["BOOKS FR 400", "BOOKS MR 50", "BLOCKS RL jack 4"])
+  for (line, expected) in [
+    ("GROUND FR wheel -400 0", "OK"),
+    ("GROUND RL wheel -400 0", "OK pitch=-3.1 roll=15.0 twist=47.8"),
+    ("SUPPORTS jack", "OK load=0.0,0.0,0.0,0.0"),
+    ("BLOCKS FR jack 2", "OK pitch=-3.1 roll=15.0 twist=47.8"),
+    ("BLOCKS FR jack 0", "OK pitch=-3.1 roll=15.0 twist=47.8"),
+    ("BLOCKS RL jack 3", "ERR under_load"),
+    ("BLOCKS RL jack 0", "ERR under_load"),
+  ] {
+    expect_reply(edit vehicle, line, expected)
+  }
+}
+
+test "blocks that are leaned on are under_load, even if the lift needs them too" {
+  site: List<Text> = ["BOOKS FR 400", "BOOKS MR 50", "GROUND RL jack 0 90", "BLOCKS RL jack 4"]
+  var vehicle = vehicle_after(site + ["LIFT lower", "WAIT 20"])
+  for (line, expected) in [
+    ("BLOCKS RL jack 0", "ERR lift_out"),
+    ("GROUND FR wheel -400 0", "OK"),
+    ("GROUND RL wheel -400 0", "OK block=none"),
+    ("BLOCKS RL jack 0", "ERR under_load"),
+  ] {
+    expect_reply(edit vehicle, line, expected)
+  }
+}
+
 test "a block fits a gap of exactly its own height" {
   var vehicle = vehicle_after(["JACK FL 237"])
   expect send(edit vehicle, "BLOCKS FL jack 1") == "ERR no_room"
