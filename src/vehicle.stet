@@ -386,10 +386,8 @@ pub fn Vehicle.set_blocks(edit self, corner: Corner, support: Support, blocks: B
   // Taking blocks out leaves every jack the reserve that it had.
   claim if extra <= 0 { keeps_each_reserve(old self, self) }
 
-  // Past the twist limit the vehicle can balance on two corners, where a touch would rock it.
-  claim if before.stance().twist.abs() <= 25_000_000 {
-    @chassis.stance().is_still_at(before.stance())
-  }
+  // No corner moves by as much as 0.01 mm, however twisted the frame is.
+  claim @chassis.stance().is_still_at(before.stance())
 
   @check_at_rest()
   added = blocks - @chassis.site.patch(corner, support).blocks
