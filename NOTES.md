@@ -19,6 +19,7 @@ None.
 11. Rain takes no time and moves nothing. The floor, the jacks, the lift and the loads are just as they were until time passes.
 12. Rain never makes ground harder, or softer than 100.
 13. While the lift is out, a jack that has its reserve keeps it, however the ground settles, the rain falls, the books change or blocks are taken out.
+14. `BLOCKS` never moves a corner by as much as 0.01 mm, however twisted the frame is.
 
 `RESET` is allowed at any time. It replaces the vehicle and doesn't move it, so rules 1, 2, 4, 7 and 8 don't apply across it.
 

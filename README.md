@@ -74,7 +74,8 @@ Every request but `SUPPORTS` is answered with the status, unless it's refused:
 | `ERR jacks_moving` | A move is running, so wait for it or `STOP` it |
 | `ERR jacks_down` | A jack isn't at zero |
 | `ERR driving` | `PARK` first |
-| `ERR no_room`, `ERR under_load` | The blocks don't fit in the gap, or there's weight on them |
+| `ERR no_room` | The blocks don't fit in the gap |
+| `ERR under_load` | There's weight on the blocks, or taking them out would move a corner by 0.01 mm or more, even if their load reads 0.0. This comes before `lift_out` |
 | `ERR usage …` | The arguments are wrong, and the rest of the line says what they should be |
 | `ERR unknown_command`, `ERR too_long`, `ERR full` | The line isn't a command, it's too long, or the server has too many clients. The connection is then closed, as it is after 60 idle seconds |
 
@@ -163,7 +164,7 @@ These hold for the simulated vehicle, whatever commands it's given, apart from `
 **Loads and blocks**
 - The wheels and jacks carry exactly the weight of the vehicle and its books, and none pulls on the ground.
 - The heights, twist and loads are the ones that the springs and the bays above give, to within a micrometre, on any ground.
-- Blocks come out only when they bear nothing, and go in only where they fit. If the frame is within its limit, that moves no corner by as much as 0.01 mm.
+- Blocks come out only when they bear nothing, and go in only where they fit. `BLOCKS` never moves a corner by as much as 0.01 mm, however twisted the frame is. That's checked each time blocks come out, and only on a frame past its limit can it hold in blocks that bear nothing.
 - Blocks are advised for a jack exactly when it lacks its reserve. A count of up to four is the fewest that give that jack one. `LEVEL` and `LIFT lower` say `repark` only if no stack would do for some jack, and `needs_blocks` only if each jack that's short has a stack that would.
 
 **Commands**

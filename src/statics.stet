@@ -22,7 +22,8 @@ const wheelbase_mm = 5_000
 const track_mm = 2_000
 
 pub const twist_limit = 25 * mm
-const level_limit = 10_000  // micrometres per metre, either way
+const level_limit = 10_000    // micrometres per metre, either way
+const still_limit = mm / 100  // A corner that shifts less than this hasn't moved.
 
 // A height of 0 is where an unloaded wheel just touches ground of height 0.
 pub type Height = Int where -5_000 * mm <= it <= 5_000 * mm
@@ -203,6 +204,10 @@ pub spec fn Stance.carried(self, corner: Corner) -> Int {
 // No corner has moved by as much as a hundredth of a millimetre.
 pub spec fn Stance.is_still_at(self, before: Stance) -> Bool {
   every corner: Corner { (@height(corner) - before.height(corner)).abs() < 10_000 }
+}
+
+pub fn Stance.has_moved_from(self, before: Stance) -> Bool {
+  Corner.all.any(corner => (@height(corner) - before.height(corner)).abs() >= still_limit)
 }
 
 // In micrometres per metre, and positive if the front is higher.

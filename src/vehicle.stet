@@ -372,11 +372,13 @@ pub fn Vehicle.set_blocks(edit self, corner: Corner, support: Support, blocks: B
   spec before = old @chassis
   spec wanted = before.with_blocks(corner, support, blocks)
   spec extra = blocks - before.site.patch(corner, support).blocks
+  spec are_loose = before.stance().load(corner, support) == 0
+    and (before.stance().twist.abs() <= 25_000_000 or wanted.stance().is_still_at(before.stance()))
 
-  // Blocks come out only if they bear nothing, and go in only if there's 50 mm of air for each.
+  // Blocks come out only if they're loose, and go in only if there's 50 mm of air for each.
   claim succeeds
     == ((old self).is_at_rest()
-      and (extra >= 0 or before.stance().load(corner, support) == 0)
+      and (extra >= 0 or are_loose)
       and extra * 50_000_000 <= before.gap(corner, support)
       and ((old @lift).is_stowed()
         or leveling.no_jack_falls_short(before, wanted)
@@ -397,6 +399,9 @@ pub fn Vehicle.set_blocks(edit self, corner: Corner, support: Support, blocks: B
   proof chassis.idle_blocks_move_nothing(@chassis, corner, support, blocks)
   var changed = copy @chassis
   changed.set_blocks(corner, support, blocks)
+
+  // Past the twist limit the vehicle can balance on two corners, and lean on blocks with no load.
+  if added < 0 and changed.stance().has_moved_from(@chassis.stance()) { fail Refusal.under_load }
 
   // While a jack is short, blocks may go in even where that leaves another one short.
   if added < 0 or leveling.has_reserve(@chassis) { @check_reserve_is_kept(changed) }

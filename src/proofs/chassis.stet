@@ -1,7 +1,8 @@
 // What moving a block or a jack does to the stance.
 part of chassis
 
-// Blocks that bear nothing can come out, and blocks that fit can go in, without moving the floor.
+// Blocks that fit can go in without moving the floor. So can blocks that bear nothing come out, if
+// the frame is within its limit.
 pub proof fn idle_blocks_move_nothing(
   before: Chassis,
   corner: Corner,
@@ -14,7 +15,7 @@ pub proof fn idle_blocks_move_nothing(
   require extra * ground.block_height <= before.gap(corner, support)
 
   spec after = before.with_blocks(corner, support, blocks)
-  claim if before.stance().twist.abs() <= statics.twist_limit {
+  claim if extra >= 0 or before.stance().twist.abs() <= statics.twist_limit {
     after.stance().is_still_at(before.stance())
   }
 
@@ -32,7 +33,13 @@ pub proof fn idle_blocks_move_nothing(
     cases support
   }
 
-  if before.stance().twist.abs() <= statics.twist_limit {
+  if extra >= 0 {
+    statics.filling_gaps_moves_nothing(
+      before.footings(),
+      after.footings(),
+      before.books.corner_weights(),
+    )
+  } else if before.stance().twist.abs() <= statics.twist_limit {
     statics.idle_supports_move_nothing(
       before.footings(),
       after.footings(),

@@ -98,6 +98,53 @@ pub proof fn idle_supports_move_nothing(
   sags(after[3], weights[3] + warp, weights[3] + moved)
 }
 
+// The ground under each support is as it was, or is raised no further than a corner at `height`.
+pub spec fn only_fills_gaps(before: Footing, after: Footing, height: Int) -> Bool {
+  before.wheel <= after.wheel <= max(before.wheel, height)
+    and before.jack <= after.jack <= max(before.jack, height)
+}
+
+proof fn holds_no_higher(before: Footing, after: Footing, height: Int, load: Load) {
+  require before.height_under(load) <= height and only_fills_gaps(before, after, height)
+
+  claim before.height_under(load) <= after.height_under(load) <= height
+}
+
+// Filling a gap can only use up the misfit, even under a corner that hangs in the air. So the warp
+// stays as it is, but for rounding.
+pub proof fn filling_gaps_moves_nothing(
+  before: [Footing; 4],
+  after: [Footing; 4],
+  weights: [CornerWeight; 4],
+) {
+  spec stance = solve(before, weights)
+
+  require every i in 0..4 {
+    only_fills_gaps(before[i], after[i], stance.corners[i].height)
+  }
+
+  claim solve(after, weights).is_still_at(stance)
+
+  warp = find_warp(before, weights)
+  moved = find_warp(after, weights)
+  holds_no_higher(before[0], after[0], stance.corners[0].height, weights[0] + warp)
+  holds_no_higher(before[1], after[1], stance.corners[1].height, weights[1] - warp)
+  holds_no_higher(before[2], after[2], stance.corners[2].height, weights[2] - warp)
+  holds_no_higher(before[3], after[3], stance.corners[3].height, weights[3] + warp)
+  misfit = misfit_at(warp, before, weights)
+  prove min(misfit, 0) <= misfit_at(warp, after, weights) <= max(misfit, 0)
+  warp_is_near(after, weights, warp)
+  if moved != warp {
+    misfit_falls(before, weights, warp - 1, warp)
+    misfit_falls(after, weights, moved, warp)
+    prove warp - 8 <= moved < warp
+    sags(after[0], weights[0] + warp, weights[0] + moved)
+    sags(after[1], weights[1] - warp, weights[1] - moved)
+    sags(after[2], weights[2] - warp, weights[2] - moved)
+    sags(after[3], weights[3] + warp, weights[3] + moved)
+  }
+}
+
 // A jack lifts its corner by no more than it's extended.
 proof fn lifts(before: Footing, after: Footing, load: Load) {
   require before.wheel == after.wheel
