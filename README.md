@@ -115,7 +115,7 @@ While the lift is out, a shower that would take the reserve from any jack that h
 - The frame twists 25 mm when each corner of one diagonal gains a tonne, and **25 mm is its limit**.
 - The floor is **level** when pitch and roll are within 10 mm per metre, and the twist is within its limit.
 - It's **flat** when all three are within a quarter of those limits.
-- A jack has its **reserve** if it could still hold the lowest flat floor, with any load of books, after its ground had sunk under the most that its corner can ever bear.
+- A jack has its **reserve** if it's long enough by the sum under "The reserve", which allows for sinking and for any load of books.
 - Each second, soft ground sinks a 300th of what it has left to sink, and it never rises again. A block is 50 mm high, and ground under blocks sinks a quarter as far.
 
 The bays are 0.2 m in from each side. While the frame isn't twisted, the corners bear these shares of a bay's books. A twist adds the same load to both corners of one diagonal, and takes it off the other two.
@@ -130,6 +130,34 @@ The bays are 0.2 m in from each side. While the frame isn't twisted, the corners
 | `RR` | 4.5 m | 1% | 9% | 9% | 81% |
 
 Angles are taken to be small, so the vehicle never slides or topples, and tilt doesn't shift its weight downhill.
+
+## The reserve
+A jack has its reserve if its *reach* is at least the *floor*. Both are heights in mm, and neither is rounded. The books on board and the jacks' extensions play no part. `block` gives the fewest blocks that would bring a short jack's reach up to the floor.
+
+| At a corner in the | Front | Rear |
+|-|-|-|
+| Most that it can ever bear, in tonnes | 4.6 | 5.0 |
+| Jack's give with every bay full | 4.6 | 5.4 |
+| Jack's give with no books | 3.2 | 3.8 |
+| Wheel's give with no books, once the jack bears 500 kg | 44 | 56 |
+
+The **reach** is how high the jack holds its corner at full stroke, with every bay full:
+
+    reach = the ground's height + 50 for each block - sinkage + 200 - the jack's give with every bay full
+
+The sinkage is the softness times the most that the corner can bear, or a quarter of that under blocks. If the ground has already sunk further, it's that instead.
+
+The **floor** is the lowest flat floor of the empty vehicle. It's the highest of these three, over all four corners. A surface is the ground's height, less what it has sunk so far, plus its blocks.
+
+    the wheel's surface - the wheel's give
+    J, which is the jack's surface - 350 - the jack's give with no books
+    (the wheel's surface + 20 * J) / 21
+
+The last two count only where the ground is so close under a retracted jack that it holds the floor up.
+
+With every wheel on hard ground at 0, the floor is -44. On four blocks, `GROUND RR jack -438 0` gives a reach of -438 + 200 + 200 - 5.4 = -43.4, so the advice is `needs_blocks block=RR:4`. At -439 the reach is -44.4, and the advice is `repark block=RR:5`.
+
+This sets a full vehicle's reach against an empty one's floor, though it can't be both at once. So even on hard ground, it can ask for a few millimetres more than the books can call for. That margin is meant.
 
 ## What's proved
 These hold for the simulated vehicle, whatever commands it's given, apart from `RESET`. That swaps the vehicle for a new one at any time, so across it a caller can see the lift and the jacks jump home. The new vehicle is proved to be empty and parked on flat, hard ground, with its jacks at zero, its lift stowed and its speed at 0.
@@ -177,7 +205,7 @@ These hold for the simulated vehicle, whatever commands it's given, apart from `
 ## What's only tested
 - The proofs stop at the vehicle. That a line is parsed into the right request and sent to the right part of the vehicle, and that the reply describes the result, is tested. So are the limits on a connection, and callers acting at the same time.
 - That a safe `JACK` or `RETRACT` is accepted on a level floor with the lift out, or where it would leave the frame past its limit but no worse. There, the proofs show only that unsafe moves are refused.
-- That the reserve is no larger than described above, so that the lift and rain aren't refused, or blocks advised, without need. The proofs show only that it's enough.
+- That the reserve is judged by just the sum under "The reserve". The proofs show only that it's enough.
 - That the pitch and the roll are the slopes that the corners' heights give. Whether those heights count as level is proved.
 - That four tries bring the lift back, whether it was lowered on the wheels, on jacks set by hand or after `LEVEL`, and after `JACK`, `RETRACT`, `BLOCKS`, `BOOKS` and `RAIN` were used while it was out, at any speed.
 - That `LEVEL`, with the lift stowed, brings the corners within 2 mm of each other, and that following the advice for several jacks at once is enough. NOTES.md has a rare exception to the second.

@@ -343,6 +343,8 @@ test "the advice changes at the very millimetre where a jack could fall short" {
     ("FR jack -290 0", "lift_use=needs_blocks block=FR:2"),
     ("FR jack -439 0", "lift_use=needs_blocks block=FR:4"),
     ("FR jack -440 0", "lift_use=repark block=FR:5"),
+    ("RR jack -438 0", "lift_use=needs_blocks block=RR:4"),
+    ("RR jack -439 0", "lift_use=repark block=RR:5"),
     ("FL jack -9 50", "lift_use=ok block=none"),
     ("FL jack -10 50", "lift_use=needs_blocks block=FL:1"),
     ("FL jack -231 50", "lift_use=needs_blocks block=FL:1"),

@@ -46,6 +46,57 @@ test "the blocks asked for are enough, and LEVEL then makes the floor flat" (sto
   expect heights[3] - heights[0] < 2 * mm
 }
 
+// README.md's floor, from its own numbers.
+fn floor_by_the_readme(site: ground.Site) -> Int {
+  heights = Corner.all.flat_map(corner => {
+    (wheel_give, jack_give) = if corner.is_front {
+      (44 * mm, 3_200_000)
+    } else {
+      (56 * mm, 3_800_000)
+    }
+
+    wheel = site.patch(corner, :wheel).surface()
+    on_jack = site.patch(corner, :jack).surface() - 350 * mm - jack_give
+    [wheel - wheel_give, on_jack, (wheel + 20 * on_jack).floor_div(21)]
+  })
+
+  heights.max() else panic("there are four corners")
+}
+
+fn reach_by_the_readme(corner: Corner, height: HeightMm, patch: Patch) -> Int {
+  (grams, give) = if corner.is_front { (4_600_000, 4_600_000) } else { (5_000_000, 5_400_000) }
+  sinkage = max(patch.sunk, patch.softness * grams / if patch.blocks > 0 { 4 } else { 1 })
+  (height + 50 * patch.blocks + 200) * mm - sinkage - give
+}
+
+fn expect_reserve_by_the_readme(parked: Chassis, corner: Corner, height: HeightMm) {
+  reach = reach_by_the_readme(corner, height, parked.site.patch(corner, :jack))
+  expect leveling.jack_has_reserve(parked, corner) == (reach >= floor_by_the_readme(parked.site))
+}
+
+test "README.md's sum gives the very millimetre where a jack loses its reserve" (
+  stop: Stop,
+  seconds: Seconds,
+  corner: Corner,
+  blocks: Blocks,
+) {
+  divisor = each(1, 4)
+  var vehicle = parked_at(stop, divisor)
+  vehicle.level() catch :needs_blocks | :repark {}
+  vehicle.wait(seconds)
+
+  // First in whatever rut the jack has made, and then on fresh ground of every height.
+  var parked = copy vehicle.chassis
+  soil = stop.jacks[Int(corner)]
+  parked.set_blocks(corner, :jack, blocks)
+  expect_reserve_by_the_readme(parked, corner, soil.height / divisor)
+  for height in -500..=500 {
+    parked.set_ground(corner, :jack, Patch.new(height, soil.softness))
+    parked.set_blocks(corner, :jack, blocks)
+    expect_reserve_by_the_readme(parked, corner, height)
+  }
+}
+
 // The first try may be lost on the very edge of level. The others begin on a flat floor, which
 // even the softest ground takes several seconds to tip.
 fn bring_lift_back(edit vehicle: Vehicle) {
