@@ -79,6 +79,13 @@ Every request but `SUPPORTS` is answered with the status, unless it's refused:
 | `ERR usage …` | The arguments are wrong, and the rest of the line says what they should be |
 | `ERR unknown_command`, `ERR too_long`, `ERR full` | The line isn't a command, it's too long, or the server has too many clients. The connection is then closed, as it is after 60 idle seconds |
 
+## When `RETRACT` is refused
+`RETRACT` tries only its own order of steps: the longest jack that may move comes up a millimetre, and no step is taken back. So it can get `lift_out` or `twist` where another order would bring every jack safely to zero. Nothing has moved then, and the driver has these choices:
+
+- For `lift_out`, stow the lift, after `LEVEL` if the floor needs it, and send `RETRACT` again.
+- For `twist`, put blocks under the `low` wheels while the jacks hold them up. With the lift stowed, `RETRACT` gets `twist` only if the wheels alone would leave the frame past its limit.
+- For either, find another order with `JACK`. Draw the jacks up in turn, a little at a time, pass over any that's refused, and try `RETRACT` again. Each `JACK` is held to the same rules, so this works only where there is a safe order.
+
 ## Moves that take time
 Above `PUMP 0`, `JACK`, `LEVEL` and `RETRACT` are accepted or refused just as at 0, but the jacks then move only during `WAIT`. The status ends with three more fields:
 
@@ -204,7 +211,7 @@ These hold for the simulated vehicle, whatever commands it's given, apart from `
 
 ## What's only tested
 - The proofs stop at the vehicle. That a line is parsed into the right request and sent to the right part of the vehicle, and that the reply describes the result, is tested. So are the limits on a connection, and callers acting at the same time.
-- That a safe `JACK` or `RETRACT` is accepted on a level floor with the lift out, or where it would leave the frame past its limit but no worse. There, the proofs show only that unsafe moves are refused.
+- That a `JACK` or `RETRACT` whose own order of steps is safe is accepted on a level floor with the lift out, or where it would leave the frame past its limit but no worse. There, the proofs show only that unsafe moves are refused. `RETRACT` doesn't look for another order.
 - That the reserve is judged by just the sum under "The reserve". The proofs show only that it's enough.
 - That the pitch and the roll are the slopes that the corners' heights give. Whether those heights count as level is proved.
 - That four tries bring the lift back, whether it was lowered on the wheels, on jacks set by hand or after `LEVEL`, and after `JACK`, `RETRACT`, `BLOCKS`, `BOOKS` and `RAIN` were used while it was out, at any speed.

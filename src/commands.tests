@@ -158,6 +158,19 @@ test "where the ground has twisted the frame too far, a jack may ease it but not
   expect send(edit vehicle, "JACK FR 359") == "ERR twist reach=0,360,0,0 low=FR,RL"
 }
 
+test "past the twist limit, RETRACT can be refused where another order of steps would do" {
+  wheels: List<Text> = ["GROUND FL wheel -180 0", "GROUND RL wheel 70 0", "GROUND RR wheel -60 0"]
+  var vehicle = vehicle_after(wheels + ["LEVEL"])
+  for (line, expected) in [
+    ("GROUND RL jack 90 0", "OK twist=-40.0"),
+    ("RETRACT", "ERR twist reach=230,0,0,0 low=FL,RR"),
+    ("JACK FL 0", "OK"),
+    ("RETRACT", "OK jacks=0,0,0,0"),
+  ] {
+    expect_reply(edit vehicle, line, expected)
+  }
+}
+
 // ## Settling
 
 // Describes the ground under both the wheel and the jack at each of the corners.
@@ -457,6 +470,23 @@ test "while the lift is out, the jacks may trim the floor but not tip it" {
   expect send(edit vehicle, "RETRACT") == "ERR lift_out"
   expect vehicle == before
   expect send(edit vehicle, "JACK FL {before.chassis.jacks[0] + 5}").starts_with("OK level=yes ")
+}
+
+test "where the lift holds back RETRACT's own order, stowing it or a run of JACKs gets round that" {
+  wheels: List<Text> = ["GROUND FR wheel -65 0", "GROUND RL wheel -30 0", "GROUND RR wheel 75 0"]
+  books: List<Text> = ["BOOKS RL 500", "BOOKS MR 500"]
+  var vehicle = vehicle_after(wheels + books + ["LIFT lower", "WAIT 20", "LEVEL"])
+  expect_reply(edit vehicle, "RETRACT", "ERR lift_out")
+
+  var by_hand = copy vehicle
+  for target in reverse 0..=360 {
+    for corner in ["FL", "FR", "RL", "RR"] { _ = send(edit by_hand, "JACK {corner} {target}") }
+  }
+
+  expect_reply(edit by_hand, "STATUS", "OK level=yes jacks=0,0,0,0 lift=down")
+
+  for line in ["LIFT stow", "WAIT 20"] { expect_reply(edit vehicle, line, "OK") }
+  expect_reply(edit vehicle, "RETRACT", "OK jacks=0,0,0,0")
 }
 
 test "while the lift is out, LEVEL flattens a floor that is only just level" {
