@@ -19,18 +19,12 @@ pub proof fn idle_blocks_move_nothing(
     after.stance().is_still_at(before.stance())
   }
 
-  prove extra <= 0
-    or after.footings()[Int(corner)].touches_at(support) <= before.stance().height(corner)
   prove every i in 0..4 {
     statics.only_idle_supports_differ(
       before.footings()[i],
       after.footings()[i],
       before.stance().corners[i],
     )
-  } by {
-    cases i
-    cases corner
-    cases support
   }
 
   if extra >= 0 {
