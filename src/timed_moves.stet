@@ -97,6 +97,7 @@ fn Vehicle.advance_move(edit self) {
 
     invariant only_the_move_differs(old self, self) and keeps_step_rules(old self, self)
     invariant (old @move).is_running() or self == old self  // With no move, there's no step.
+    invariant ends_level(old self, self)  // A LEVEL can end at any of the second's steps.
 
     if not @move.is_running() { return }
     @take_step()

@@ -258,6 +258,11 @@ fn Vehicle.tick(edit self) {
   claim (old @lift).is_running() or @lift == old @lift
   claim not @lift.is_running() or @lift.motor == old @lift.motor
 
+  // Only sinking ground holds up a lift that is on its way back.
+  claim if (old @lift).motor is :stowing and @chassis.site.sunk() == (old @chassis).site.sunk() {
+    @lift.is_stowed() or (@lift.motor is :stowing and @lift.travel == old @lift.travel - 1)
+  }
+
   // The second's steps are judged by the ground as it is once it has settled.
   spec settled = leveling.settled(old @chassis)
   claim @chassis == settled.with_jacks(@chassis.jacks)
