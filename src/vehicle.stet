@@ -231,6 +231,8 @@ pub fn Vehicle.wait(edit self, seconds: Seconds) {
     invariant leveling.no_jack_falls_short(old @chassis, @chassis)
     invariant if second == 0 { self == old self }
     invariant if second == 1 { ends_level(old self, self) }  // This is for WAIT 1.
+
+    // In a longer wait, such a LEVEL is either still running or done.
     invariant if (old self).is_leveling() and leveling.has_reserve(old @chassis) {
       @is_leveling() or @move == :ended(:done)
     }
