@@ -95,7 +95,13 @@ Above `PUMP 0`, `JACK`, `LEVEL` and `RETRACT` are accepted or refused just as at
     WAIT 2        OK jacks=20,0,0,0 pump=10 move=running target=25,0,0,0
     WAIT 1        OK jacks=25,0,0,0 pump=10 move=done target=none
 
-In each second the ground settles, a `LEVEL` works out its targets afresh, and the jacks take their steps. The one with furthest to go steps first, ties go in the corners' order, and one that may not step waits for the others. The rules on a step are under "What's proved".
+In each second the ground settles, a `LEVEL` works out its targets afresh, and the jacks take their steps. The one with furthest to go steps first, ties go in the corners' order, and one that may not step waits for the others. Each step is judged by the ground and the books as they are then, and keeps three rules:
+
+- It doesn't twist the frame past its limit, or any further if the ground has already done that.
+- With the lift out, it doesn't take a level floor out of level, unless the move is a `LEVEL` that began on a floor that wasn't level.
+- With the lift out, a step of a `JACK` or `RETRACT` doesn't leave the pitch or the roll outside its limit and further from zero, unless it draws a jack up while some jack needs blocks.
+
+When a `JACK` or `RETRACT` is accepted, only the place where it would end is held to the third rule. So it can end as `lift_out` though nothing has changed, even before its first step.
 
 | `move` | Meaning |
 |-|-|
@@ -183,10 +189,7 @@ These hold for the simulated vehicle, whatever commands it's given, apart from `
 - So while the lift is out with that reserve, you can always try to bring it back, at any speed, and nothing in the try is refused: `STOP`, `LIFT halt`, `LEVEL`, `WAIT 1` until no move is running, `LIFT stow` and `WAIT 20`. That stows the lift unless the ground sinks meanwhile, which it can't do for ever. How many tries soft ground takes is only tested.
 
 **Moves that take time**
-- Each step is judged by the ground and the books as they are then, once that second's settling is done. The rule on twist always applies.
-- With the lift out, no step takes a level floor out of level, unless the move is a `LEVEL` that began on a floor that wasn't level.
-- With the lift out, no step of a `JACK` or `RETRACT` leaves the pitch or the roll outside its limit and further from zero, unless it draws a jack up while some jack needs blocks. A `LEVEL` may, and can be stopped there.
-- When a step is due, some jack takes it unless those rules hold back every one that isn't at its target.
+- Each step keeps the three rules under "Moves that take time". When a step is due, some jack takes it unless those rules hold back every one that isn't at its target.
 - While a move is running, the lift doesn't run and the vehicle doesn't drive. While none is, waiting moves no jack, and only `JACK`, `LEVEL` and `RETRACT` start one.
 - `STOP` ends a running move as `stopped`, and changes nothing else. `PUMP` is refused exactly when a move is running.
 - At any speed, a move that's left to run comes to an end, though the proof gives no useful limit on when. If every jack has its reserve, a `LEVEL` ends as `done`, and the floor is level in that second.
