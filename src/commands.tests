@@ -21,13 +21,26 @@ fn fields(reply: Str, names: Str) -> Text {
     .join(" ")
 }
 
-// A refusal has to match in full and change nothing. Of a status, only the given fields are
+// A refusal has to match in full and change nothing. Of any other reply, only the given fields are
 // checked.
 fn expect_reply(edit vehicle: Vehicle, line: Str, expected: Str) {
   before = vehicle
   reply = send(edit vehicle, line)
-  if expected.starts_with("ERR ") { expect reply == expected and vehicle == before }
-  for word in expected.words() { expect reply.words().has(word) }
+
+  // The line is on both sides so that a failure shows it.
+  expect (line, cut_down(reply, expected)) == (line, expected)
+  if expected.starts_with("ERR ") { expect vehicle == before }
+}
+
+fn expect_replies(edit vehicle: Vehicle, exchanges: [(Str, Str)]) {
+  for (line, expected) in exchanges { expect_reply(edit vehicle, line, expected) }
+}
+
+// Keeps just the fields that `expected` names. A refusal is returned whole.
+fn cut_down(reply: Str, expected: Str) -> Text {
+  if not reply.starts_with("OK ") { return reply }
+  names = expected.words().map(word => word.cut('=').0)
+  reply.words().filter(word => names.has(word.cut('=').0)).join(" ")
 }
 
 // ## Ground and books
@@ -161,14 +174,12 @@ test "where the ground has twisted the frame too far, a jack may ease it but not
 test "past the twist limit, RETRACT can be refused where another order of steps would do" {
   wheels: List<Text> = ["GROUND FL wheel -180 0", "GROUND RL wheel 70 0", "GROUND RR wheel -60 0"]
   var vehicle = vehicle_after(wheels + ["LEVEL"])
-  for (line, expected) in [
+  expect_replies(edit vehicle, [
     ("GROUND RL jack 90 0", "OK twist=-40.0"),
     ("RETRACT", "ERR twist reach=230,0,0,0 low=FL,RR"),
     ("JACK FL 0", "OK"),
     ("RETRACT", "OK jacks=0,0,0,0"),
-  ] {
-    expect_reply(edit vehicle, line, expected)
-  }
+  ])
 }
 
 // ## Settling
@@ -248,7 +259,7 @@ test "a loaded jack doesn't hold the blocks under the wheel beside it" {
 // The front right and the rear left weigh just the same, so neither of them bears anything.
 test "blocks that a balanced vehicle leans on stay in, though they bear nothing" {
   var vehicle = vehicle_after(["BOOKS FR 400", "BOOKS MR 50", "BLOCKS RL jack 4"])
-  for (line, expected) in [
+  expect_replies(edit vehicle, [
     ("GROUND FR wheel -400 0", "OK"),
     ("GROUND RL wheel -400 0", "OK pitch=-3.1 roll=15.0 twist=47.8"),
     ("SUPPORTS jack", "OK load=0.0,0.0,0.0,0.0"),
@@ -256,22 +267,18 @@ test "blocks that a balanced vehicle leans on stay in, though they bear nothing"
     ("BLOCKS FR jack 0", "OK pitch=-3.1 roll=15.0 twist=47.8"),
     ("BLOCKS RL jack 3", "ERR under_load"),
     ("BLOCKS RL jack 0", "ERR under_load"),
-  ] {
-    expect_reply(edit vehicle, line, expected)
-  }
+  ])
 }
 
 test "blocks that are leaned on are under_load, even if the lift needs them too" {
   site: List<Text> = ["BOOKS FR 400", "BOOKS MR 50", "GROUND RL jack 0 90", "BLOCKS RL jack 4"]
   var vehicle = vehicle_after(site + ["LIFT lower", "WAIT 20"])
-  for (line, expected) in [
+  expect_replies(edit vehicle, [
     ("BLOCKS RL jack 0", "ERR lift_out"),
     ("GROUND FR wheel -400 0", "OK"),
     ("GROUND RL wheel -400 0", "OK block=none"),
     ("BLOCKS RL jack 0", "ERR under_load"),
-  ] {
-    expect_reply(edit vehicle, line, expected)
-  }
+  ])
 }
 
 test "a block fits a gap of exactly its own height" {
@@ -517,14 +524,12 @@ test "while the lift is out, a block that a jack may need stays where it is" {
 test "while the lift is out, one short jack doesn't free the blocks that another needs" {
   var vehicle =
     vehicle_after(["GROUND RR jack -300 0", "BLOCKS RR jack 3", "LIFT lower", "WAIT 20"])
-  for (line, expected) in [
+  expect_replies(edit vehicle, [
     ("GROUND FR jack 0 60", "OK block=FR:1"),
     ("BLOCKS RR jack 2", "OK block=FR:1"),
     ("BLOCKS RR jack 0", "ERR lift_out"),
     ("BLOCKS FR jack 1", "OK block=none"),
-  ] {
-    expect_reply(edit vehicle, line, expected)
-  }
+  ])
 }
 
 test "while the lift is out, a jack that's short already may lose its blocks" {
@@ -536,16 +541,14 @@ test "while the lift is out, a jack that's short already may lose its blocks" {
 // A block under a wheel raises the lowest flat floor, which the rear right jack only just reaches.
 test "while the lift is out, a block that goes in may cost a reserve only if a jack is short" {
   var vehicle = vehicle_up_on_its_jacks()
-  for (line, expected) in [
+  expect_replies(edit vehicle, [
     ("LIFT lower", "OK"),
     ("WAIT 20", "OK"),
     ("GROUND RR jack -238 0", "OK block=none"),
     ("BLOCKS FL wheel 1", "ERR lift_out"),
     ("GROUND FR jack 0 60", "OK block=FR:1"),
     ("BLOCKS FL wheel 1", "OK block=FR:1,RR:1"),
-  ] {
-    expect_reply(edit vehicle, line, expected)
-  }
+  ])
 }
 
 test "a lift lowered on the wheels comes back, after jacks and blocks were tried by hand" {
@@ -669,7 +672,7 @@ fn sunken_stop() -> Vehicle {
 
 test "a floor that has sunk under the lift isn't tipped further until the lift is stowed" {
   var vehicle = sunken_stop()
-  for (line, expected) in [
+  expect_replies(edit vehicle, [
     ("STATUS", "OK level=no pitch=0.9 roll=11.8 jacks=307,440,308,441 lift=down block=none"),
     ("RETRACT", "ERR lift_out"),
     ("JACK RR 430", "ERR lift_out"),
@@ -680,73 +683,61 @@ test "a floor that has sunk under the lift isn't tipped further until the lift i
     ("LIFT stow", "OK"),
     ("WAIT 20", "OK"),
     ("RETRACT", "OK roll=63.2 jacks=0,0,0,0 lift=stowed"),
-  ] {
-    expect_reply(edit vehicle, line, expected)
-  }
+  ])
 }
 
 // At 300 mm the pitch would be within its limit, but the roll would be 44.1.
 test "under the lift, a better pitch doesn't excuse a worse roll" {
   var vehicle = vehicle_after(["LIFT lower", "WAIT 7"])
-  for (line, expected) in [
+  expect_replies(edit vehicle, [
     ("GROUND FL wheel -100 0", "OK"),
     ("GROUND FR wheel -100 0", "OK"),
     ("GROUND RL wheel 50 0", "OK pitch=-22.6 roll=12.5 lift=halted"),
     ("JACK FL 100", "OK pitch=-22.6 roll=12.5 jacks=100,0,0,0"),
     ("JACK FL 300", "ERR lift_out"),
-  ] {
-    expect_reply(edit vehicle, line, expected)
-  }
+  ])
 }
 
 // On the wheels the pitch would be -17.6.
 test "under the lift, the pitch may not get worse, but a roll may grow within its limit" {
   var vehicle = vehicle_after(ground_at("FL FR", -100, 0) + ["LEVEL", "LIFT lower", "WAIT 7"])
-  for (line, expected) in [
+  expect_replies(edit vehicle, [
     ("GROUND FL jack -170 0", "OK"),
     ("GROUND FR jack -170 0", "OK pitch=-13.6 roll=0.0 lift=halted block=none"),
     ("RETRACT", "ERR lift_out"),
     ("JACK FL 410", "OK pitch=-12.5 roll=2.9"),
-  ] {
-    expect_reply(edit vehicle, line, expected)
-  }
+  ])
 }
 
 // The pitch stays outside its limit, so the floor is never level on the way.
 test "under the lift, the roll may swing to the other side, but no further than it was" {
   var vehicle = vehicle_after(["LIFT lower", "WAIT 7", "GROUND RL wheel 50 0"])
-  for (line, expected) in [
+  expect_replies(edit vehicle, [
     ("GROUND FL wheel -100 0", "OK"),
     ("GROUND FR wheel -100 0", "OK pitch=-22.6 roll=12.5"),
     ("JACK FR 259", "ERR lift_out"),
     ("JACK FR 258", "OK pitch=-12.6 roll=-12.4"),
-  ] {
-    expect_reply(edit vehicle, line, expected)
-  }
+  ])
 }
 
 // The roll would go from 15.0 to -11.4.
 test "under the lift, a jack may not pass through level, even to a smaller tilt" {
   var vehicle = vehicle_after(["LIFT lower", "WAIT 20", "GROUND RL wheel 20 0"])
-  for (line, expected) in [
+  expect_replies(edit vehicle, [
     ("GROUND FR wheel -30 0", "OK"),
     ("GROUND RR wheel -10 0", "OK pitch=-1.6 roll=15.0"),
     ("JACK FR 343", "ERR lift_out"),
     ("JACK FR 337", "OK level=yes roll=-9.5"),
-  ] {
-    expect_reply(edit vehicle, line, expected)
-  }
+  ])
 }
 
 test "under the lift, a floor that is only twisted may be tilted up to the limit" {
   var vehicle = vehicle_after(["LIFT lower", "WAIT 20", "GROUND FL wheel 140 0"])
-  for (line, expected) in [
+  expect_replies(edit vehicle, [
     ("GROUND RR wheel 140 0", "OK level=no pitch=2.4 roll=0.0 twist=37.8"),
     ("JACK FR 379", "ERR lift_out"),
     ("JACK FR 378", "OK level=no pitch=6.3 roll=-9.8 twist=32.5"),
-  ] {
-    expect_reply(edit vehicle, line, expected)
-  }
+  ])
 }
 
 // A kilogram of books lowers the corner just enough for the jack to touch at 286 mm.
@@ -762,7 +753,7 @@ test "under the lift, a roll that grows by too little to show is refused too" {
 // RETRACT begins with the longer jacks, which are on the low side.
 test "under the lift, a move may tip the floor further on its way to a better place" {
   var vehicle = vehicle_up_on_its_jacks()
-  for (line, expected) in [
+  expect_replies(edit vehicle, [
     ("JACK FR 510", "OK"),
     ("JACK RR 510", "OK"),
     ("LIFT lower", "OK"),
@@ -771,9 +762,7 @@ test "under the lift, a move may tip the floor further on its way to a better pl
     ("GROUND RR jack -40 0", "OK level=no roll=15.0"),
     ("JACK FR 509", "ERR lift_out"),
     ("RETRACT", "OK level=yes jacks=0,0,0,0 lift=down"),
-  ] {
-    expect_reply(edit vehicle, line, expected)
-  }
+  ])
 }
 
 test "under the lift, RETRACT is allowed where it rights the floor" {
@@ -784,7 +773,7 @@ test "under the lift, RETRACT is allowed where it rights the floor" {
 
 test "under the lift, RETRACT may tip the floor further while a jack needs blocks" {
   var vehicle = vehicle_after(ground_at("FR RR", -150, 0) + ["LEVEL", "LIFT lower", "WAIT 20"])
-  for (line, expected) in [
+  expect_replies(edit vehicle, [
     ("GROUND FR jack -300 0", "OK"),
     ("GROUND RR jack -300 0", "OK roll=73.8 block=FR:2,RR:2"),
     ("JACK FL 317", "ERR lift_out"),
@@ -795,14 +784,12 @@ test "under the lift, RETRACT may tip the floor further while a jack needs block
     ("LEVEL", "OK"),
     ("LIFT stow", "OK"),
     ("WAIT 20", "OK jacks=307,510,308,510 lift=stowed"),
-  ] {
-    expect_reply(edit vehicle, line, expected)
-  }
+  ])
 }
 
 test "under the lift, one jack that needs a block lets any be drawn up, until it has the block" {
   var vehicle = vehicle_after(["LIFT lower", "WAIT 20", "GROUND FR wheel -50 0"])
-  for (line, expected) in [
+  expect_replies(edit vehicle, [
     ("GROUND RR jack -250 0", "OK level=no roll=12.5 block=RR:1"),
     ("JACK FL 300", "ERR lift_out"),
     ("JACK FR 254", "OK level=no roll=10.3"),
@@ -811,9 +798,7 @@ test "under the lift, one jack that needs a block lets any be drawn up, until it
     ("JACK FR 249", "ERR lift_out"),
     ("JACK FL 301", "ERR lift_out"),
     ("BLOCKS RR jack 0", "ERR lift_out"),
-  ] {
-    expect_reply(edit vehicle, line, expected)
-  }
+  ])
 }
 
 // The ground has gone from under the front right, and no stack of blocks would do.
@@ -823,15 +808,13 @@ fn the_washout() -> Vehicle {
 
 test "under the lift, no jack is extended to tip the floor further, even while one is short" {
   var vehicle = the_washout()
-  for (line, expected) in [
+  expect_replies(edit vehicle, [
     ("STATUS", "OK pitch=-7.6 roll=25.0 lift=down block=FR:6"),
     ("JACK RL 400", "ERR lift_out"),
     ("JACK FL 550", "ERR twist reach=335,0,0,0 low=FR,RL"),
     ("JACK RL 200", "OK pitch=-7.6 roll=25.0"),
     ("JACK RR 265", "OK pitch=-9.1 roll=21.2"),
-  ] {
-    expect_reply(edit vehicle, line, expected)
-  }
+  ])
 }
 
 // ## Moves that take time
@@ -840,7 +823,7 @@ test "above speed 0, a jack moves only as the seconds pass" {
   var vehicle = Vehicle.new()
   expect send(edit vehicle, "PUMP 10")
     == "OK level=yes pitch=2.4 roll=0.0 twist=0.0 jacks=0,0,0,0 lift=stowed travel=0 lift_use=ok block=none driving=no pump=10 move=none target=none"
-  for (line, expected) in [
+  expect_replies(edit vehicle, [
     ("JACK FL 25", "OK jacks=0,0,0,0 lift_use=jacks_moving move=running target=25,0,0,0"),
     ("DRIVE", "ERR jacks_moving"),
     ("LIFT lower", "ERR jacks_moving"),
@@ -852,9 +835,7 @@ test "above speed 0, a jack moves only as the seconds pass" {
     ("WAIT 1", "OK jacks=25,0,0,0 move=done target=none"),
     ("JACK FL 25", "OK move=done"),
     ("STOP", "OK move=done"),
-  ] {
-    expect_reply(edit vehicle, line, expected)
-  }
+  ])
 
   expect send(edit vehicle, "PUMP 0").ends_with(" driving=no")
   expect_reply(edit vehicle, "RETRACT", "OK jacks=0,0,0,0")
@@ -862,7 +843,7 @@ test "above speed 0, a jack moves only as the seconds pass" {
 
 test "a move ends where new ground would make it twist the frame, and doesn't resume" {
   var vehicle = vehicle_after(["PUMP 10"])
-  for (line, expected) in [
+  expect_replies(edit vehicle, [
     ("JACK FL 500", "ERR twist reach=436,0,0,0 low=FR,RL"),
     ("JACK FL 320", "OK"),
     ("WAIT 10", "OK"),
@@ -870,22 +851,18 @@ test "a move ends where new ground would make it twist the frame, and doesn't re
     ("WAIT 60", "OK twist=25.0 jacks=286,0,0,0 move=twist"),
     ("GROUND FL jack 0 0", "OK"),
     ("WAIT 60", "OK jacks=286,0,0,0 move=twist"),
-  ] {
-    expect_reply(edit vehicle, line, expected)
-  }
+  ])
 }
 
 test "a second's last step can finish a move, but it's held up only when the next is due" {
   var vehicle = vehicle_after(["PUMP 11", "JACK FL 22"])
-  for (line, expected) in [
+  expect_replies(edit vehicle, [
     ("WAIT 2", "OK jacks=22,0,0,0 move=done"),
     ("JACK FL 320", "OK"),
     ("GROUND FL jack 150 0", "OK"),
     ("WAIT 24", "OK jacks=286,0,0,0 move=running"),
     ("WAIT 1", "OK jacks=286,0,0,0 move=twist"),
-  ] {
-    expect_reply(edit vehicle, line, expected)
-  }
+  ])
 }
 
 // The lift is out on a floor that isn't level, at a site that's beyond blocks.
@@ -913,7 +890,7 @@ test "a move carries on through the requests that aren't refused" {
 
 test "the speed can be set on the road or while the lift runs, which forgets the last move" {
   var vehicle = vehicle_after(["PUMP 10", "RETRACT"])
-  for (line, expected) in [
+  expect_replies(edit vehicle, [
     ("DRIVE", "OK driving=yes pump=10 move=done"),
     ("PUMP 10", "OK driving=yes pump=10 move=none"),
     ("JACK FL 1", "ERR driving"),
@@ -921,9 +898,7 @@ test "the speed can be set on the road or while the lift runs, which forgets the
     ("LIFT lower", "OK"),
     ("PUMP 100", "OK lift=lowering pump=100"),
     ("RETRACT", "ERR lift_running"),
-  ] {
-    expect_reply(edit vehicle, line, expected)
-  }
+  ])
 }
 
 test "under the lift, a move ends where new ground would make it tip a level floor" {
@@ -938,18 +913,16 @@ test "under the lift, a move ends where new ground would make it tip a level flo
 
 test "a timed LEVEL follows the ground as it sinks" {
   var vehicle = vehicle_after(the_dip + ["PUMP 10"])
-  for (line, expected) in [
+  expect_replies(edit vehicle, [
     ("LEVEL", "OK target=307,440,308,441"),
     ("WAIT 150", "OK jacks=307,441,307,445 move=running target=307,442,308,446"),
     ("WAIT 1", "OK level=yes jacks=307,442,308,446 lift_use=ok move=done"),
-  ] {
-    expect_reply(edit vehicle, line, expected)
-  }
+  ])
 }
 
 test "a timed LEVEL ends if a jack's ground washes out, and works again with blocks" {
   var vehicle = vehicle_after(["PUMP 10", "LEVEL", "WAIT 10"])
-  for (line, expected) in [
+  expect_replies(edit vehicle, [
     (
       "GROUND RR jack -300 0",
       "OK jacks=25,25,25,25 block=RR:2 move=running target=307,307,308,308",
@@ -960,9 +933,7 @@ test "a timed LEVEL ends if a jack's ground washes out, and works again with blo
     ("WAIT 300", "OK jacks=307,307,308,508 move=done"),
     ("PUMP 10", "OK move=none"),
     ("LEVEL", "OK move=done"),
-  ] {
-    expect_reply(edit vehicle, line, expected)
-  }
+  ])
 }
 
 test "a timed LEVEL gives up only where a new one would be refused, and with the same word" {
@@ -977,21 +948,19 @@ test "a timed LEVEL gives up only where a new one would be refused, and with the
 
 test "a timed LEVEL that the lift holds on the edge of level ends as done" {
   var vehicle = stop_on_the_edge_of_level()
-  for (line, expected) in [
+  expect_replies(edit vehicle, [
     ("LEVEL", "OK level=yes"),
     ("PUMP 100", "OK"),
     ("LEVEL", "OK move=running target=227,287,228,220"),
     ("WAIT 1", "OK level=yes pitch=9.9 roll=10.0 twist=24.8 jacks=166,190,101,91 move=done"),
-  ] {
-    expect_reply(edit vehicle, line, expected)
-  }
+  ])
 }
 
 // ## Stopping a move
 
 test "STOP leaves the jacks where they are" {
   var vehicle = vehicle_after(["PUMP 7"])
-  for (line, expected) in [
+  expect_replies(edit vehicle, [
     ("LEVEL", "OK target=307,307,308,308"),
     ("WAIT 1", "OK jacks=2,1,2,2"),
     ("STOP", "OK move=stopped target=none"),
@@ -1000,9 +969,7 @@ test "STOP leaves the jacks where they are" {
     ("RETRACT", "OK"),
     ("WAIT 1", "OK jacks=0,0,0,0 move=done"),
     ("DRIVE", "OK driving=yes pump=7"),
-  ] {
-    expect_reply(edit vehicle, line, expected)
-  }
+  ])
 }
 
 test "with no move running, STOP changes nothing" {
@@ -1015,7 +982,7 @@ test "with no move running, STOP changes nothing" {
 
 test "a LEVEL can be stopped as soon as the floor is level, to stow the lift" {
   var vehicle = sunken_stop()
-  for (line, expected) in [
+  expect_replies(edit vehicle, [
     ("PUMP 5", "OK level=no roll=11.8 lift=down"),
     ("RETRACT", "ERR lift_out"),
     ("LEVEL", "OK"),
@@ -1025,9 +992,7 @@ test "a LEVEL can be stopped as soon as the floor is level, to stow the lift" {
     ("LIFT stow", "OK lift=stowing"),
     ("LEVEL", "ERR lift_running"),
     ("WAIT 20", "OK jacks=307,443,308,453 lift=stowed move=stopped"),
-  ] {
-    expect_reply(edit vehicle, line, expected)
-  }
+  ])
 }
 
 // ## Timed moves on a floor that isn't level, with the lift out
@@ -1044,47 +1009,41 @@ fn nose_down_under_the_lift() -> Vehicle {
 
 test "under the lift, no step of a JACK takes the roll outside its limit" {
   var vehicle = nose_down_under_the_lift()
-  for (line, expected) in [
+  expect_replies(edit vehicle, [
     ("PUMP 10", "OK pitch=-22.6 roll=12.5 lift=halted"),
     ("JACK FR 258", "OK"),
     ("WAIT 60", "OK pitch=-13.6 roll=-9.9 jacks=0,250,0,0 move=lift_out"),
-  ] {
-    expect_reply(edit vehicle, line, expected)
-  }
+  ])
 }
 
 test "under the lift, only a JACK that draws up is let off that rule once some jack needs blocks" {
   var vehicle = nose_down_under_the_lift()
-  for (line, expected) in [
+  expect_replies(edit vehicle, [
     ("PUMP 10", "OK"),
     ("JACK FR 258", "OK block=none"),
     ("GROUND RR jack -300 0", "OK block=RR:2"),
     ("WAIT 60", "OK pitch=-13.6 roll=-9.9 jacks=0,250,0,0 move=lift_out"),
     ("JACK FR 0", "OK"),
     ("WAIT 60", "OK pitch=-22.6 roll=12.5 jacks=0,0,0,0 move=done"),
-  ] {
-    expect_reply(edit vehicle, line, expected)
-  }
+  ])
 }
 
 test "under the lift, no step extends a jack to tip the floor further, even while one is short" {
   var vehicle = the_washout()
-  for (line, expected) in [
+  expect_replies(edit vehicle, [
     ("PUMP 10", "OK"),
     ("JACK RL 250", "OK"),
     ("WAIT 5", "OK"),
     ("GROUND RL jack 100 0", "OK jacks=0,0,50,0 move=running"),
     ("WAIT 60", "OK roll=25.0 jacks=0,0,195,0 move=lift_out"),
     ("JACK RL 196", "ERR lift_out"),
-  ] {
-    expect_reply(edit vehicle, line, expected)
-  }
+  ])
 }
 
 // The longer jacks would go first, but they're on the low side.
 test "under the lift, a jack that would tip the floor further waits for the others" {
   var vehicle = vehicle_up_on_its_jacks()
-  for (line, expected) in [
+  expect_replies(edit vehicle, [
     ("JACK FR 510", "OK"),
     ("JACK RR 510", "OK"),
     ("LIFT lower", "OK"),
@@ -1095,31 +1054,27 @@ test "under the lift, a jack that would tip the floor further waits for the othe
     ("RETRACT", "OK"),
     ("WAIT 1", "OK roll=14.0 jacks=498,510,498,510"),
     ("WAIT 600", "OK level=yes jacks=0,0,0,0 move=done"),
-  ] {
-    expect_reply(edit vehicle, line, expected)
-  }
+  ])
 }
 
 // The books go back before the first step, which leaves the floor on the edge of level.
 test "a LEVEL that began on a floor that wasn't level isn't held at the edge" {
   var vehicle = stop_on_the_edge_of_level()
-  for (line, expected) in [
+  expect_replies(edit vehicle, [
     ("PUMP 100", "OK level=yes"),
     ("BOOKS RR 500", "OK level=no"),
     ("LEVEL", "OK"),
     ("BOOKS RR 239", "OK level=yes"),
     ("WAIT 1", "OK move=running"),
     ("WAIT 4", "OK level=yes move=done"),
-  ] {
-    expect_reply(edit vehicle, line, expected)
-  }
+  ])
 
   expect leveling.plan(vehicle.chassis) == vehicle.chassis.jacks
 }
 
 test "under the lift, a LEVEL may tip the floor further, and be stopped there" {
   var vehicle = vehicle_after(["LEVEL", "LIFT lower", "WAIT 20", "PUMP 1", "GROUND FL jack -1 0"])
-  for (line, expected) in [
+  expect_replies(edit vehicle, [
     ("LEVEL", "OK level=yes move=running"),
     ("GROUND RR wheel 150 0", "OK level=no block=none"),
     ("WAIT 61", "OK roll=-19.7"),
@@ -1127,9 +1082,7 @@ test "under the lift, a LEVEL may tip the floor further, and be stopped there" {
     ("STOP", "OK roll=-20.1 move=stopped"),
     ("LEVEL", "OK"),
     ("WAIT 600", "OK level=yes move=done"),
-  ] {
-    expect_reply(edit vehicle, line, expected)
-  }
+  ])
 }
 
 // ## Rain
@@ -1146,13 +1099,11 @@ test "rain doesn't soften paving" {
 
 test "showers add up, and the ground sinks only as time passes" {
   var vehicle = vehicle_after(["GROUND FL wheel 0 10", "RAIN 15"])
-  for (line, expected) in [
+  expect_replies(edit vehicle, [
     ("RAIN 5", "OK level=yes roll=0.0"),
     ("WAIT 3600", "OK level=no pitch=-1.7 roll=-10.3 twist=-5.6"),
     ("SUPPORTS wheel", "OK sunk=41.3,0.0,0.0,0.0"),
-  ] {
-    expect_reply(edit vehicle, line, expected)
-  }
+  ])
 }
 
 test "softness stops at 100" {
@@ -1163,48 +1114,40 @@ test "softness stops at 100" {
 
 test "the block advice goes by the new softness at once" {
   var vehicle = vehicle_after(the_dip)
-  for (line, expected) in [
+  expect_replies(edit vehicle, [
     ("STATUS", "OK block=none"),
     ("RAIN 30", "OK roll=63.2 lift_use=needs_blocks block=FR:1,RR:2"),
     ("BLOCKS FR jack 1", "OK"),
     ("BLOCKS RR jack 2", "OK"),
     ("LEVEL", "OK level=yes jacks=307,390,308,391 lift_use=ok block=none"),
-  ] {
-    expect_reply(edit vehicle, line, expected)
-  }
+  ])
 }
 
 test "rain leaves the blocks and the ruts, and the ground sinks on from there" {
   var vehicle = vehicle_after(the_dip + ["LEVEL", "WAIT 3600"])
-  for (line, expected) in [
+  expect_replies(edit vehicle, [
     ("RAIN 5", "OK roll=11.8"),
     ("SUPPORTS jack", "OK sunk=0.0,19.4,0.0,28.8 blocks=0,0,0,1"),
     ("WAIT 3600", "OK roll=14.9"),
     ("SUPPORTS jack", "OK sunk=0.0,27.4,0.0,33.1 blocks=0,0,0,1"),
-  ] {
-    expect_reply(edit vehicle, line, expected)
-  }
+  ])
 }
 
 test "the lift carries on through a shower" {
   var vehicle = vehicle_after(["GROUND RR jack 0 10", "LEVEL", "LIFT lower", "WAIT 5"])
-  for (line, expected) in [
+  expect_replies(edit vehicle, [
     ("RAIN 10", "OK lift=lowering travel=5"),
     ("WAIT 15", "OK lift=down"),
     ("WAIT 3600", "OK level=yes roll=1.9 twist=-5.8"),
-  ] {
-    expect_reply(edit vehicle, line, expected)
-  }
+  ])
 }
 
 test "a move carries on through a shower" {
   var vehicle = vehicle_after(the_dip + ["PUMP 10", "LEVEL", "WAIT 10"])
-  for (line, expected) in [
+  expect_replies(edit vehicle, [
     ("RAIN 5", "OK jacks=0,50,0,50 move=running target=307,440,308,441"),
     ("WAIT 200", "OK level=yes jacks=307,443,308,447 move=done"),
-  ] {
-    expect_reply(edit vehicle, line, expected)
-  }
+  ])
 }
 
 test "on the road, it rains on the next stop's ground as that has been described so far" {
@@ -1221,7 +1164,7 @@ test "new ground and the next stop have none of the earlier rain" {
 
 test "a shower that would strand the lift is refused until the lift is stowed" {
   var vehicle = vehicle_after(ground_at("FR RR", -150, 10) + ["LEVEL"])
-  for (line, expected) in [
+  expect_replies(edit vehicle, [
     ("LIFT lower", "OK lift=lowering travel=0"),
     ("RAIN 90", "ERR lift_out"),
     ("WAIT 20", "OK lift=down"),
@@ -1233,9 +1176,7 @@ test "a shower that would strand the lift is refused until the lift is stowed" {
     ("RAIN 90", "OK lift_use=needs_blocks"),
     ("WAIT 3600", "OK level=no"),
     ("LEVEL", "ERR needs_blocks block=FR:2,RR:2"),
-  ] {
-    expect_reply(edit vehicle, line, expected)
-  }
+  ])
 }
 
 test "under the lift, it can rain until a jack would need a block, and the lift comes back" {
@@ -1245,7 +1186,7 @@ test "under the lift, it can rain until a jack would need a block, and the lift 
   expect_reply(edit stowed, "RAIN 1", "OK block=RR:1")
 
   var vehicle = vehicle_after(site + ["LIFT lower", "WAIT 20"])
-  for (line, expected) in [
+  expect_replies(edit vehicle, [
     ("RAIN 8", "ERR lift_out"),
     ("RAIN 7", "OK block=none"),
     ("RAIN 1", "ERR lift_out"),
@@ -1254,9 +1195,7 @@ test "under the lift, it can rain until a jack would need a block, and the lift 
     ("LEVEL", "OK level=yes"),
     ("LIFT stow", "OK"),
     ("WAIT 20", "OK lift=stowed"),
-  ] {
-    expect_reply(edit vehicle, line, expected)
-  }
+  ])
 }
 
 test "under the lift, rain may make a short jack shorter" {
@@ -1270,7 +1209,7 @@ test "under the lift, rain may make a short jack shorter" {
 test "under the lift, one short jack doesn't let rain take another's reserve" {
   site: List<Text> = ["GROUND RR wheel -180 0", "GROUND RR jack -180 10"]
   var vehicle = vehicle_after(site + ["LEVEL", "LIFT lower", "WAIT 20"])
-  for (line, expected) in [
+  expect_replies(edit vehicle, [
     ("GROUND FR jack 0 60", "OK block=FR:1"),
     ("RAIN 90", "ERR lift_out"),
     ("RAIN 1", "OK block=FR:1"),
@@ -1278,9 +1217,7 @@ test "under the lift, one short jack doesn't let rain take another's reserve" {
     ("LIFT stow", "OK"),
     ("WAIT 20", "OK"),
     ("RAIN 90", "OK lift=stowed block=FR:1,RR:2"),
-  ] {
-    expect_reply(edit vehicle, line, expected)
-  }
+  ])
 }
 
 // ## Driving
@@ -1345,7 +1282,7 @@ test "RESET gives a new vehicle from any state" {
 
 test "the stop in README.md" {
   var vehicle = Vehicle.new()
-  for (line, expected) in [
+  expect_replies(edit vehicle, [
     ("GROUND FR wheel -120 10", "OK level=no"),
     ("GROUND RR wheel -120 10", "OK roll=60.0"),
     ("GROUND FR jack -130 10", "OK lift_use=not_level"),
@@ -1364,7 +1301,5 @@ test "the stop in README.md" {
     ("DRIVE", "ERR jacks_down"),
     ("RETRACT", "OK jacks=0,0,0,0"),
     ("DRIVE", "OK driving=yes"),
-  ] {
-    expect_reply(edit vehicle, line, expected)
-  }
+  ])
 }
