@@ -6,9 +6,12 @@ fn send(edit vehicle: Vehicle, line: Str) -> Text { run(edit vehicle, protocol.p
 
 fn vehicle_after(lines: [Text]) -> Vehicle {
   var vehicle = Vehicle.new()
-  for line in lines { expect send(edit vehicle, line).starts_with("OK ") }
-
+  expect_accepted(edit vehicle, lines)
   vehicle
+}
+
+fn expect_accepted(edit vehicle: Vehicle, lines: [Text]) {
+  for line in lines { expect_reply(edit vehicle, line, "OK") }
 }
 
 // Picks the named fields out of a reply. A refusal is returned whole.
@@ -47,12 +50,11 @@ fn cut_down(reply: Str, expected: Str) -> Text {
 
 test "an empty vehicle on flat ground rests on its wheels, a little lower at the rear" {
   var vehicle = Vehicle.new()
-  expect fields(send(edit vehicle, "STATUS"), "level pitch roll twist")
-    == "level=yes pitch=2.4 roll=0.0 twist=0.0"
-  expect fields(send(edit vehicle, "SUPPORTS wheel"), "contact load")
-    == "contact=yes,yes,yes,yes load=1600.0,1600.0,1900.0,1900.0"
-  expect fields(send(edit vehicle, "SUPPORTS jack"), "contact gap")
-    == "contact=no,no,no,no gap=286.0,286.0,274.0,274.0"
+  expect_replies(edit vehicle, [
+    ("STATUS", "OK level=yes pitch=2.4 roll=0.0 twist=0.0"),
+    ("SUPPORTS wheel", "OK contact=yes,yes,yes,yes load=1600.0,1600.0,1900.0,1900.0"),
+    ("SUPPORTS jack", "OK contact=no,no,no,no gap=286.0,286.0,274.0,274.0"),
+  ])
 }
 
 test "each bay loads the corners as README.md says" {
@@ -71,55 +73,64 @@ test "each bay loads the corners as README.md says" {
 
 test "books on one side tip the floor that way" {
   var vehicle = vehicle_after(["BOOKS FR 500", "BOOKS MR 500", "BOOKS RR 500"])
-  expect fields(send(edit vehicle, "STATUS"), "level roll") == "level=no roll=12.0"
+  expect_reply(edit vehicle, "STATUS", "OK level=no roll=12.0")
   expect send(edit vehicle, "RESET") == replies.status(Vehicle.new())
 }
 
 test "the floor is level up to 10 mm in a metre" {
   var vehicle = vehicle_after(["GROUND FL wheel 20 0", "GROUND RL wheel 20 0"])
-  expect fields(send(edit vehicle, "STATUS"), "level roll") == "level=yes roll=10.0"
-  expect fields(send(edit vehicle, "GROUND FL wheel 21 0"), "level roll") == "level=no roll=10.3"
+  expect_replies(edit vehicle, [
+    ("STATUS", "OK level=yes roll=10.0"),
+    ("GROUND FL wheel 21 0", "OK level=no roll=10.3"),
+  ])
 
   vehicle = vehicle_after(["GROUND RL wheel 62 0", "GROUND RR wheel 62 0"])
-  expect fields(send(edit vehicle, "STATUS"), "level pitch") == "level=yes pitch=-10.0"
-  expect fields(send(edit vehicle, "GROUND RL wheel 63 0"), "level pitch") == "level=no pitch=-10.1"
+  expect_replies(edit vehicle, [
+    ("STATUS", "OK level=yes pitch=-10.0"),
+    ("GROUND RL wheel 63 0", "OK level=no pitch=-10.1"),
+  ])
 }
 
 // Four wheels at 40 mm a tonne and the frame at 25 take up 185 mm with one tonne of warp.
 test "a bump under one wheel loads its diagonal and twists the frame" {
   var vehicle = vehicle_after(["GROUND FL wheel 185 0"])
-  expect fields(send(edit vehicle, "STATUS"), "twist") == "twist=25.0"
-  expect fields(send(edit vehicle, "SUPPORTS wheel"), "load") == "load=2600.0,600.0,900.0,2900.0"
+  expect_replies(edit vehicle, [
+    ("STATUS", "OK twist=25.0"),
+    ("SUPPORTS wheel", "OK load=2600.0,600.0,900.0,2900.0"),
+  ])
 }
 
 test "a rise at the front right reads as negative roll and twist" {
   var vehicle = vehicle_after(["GROUND FR wheel 185 0"])
-  expect fields(send(edit vehicle, "STATUS"), "pitch roll twist")
-    == "pitch=20.9 roll=-46.3 twist=-25.0"
+  expect_reply(edit vehicle, "STATUS", "OK pitch=20.9 roll=-46.3 twist=-25.0")
 }
 
 test "a saddle isn't level, even with no tilt" {
   var vehicle = vehicle_after(["GROUND FL wheel 100 0", "GROUND RR wheel 100 0"])
-  expect fields(send(edit vehicle, "STATUS"), "level pitch roll twist")
-    == "level=no pitch=2.4 roll=0.0 twist=27.0"
+  expect_reply(edit vehicle, "STATUS", "OK level=no pitch=2.4 roll=0.0 twist=27.0")
 }
 
 test "a wheel hangs over a deep hole" {
   var vehicle = vehicle_after(["GROUND FR wheel -400 0"])
-  expect fields(send(edit vehicle, "SUPPORTS wheel"), "contact load gap")
-    == "contact=yes,no,yes,yes load=3200.0,0.0,300.0,3500.0 gap=0.0,104.0,0.0,0.0"
+  expect_reply(
+    edit vehicle,
+    "SUPPORTS wheel",
+    "OK contact=yes,no,yes,yes load=3200.0,0.0,300.0,3500.0 gap=0.0,104.0,0.0,0.0",
+  )
 }
 
 test "a retracted jack can ground on a rock" {
   var vehicle = vehicle_after(["GROUND FL jack 300 0"])
-  expect fields(send(edit vehicle, "SUPPORTS jack"), "contact") == "contact=yes,no,no,no"
+  expect_reply(edit vehicle, "SUPPORTS jack", "OK contact=yes,no,no,no")
 }
 
 test "new ground has no blocks on it and hasn't sunk" {
   var vehicle =
     vehicle_after(["GROUND FL jack 0 30", "BLOCKS FL jack 1", "JACK FL 300", "WAIT 600"])
-  expect fields(send(edit vehicle, "SUPPORTS jack"), "sunk") != "sunk=0.0,0.0,0.0,0.0"
-  _ = send(edit vehicle, "GROUND FL jack 0 30")
+  expect_replies(edit vehicle, [
+    ("SUPPORTS jack", "OK sunk=10.7,0.0,0.0,0.0"),
+    ("GROUND FL jack 0 30", "OK"),
+  ])
   expect vehicle == vehicle_after(["GROUND FL jack 0 30", "JACK FL 300"])
 }
 
@@ -127,29 +138,32 @@ test "new ground has no blocks on it and hasn't sunk" {
 
 test "a jack takes load from its wheel once it reaches the ground" {
   var vehicle = vehicle_after(["JACK FL 286"])
-  expect fields(send(edit vehicle, "SUPPORTS jack"), "contact gap")
-    == "contact=no,no,no,no gap=0.0,286.0,274.0,274.0"
-  _ = send(edit vehicle, "JACK FL 287")
-  expect fields(send(edit vehicle, "SUPPORTS jack"), "contact") == "contact=yes,no,no,no"
-  expect fields(send(edit vehicle, "JACK FL 300"), "jacks") == "jacks=300,0,0,0"
-  expect fields(send(edit vehicle, "SUPPORTS jack"), "contact") == "contact=yes,no,no,no"
+  expect_replies(edit vehicle, [
+    ("SUPPORTS jack", "OK contact=no,no,no,no gap=0.0,286.0,274.0,274.0"),
+    ("JACK FL 287", "OK"),
+    ("SUPPORTS jack", "OK contact=yes,no,no,no"),
+    ("JACK FL 300", "OK jacks=300,0,0,0"),
+    ("SUPPORTS jack", "OK contact=yes,no,no,no"),
+  ])
 }
 
 // At the limit the jack bears 2.6 t, so it needs 350 + 5.2 mm, plus the 81 mm that the corner is
 // at.
 test "a jack that would twist the frame past its limit doesn't move" {
   var vehicle = Vehicle.new()
-  expect send(edit vehicle, "JACK FL 550") == "ERR twist reach=436,0,0,0 low=FR,RL"
+  expect_reply(edit vehicle, "JACK FL 550", "ERR twist reach=436,0,0,0 low=FR,RL")
   expect vehicle == Vehicle.new()
-  expect fields(send(edit vehicle, "JACK FL 436"), "twist") == "twist=25.0"
-  expect send(edit vehicle, "JACK FL 437") == "ERR twist reach=436,0,0,0 low=FR,RL"
+  expect_replies(edit vehicle, [
+    ("JACK FL 436", "OK twist=25.0"),
+    ("JACK FL 437", "ERR twist reach=436,0,0,0 low=FR,RL"),
+  ])
 }
 
 fn vehicle_up_on_its_jacks() -> Vehicle {
   var vehicle = Vehicle.new()
   for target in 280..=500 by 20 {
     for corner in ["FL", "FR", "RL", "RR"] {
-      expect send(edit vehicle, "JACK {corner} {target}").starts_with("OK ")
+      expect_reply(edit vehicle, "JACK {corner} {target}", "OK")
     }
   }
 
@@ -158,17 +172,21 @@ fn vehicle_up_on_its_jacks() -> Vehicle {
 
 test "retracting one jack can twist the frame too, so RETRACT brings them down together" {
   var vehicle = vehicle_up_on_its_jacks()
-  expect fields(send(edit vehicle, "SUPPORTS wheel"), "contact") == "contact=no,no,no,no"
-  expect send(edit vehicle, "JACK RR 0") == "ERR twist reach=500,500,500,467 low=FL,RR"
+  expect_replies(edit vehicle, [
+    ("SUPPORTS wheel", "OK contact=no,no,no,no"),
+    ("JACK RR 0", "ERR twist reach=500,500,500,467 low=FL,RR"),
+  ])
   expect send(edit vehicle, "RETRACT") == replies.status(Vehicle.new())
 }
 
 test "where the ground has twisted the frame too far, a jack may ease it but not add to it" {
   var vehicle = vehicle_after(["GROUND FL wheel 250 0", "GROUND FL jack 250 0"])
-  expect fields(send(edit vehicle, "STATUS"), "twist") == "twist=33.8"
-  expect send(edit vehicle, "JACK FL 300") == "ERR twist reach=231,0,0,0 low=FR,RL"
-  expect fields(send(edit vehicle, "JACK FR 360"), "twist") == "twist=30.5"
-  expect send(edit vehicle, "JACK FR 359") == "ERR twist reach=0,360,0,0 low=FR,RL"
+  expect_replies(edit vehicle, [
+    ("STATUS", "OK twist=33.8"),
+    ("JACK FL 300", "ERR twist reach=231,0,0,0 low=FR,RL"),
+    ("JACK FR 360", "OK twist=30.5"),
+    ("JACK FR 359", "ERR twist reach=0,360,0,0 low=FR,RL"),
+  ])
 }
 
 test "past the twist limit, RETRACT can be refused where another order of steps would do" {
@@ -196,22 +214,23 @@ fn ground_at(corners: Str, height: Int, softness: Int) -> List<Text> {
 
 test "soft ground sinks under load, most of the way in five minutes" {
   var vehicle = vehicle_after(ground_at("FL FR RL RR", 0, 10) + ["WAIT 300"])
-  expect fields(send(edit vehicle, "SUPPORTS wheel"), "sunk") == "sunk=10.1,10.1,12.0,12.0"
-  _ = send(edit vehicle, "WAIT 86400")
-  expect fields(send(edit vehicle, "SUPPORTS wheel"), "sunk") == "sunk=16.0,16.0,19.0,19.0"
-  expect fields(send(edit vehicle, "SUPPORTS jack"), "sunk") == "sunk=0.0,0.0,0.0,0.0"
+  expect_replies(edit vehicle, [
+    ("SUPPORTS wheel", "OK sunk=10.1,10.1,12.0,12.0"),
+    ("WAIT 86400", "OK"),
+    ("SUPPORTS wheel", "OK sunk=16.0,16.0,19.0,19.0"),
+    ("SUPPORTS jack", "OK sunk=0.0,0.0,0.0,0.0"),
+  ])
 }
 
 test "ground doesn't rise again when the books are taken out" {
   site = ground_at("FL FR RL RR", 0, 10) + ["BOOKS RL 500", "BOOKS RR 500", "WAIT 86400"]
   var vehicle = vehicle_after(site + ["BOOKS RL 0", "BOOKS RR 0", "WAIT 86400"])
-  expect fields(send(edit vehicle, "SUPPORTS wheel"), "sunk") == "sunk=16.5,16.5,23.5,23.5"
+  expect_reply(edit vehicle, "SUPPORTS wheel", "OK sunk=16.5,16.5,23.5,23.5")
 }
 
 test "a soft verge takes the floor out of level" {
   var vehicle = vehicle_after(ground_at("FR RR", 0, 20))
-  expect fields(send(edit vehicle, "WAIT 0"), "level") == "level=yes"
-  expect fields(send(edit vehicle, "WAIT 3600"), "level roll") == "level=no roll=17.5"
+  expect_replies(edit vehicle, [("WAIT 0", "OK level=yes"), ("WAIT 3600", "OK level=no roll=17.5")])
 }
 
 test "one long wait is the same as several short ones" {
@@ -224,35 +243,40 @@ test "one long wait is the same as several short ones" {
 
 test "blocks go in only where there's room, and come out only when they bear nothing" {
   var vehicle = vehicle_after(["JACK FL 180", "BLOCKS FL jack 2"])
-  expect fields(send(edit vehicle, "SUPPORTS jack"), "gap blocks")
-    == "gap=6.0,286.0,274.0,274.0 blocks=2,0,0,0"
-  expect send(edit vehicle, "BLOCKS FL jack 3") == "ERR no_room"
-  expect send(edit vehicle, "BLOCKS FL wheel 1") == "ERR no_room"
+  expect_replies(edit vehicle, [
+    ("SUPPORTS jack", "OK gap=6.0,286.0,274.0,274.0 blocks=2,0,0,0"),
+    ("BLOCKS FL jack 3", "ERR no_room"),
+    ("BLOCKS FL wheel 1", "ERR no_room"),
+  ])
 
-  _ = send(edit vehicle, "JACK FL 200")
-  expect send(edit vehicle, "BLOCKS FL jack 1") == "ERR under_load"
-  expect send(edit vehicle, "BLOCKS FL jack 2").starts_with("OK ")
-  _ = send(edit vehicle, "RETRACT")
-  expect send(edit vehicle, "BLOCKS FL jack 0").starts_with("OK ")
+  expect_replies(edit vehicle, [
+    ("JACK FL 200", "OK"),
+    ("BLOCKS FL jack 1", "ERR under_load"),
+    ("BLOCKS FL jack 2", "OK"),
+    ("RETRACT", "OK"),
+    ("BLOCKS FL jack 0", "OK"),
+  ])
   expect vehicle == Vehicle.new()
 }
 
 test "a wheel's blocks come out only while the jacks hold it off them" {
   var vehicle = vehicle_up_on_its_jacks()
   corner = each(["FL", "FR", "RL", "RR"])
-  for line in ["BLOCKS {corner} wheel 2", "RETRACT"] {
-    expect send(edit vehicle, line).starts_with("OK ")
-  }
+  expect_accepted(edit vehicle, ["BLOCKS {corner} wheel 2", "RETRACT"])
 
-  expect send(edit vehicle, "BLOCKS {corner} wheel 1") == "ERR under_load"
-  expect send(edit vehicle, "BLOCKS {corner} wheel 3") == "ERR no_room"
+  expect_replies(edit vehicle, [
+    ("BLOCKS {corner} wheel 1", "ERR under_load"),
+    ("BLOCKS {corner} wheel 3", "ERR no_room"),
+  ])
 }
 
 test "a loaded jack doesn't hold the blocks under the wheel beside it" {
   var vehicle = vehicle_up_on_its_jacks()
-  _ = send(edit vehicle, "BLOCKS FL wheel 2")
-  expect fields(send(edit vehicle, "SUPPORTS wheel"), "blocks") == "blocks=2,0,0,0"
-  _ = send(edit vehicle, "BLOCKS FL wheel 0")
+  expect_replies(edit vehicle, [
+    ("BLOCKS FL wheel 2", "OK"),
+    ("SUPPORTS wheel", "OK blocks=2,0,0,0"),
+    ("BLOCKS FL wheel 0", "OK"),
+  ])
   expect vehicle == vehicle_up_on_its_jacks()
 }
 
@@ -283,9 +307,11 @@ test "blocks that are leaned on are under_load, even if the lift needs them too"
 
 test "a block fits a gap of exactly its own height" {
   var vehicle = vehicle_after(["JACK FL 237"])
-  expect send(edit vehicle, "BLOCKS FL jack 1") == "ERR no_room"
-  _ = send(edit vehicle, "JACK FL 236")
-  expect send(edit vehicle, "BLOCKS FL jack 1").starts_with("OK ")
+  expect_replies(edit vehicle, [
+    ("BLOCKS FL jack 1", "ERR no_room"),
+    ("JACK FL 236", "OK"),
+    ("BLOCKS FL jack 1", "OK"),
+  ])
 }
 
 test "a block, or a stack of them, spreads the load, so the ground sinks a quarter as far" {
@@ -294,22 +320,24 @@ test "a block, or a stack of them, spreads the load, so the ground sinks a quart
   var vehicle = vehicle_after(ground_at("FL FR", 0, 20) + blocks)
   for target in 290..=450 by 20 {
     for corner in ["FL", "FR"] {
-      _ = send(edit vehicle, "JACK {corner} {target - 50 * count}")
+      expect_reply(edit vehicle, "JACK {corner} {target - 50 * count}", "OK")
     }
   }
 
-  _ = send(edit vehicle, "WAIT 86400")
-  expect fields(send(edit vehicle, "SUPPORTS jack"), "load sunk")
-    == "load=1600.0,1600.0,0.0,0.0 sunk=8.0,8.0,0.0,0.0"
+  expect_replies(edit vehicle, [
+    ("WAIT 86400", "OK"),
+    ("SUPPORTS jack", "OK load=1600.0,1600.0,0.0,0.0 sunk=8.0,8.0,0.0,0.0"),
+  ])
 }
 
 test "if the wheels' ground would twist the frame, the jacks stay down until a wheel is blocked" {
   var vehicle = vehicle_up_on_its_jacks()
-  _ = send(edit vehicle, "GROUND FR wheel -220 0")
-  refusal = send(edit vehicle, "RETRACT")
-  expect refusal.starts_with("ERR twist ") and refusal.ends_with(" low=FR,RL")
-  _ = send(edit vehicle, "BLOCKS FR wheel 1")
-  expect fields(send(edit vehicle, "RETRACT"), "twist jacks") == "twist=23.0 jacks=0,0,0,0"
+  expect_replies(edit vehicle, [
+    ("GROUND FR wheel -220 0", "OK"),
+    ("RETRACT", "ERR twist reach=0,143,0,0 low=FR,RL"),
+    ("BLOCKS FR wheel 1", "OK"),
+    ("RETRACT", "OK twist=23.0 jacks=0,0,0,0"),
+  ])
 }
 
 // ## Automatic leveling
