@@ -14,16 +14,6 @@ fn expect_accepted(edit vehicle: Vehicle, lines: [Text]) {
   for line in lines { expect_reply(edit vehicle, line, "OK") }
 }
 
-// Picks the named fields out of a reply. A refusal is returned whole.
-fn fields(reply: Str, names: Str) -> Text {
-  if not reply.starts_with("OK ") { return reply }
-  names.words()
-    .map(name => {
-      reply.words().first_where(word => word.starts_with("{name}=")) else panic("no such field")
-    })
-    .join(" ")
-}
-
 // A refusal has to match in full and change nothing. Of any other reply, only the given fields are
 // checked.
 fn expect_reply(edit vehicle: Vehicle, line: Str, expected: Str) {
@@ -230,7 +220,8 @@ test "ground doesn't rise again when the books are taken out" {
 
 test "a soft verge takes the floor out of level" {
   var vehicle = vehicle_after(ground_at("FR RR", 0, 20))
-  expect_replies(edit vehicle, [("WAIT 0", "OK level=yes"), ("WAIT 3600", "OK level=no roll=17.5")])
+  expect_reply(edit vehicle, "WAIT 0", "OK level=yes")
+  expect_reply(edit vehicle, "WAIT 3600", "OK level=no roll=17.5")
 }
 
 test "one long wait is the same as several short ones" {
@@ -344,22 +335,21 @@ test "if the wheels' ground would twist the frame, the jacks stay down until a w
 
 test "LEVEL flattens the floor on a slope, with every jack bearing" {
   var vehicle = vehicle_after(ground_at("FR RR", -100, 0) + ["BOOKS RR 400"])
-  expect fields(send(edit vehicle, "LEVEL"), "level pitch block")
-    == "level=yes pitch=0.0 block=none"
+  expect_reply(edit vehicle, "LEVEL", "OK level=yes pitch=0.0 block=none")
   expect vehicle.chassis.stance().roll().abs() <= 500
-  expect fields(send(edit vehicle, "SUPPORTS jack"), "contact") == "contact=yes,yes,yes,yes"
+  expect_reply(edit vehicle, "SUPPORTS jack", "OK contact=yes,yes,yes,yes")
 }
 
 // That jack holds its corner at 47 mm or so, and the others come up to meet it.
 test "LEVEL goes no higher than a retracted jack on a rock forces it to" {
   var vehicle = vehicle_after(["GROUND FL jack 400 0"])
-  expect fields(send(edit vehicle, "LEVEL"), "level jacks") == "level=yes jacks=0,400,401,401"
+  expect_reply(edit vehicle, "LEVEL", "OK level=yes jacks=0,400,401,401")
 }
 
 test "LEVEL takes out a twist that the ground had put past the limit" {
   var vehicle = vehicle_after(ground_at("FL", 200, 0))
-  expect fields(send(edit vehicle, "STATUS"), "twist") == "twist=27.0"
-  expect fields(send(edit vehicle, "LEVEL"), "level") == "level=yes"
+  expect_reply(edit vehicle, "STATUS", "OK twist=27.0")
+  expect_reply(edit vehicle, "LEVEL", "OK level=yes")
   expect vehicle.chassis.stance().twist.abs() < 2_000_000
 }
 
@@ -367,16 +357,18 @@ test "LEVEL takes out a twist that the ground had put past the limit" {
 // more.
 test "LEVEL names the corners that need blocks, and works once they have them" {
   var vehicle = vehicle_after(ground_at("FL RL", 350, 0))
-  expect send(edit vehicle, "LEVEL") == "ERR needs_blocks block=FR:3,RR:3"
-  _ = send(edit vehicle, "BLOCKS FR jack 3")
-  expect send(edit vehicle, "LEVEL") == "ERR needs_blocks block=RR:3"
-  _ = send(edit vehicle, "BLOCKS RR jack 3")
-  expect fields(send(edit vehicle, "LEVEL"), "level block") == "level=yes block=none"
+  expect_replies(edit vehicle, [
+    ("LEVEL", "ERR needs_blocks block=FR:3,RR:3"),
+    ("BLOCKS FR jack 3", "OK"),
+    ("LEVEL", "ERR needs_blocks block=RR:3"),
+    ("BLOCKS RR jack 3", "OK"),
+    ("LEVEL", "OK level=yes block=none"),
+  ])
 }
 
 test "a slope that four blocks can't make up for calls for another spot" {
   var vehicle = vehicle_after(ground_at("FL RL", 500, 0))
-  expect send(edit vehicle, "LEVEL") == "ERR repark block=FR:6,RR:6"
+  expect_reply(edit vehicle, "LEVEL", "ERR repark block=FR:6,RR:6")
 }
 
 // With no books, the floor can be no lower than -44 mm. A jack reaches 200 mm below the ground at
@@ -384,7 +376,7 @@ test "a slope that four blocks can't make up for calls for another spot" {
 // bears 4.6 t or 5 t. The books that are on board now make no difference.
 test "the advice changes at the very millimetre where a jack could fall short" {
   books = each("BOOKS FL 0", "BOOKS FL 500", "BOOKS RR 500")
-  for (jack, expected) in [
+  for (jack, advice) in [
     ("FR jack -239 0", "lift_use=ok block=none"),
     ("FR jack -240 0", "lift_use=needs_blocks block=FR:1"),
     ("FR jack -289 0", "lift_use=needs_blocks block=FR:1"),
@@ -401,110 +393,115 @@ test "the advice changes at the very millimetre where a jack could fall short" {
     ("RR jack 261 100", "lift_use=needs_blocks block=RR:1"),
   ] {
     var vehicle = vehicle_after([books])
-    expect fields(send(edit vehicle, "GROUND {jack}"), "lift_use block") == expected
+    expect_reply(edit vehicle, "GROUND {jack}", "OK {advice}")
   }
 }
 
 test "where exactly four blocks will do, they're asked for and they do" {
   var vehicle = vehicle_after(["GROUND FR jack -439 0", "BLOCKS FR jack {each(0..4)}"])
   for line in ["LEVEL", "LIFT lower"] {
-    expect send(edit vehicle, line) == "ERR needs_blocks block=FR:4"
+    expect_reply(edit vehicle, line, "ERR needs_blocks block=FR:4")
   }
 
-  _ = send(edit vehicle, "BLOCKS FR jack 4")
-  expect fields(send(edit vehicle, "LEVEL"), "level lift_use") == "level=yes lift_use=ok"
+  expect_reply(edit vehicle, "BLOCKS FR jack 4", "OK")
+  expect_reply(edit vehicle, "LEVEL", "OK level=yes lift_use=ok")
 }
 
 // The block is so close under the retracted jack that the floor can't go as low as before.
 test "a block under one jack can leave another one short, which is then named" {
   var vehicle =
     vehicle_after(["GROUND RL wheel 16 0", "GROUND RL jack 265 100", "GROUND FR jack -235 0"])
-  expect fields(send(edit vehicle, "JACK FL 420"), "block") == "block=RL:1"
-  expect fields(send(edit vehicle, "BLOCKS RL jack 1"), "block") == "block=FR:1"
-  expect fields(send(edit vehicle, "BLOCKS FR jack 1"), "block") == "block=none"
+  expect_replies(edit vehicle, [
+    ("JACK FL 420", "OK block=RL:1"),
+    ("BLOCKS RL jack 1", "OK block=FR:1"),
+    ("BLOCKS FR jack 1", "OK block=none"),
+  ])
 }
 
 test "a jack on mud needs a block before it has begun to sink" {
   var vehicle = vehicle_after(["GROUND RL jack 0 90"])
-  expect fields(send(edit vehicle, "LEVEL"), "level block") == "level=yes block=RL:1"
+  expect_reply(edit vehicle, "LEVEL", "OK level=yes block=RL:1")
 }
 
 // ## The lift
 
 test "the lift takes twenty seconds each way, and can be halted or turned back" {
   var vehicle = Vehicle.new()
-  for (line, expected) in [
-    ("LIFT lower", "lift=lowering travel=0"),
-    ("WAIT 5", "lift=lowering travel=5"),
-    ("LIFT halt", "lift=halted travel=5"),
-    ("WAIT 5", "lift=halted travel=5"),
-    ("LIFT lower", "lift=lowering travel=5"),
-    ("WAIT 15", "lift=down travel=20"),
-    ("LIFT lower", "lift=down travel=20"),
-    ("LIFT stow", "lift=stowing travel=20"),
-    ("WAIT 19", "lift=stowing travel=1"),
-    ("WAIT 9", "lift=stowed travel=0"),
-    ("LIFT lower", "lift=lowering travel=0"),
-    ("LIFT stow", "lift=stowed travel=0"),
-  ] {
-    expect fields(send(edit vehicle, line), "lift travel") == expected
-  }
+  expect_replies(edit vehicle, [
+    ("LIFT lower", "OK lift=lowering travel=0"),
+    ("WAIT 5", "OK lift=lowering travel=5"),
+    ("LIFT halt", "OK lift=halted travel=5"),
+    ("WAIT 5", "OK lift=halted travel=5"),
+    ("LIFT lower", "OK lift=lowering travel=5"),
+    ("WAIT 15", "OK lift=down travel=20"),
+    ("LIFT lower", "OK lift=down travel=20"),
+    ("LIFT stow", "OK lift=stowing travel=20"),
+    ("WAIT 19", "OK lift=stowing travel=1"),
+    ("WAIT 9", "OK lift=stowed travel=0"),
+    ("LIFT lower", "OK lift=lowering travel=0"),
+    ("LIFT stow", "OK lift=stowed travel=0"),
+  ])
 }
 
 test "the lift waits for a level floor" {
   var vehicle = vehicle_after(ground_at("FR RR", -100, 0))
-  expect fields(send(edit vehicle, "LIFT stow"), "lift lift_use")
-    == "lift=stowed lift_use=not_level"
-  expect send(edit vehicle, "LIFT lower") == "ERR not_level"
-  expect fields(send(edit vehicle, "LEVEL"), "lift_use") == "lift_use=ok"
+  expect_replies(edit vehicle, [
+    ("LIFT stow", "OK lift=stowed lift_use=not_level"),
+    ("LIFT lower", "ERR not_level"),
+    ("LEVEL", "OK lift_use=ok"),
+  ])
 }
 
 test "the lift isn't lowered where a jack could sink out of reach" {
   var vehicle = vehicle_after(["GROUND RL jack 0 90", "LEVEL"])
-  expect fields(send(edit vehicle, "STATUS"), "level lift_use") == "level=yes lift_use=needs_blocks"
-  expect send(edit vehicle, "LIFT lower") == "ERR needs_blocks block=RL:1"
+  expect_replies(edit vehicle, [
+    ("STATUS", "OK level=yes lift_use=needs_blocks"),
+    ("LIFT lower", "ERR needs_blocks block=RL:1"),
+  ])
 }
 
 test "the lift halts in the second that the floor sinks out of level, and stays halted" {
   var vehicle = vehicle_after(ground_at("FR RR", -18, 20) + ["LIFT lower"])
-  expect fields(send(edit vehicle, "WAIT 60"), "level lift travel")
-    == "level=no lift=halted travel=17"
-  expect send(edit vehicle, "LIFT stow") == "ERR not_level"
-  expect fields(send(edit vehicle, "LEVEL"), "level lift") == "level=yes lift=halted"
-  _ = send(edit vehicle, "LIFT stow")
-  expect fields(send(edit vehicle, "WAIT 17"), "lift") == "lift=stowed"
+  expect_replies(edit vehicle, [
+    ("WAIT 60", "OK level=no lift=halted travel=17"),
+    ("LIFT stow", "ERR not_level"),
+    ("LEVEL", "OK level=yes lift=halted"),
+    ("LIFT stow", "OK"),
+    ("WAIT 17", "OK lift=stowed"),
+  ])
 }
 
 test "the lift halts at once if books or new ground tip the floor" {
   var vehicle = vehicle_after(["BOOKS FR 500", "BOOKS MR 500", "LIFT lower", "WAIT 3"])
   line = each("BOOKS RR 500", "GROUND FR wheel -50 0")
-  expect fields(send(edit vehicle, line), "level lift travel") == "level=no lift=halted travel=3"
+  expect_reply(edit vehicle, line, "OK level=no lift=halted travel=3")
 }
 
 test "the lift carries on through whatever leaves the floor level" {
   var vehicle = vehicle_after(["LIFT lower", "WAIT 3"])
   line = each("BOOKS RR 100", "GROUND FR wheel -5 0", "PARK", "STATUS", "LIFT lower")
-  expect fields(send(edit vehicle, line), "level lift travel") == "level=yes lift=lowering travel=3"
+  expect_reply(edit vehicle, line, "OK level=yes lift=lowering travel=3")
 }
 
 test "the lift can be halted on its way back, and isn't stowed until the last second" {
   var vehicle = vehicle_after(["LIFT lower", "WAIT 20", "LIFT stow", "WAIT 19", "LIFT halt"])
-  expect fields(send(edit vehicle, "WAIT 60"), "lift travel") == "lift=halted travel=1"
-  expect send(edit vehicle, "DRIVE") == "ERR lift_out"
+  expect_reply(edit vehicle, "WAIT 60", "OK lift=halted travel=1")
+  expect_reply(edit vehicle, "DRIVE", "ERR lift_out")
 }
 
 test "jacks and blocks are locked while the lift runs" {
   var vehicle = vehicle_after(["LIFT lower", "GROUND FR jack {each(0, -500)} 0"])
   line = each("JACK FL 1", "LEVEL", "RETRACT", "BLOCKS FL jack 1")
-  expect send(edit vehicle, line) == "ERR lift_running"
+  expect_reply(edit vehicle, line, "ERR lift_running")
 }
 
 test "while the lift is out, the jacks may trim the floor but not tip it" {
   var vehicle = vehicle_after(ground_at("FR RR", -100, 0) + ["LEVEL", "LIFT lower", "WAIT 20"])
-  before = vehicle
-  expect send(edit vehicle, "RETRACT") == "ERR lift_out"
-  expect vehicle == before
-  expect send(edit vehicle, "JACK FL {before.chassis.jacks[0] + 5}").starts_with("OK level=yes ")
+  expect_replies(edit vehicle, [
+    ("STATUS", "OK jacks=307,410,308,410"),
+    ("RETRACT", "ERR lift_out"),
+    ("JACK FL 312", "OK level=yes"),
+  ])
 }
 
 test "where the lift holds back RETRACT's own order, stowing it or a run of JACKs gets round that" {
@@ -513,6 +510,7 @@ test "where the lift holds back RETRACT's own order, stowing it or a run of JACK
   var vehicle = vehicle_after(wheels + books + ["LIFT lower", "WAIT 20", "LEVEL"])
   expect_reply(edit vehicle, "RETRACT", "ERR lift_out")
 
+  // As README.md advises, a JACK that's refused is passed over.
   var by_hand = copy vehicle
   for target in reverse 0..=360 {
     for corner in ["FL", "FR", "RL", "RR"] { _ = send(edit by_hand, "JACK {corner} {target}") }
@@ -520,33 +518,37 @@ test "where the lift holds back RETRACT's own order, stowing it or a run of JACK
 
   expect_reply(edit by_hand, "STATUS", "OK level=yes jacks=0,0,0,0 lift=down")
 
-  for line in ["LIFT stow", "WAIT 20"] { expect_reply(edit vehicle, line, "OK") }
+  expect_accepted(edit vehicle, ["LIFT stow", "WAIT 20"])
   expect_reply(edit vehicle, "RETRACT", "OK jacks=0,0,0,0")
 }
 
 test "while the lift is out, LEVEL flattens a floor that is only just level" {
   var vehicle = vehicle_after(ground_at("FR RR", -19, 0) + ["LIFT lower", "WAIT 20"])
-  expect fields(send(edit vehicle, "STATUS"), "level roll") == "level=yes roll=9.5"
-  expect fields(send(edit vehicle, "LEVEL"), "pitch roll") == "pitch=-0.1 roll=0.0"
+  expect_replies(edit vehicle, [
+    ("STATUS", "OK level=yes roll=9.5"),
+    ("LEVEL", "OK pitch=-0.1 roll=0.0"),
+  ])
 }
 
 test "if the ground under a lowered lift turns to mud, LEVEL doesn't wait for blocks" {
   var vehicle = vehicle_after(["LIFT lower", "WAIT 20"] + ground_at("RL", -60, 90))
-  expect send(edit vehicle, "LIFT stow") == "ERR not_level"
-  expect fields(send(edit vehicle, "LEVEL"), "level block") == "level=yes block=RL:1"
-  expect fields(send(edit vehicle, "LIFT stow"), "lift") == "lift=stowing"
+  expect_replies(edit vehicle, [
+    ("LIFT stow", "ERR not_level"),
+    ("LEVEL", "OK level=yes block=RL:1"),
+    ("LIFT stow", "OK lift=stowing"),
+  ])
 }
 
 test "while the lift is out, a jack that only the frame holds back is refused for twist" {
   var vehicle = vehicle_up_on_its_jacks()
-  for line in ["LIFT lower", "WAIT 20"] { expect send(edit vehicle, line).starts_with("OK ") }
-  expect send(edit vehicle, "JACK RR 0") == "ERR twist reach=500,500,500,467 low=FL,RR"
+  expect_accepted(edit vehicle, ["LIFT lower", "WAIT 20"])
+  expect_reply(edit vehicle, "JACK RR 0", "ERR twist reach=500,500,500,467 low=FL,RR")
 }
 
 test "while the lift is out, a block that a jack may need stays where it is" {
   var vehicle = vehicle_after(["GROUND RL jack 0 90", "BLOCKS RL jack 2", "LIFT lower", "WAIT 20"])
-  expect send(edit vehicle, "BLOCKS RL jack 1").starts_with("OK ")
-  expect send(edit vehicle, "BLOCKS RL jack 0") == "ERR lift_out"
+  expect_reply(edit vehicle, "BLOCKS RL jack 1", "OK")
+  expect_reply(edit vehicle, "BLOCKS RL jack 0", "ERR lift_out")
 }
 
 test "while the lift is out, one short jack doesn't free the blocks that another needs" {
@@ -562,8 +564,10 @@ test "while the lift is out, one short jack doesn't free the blocks that another
 
 test "while the lift is out, a jack that's short already may lose its blocks" {
   var vehicle = vehicle_after(["LIFT lower", "WAIT 20", "GROUND RR jack -300 0"])
-  expect_reply(edit vehicle, "BLOCKS RR jack 1", "OK block=RR:2")
-  expect_reply(edit vehicle, "BLOCKS RR jack 0", "OK block=RR:2")
+  expect_replies(edit vehicle, [
+    ("BLOCKS RR jack 1", "OK block=RR:2"),
+    ("BLOCKS RR jack 0", "OK block=RR:2"),
+  ])
 }
 
 // A block under a wheel raises the lowest flat floor, which the rear right jack only just reaches.
@@ -581,23 +585,21 @@ test "while the lift is out, a block that goes in may cost a reserve only if a j
 
 test "a lift lowered on the wheels comes back, after jacks and blocks were tried by hand" {
   var vehicle = vehicle_after(ground_at("FR RR", 0, 40) + ["LIFT lower", "WAIT 20"])
-  for (line, expected) in [
-    ("WAIT 3600", "level=no lift=down"),
-    ("BLOCKS RR jack 2", "level=no lift=down"),
+  expect_replies(edit vehicle, [
+    ("WAIT 3600", "OK level=no lift=down"),
+    ("BLOCKS RR jack 2", "OK level=no lift=down"),
     ("JACK FL 380", "ERR lift_out"),
-    ("JACK FL 200", "level=no lift=down"),
+    ("JACK FL 200", "OK level=no lift=down"),
     ("LIFT stow", "ERR not_level"),
-    ("RETRACT", "level=no lift=down"),
-    ("BLOCKS RR jack 0", "level=no lift=down"),
+    ("RETRACT", "OK level=no lift=down"),
+    ("BLOCKS RR jack 0", "OK level=no lift=down"),
     ("JACK RL 340", "ERR lift_out"),
-    ("JACK RR 240", "level=no lift=down"),
-    ("LEVEL", "level=yes lift=down"),
+    ("JACK RR 240", "OK level=no lift=down"),
+    ("LEVEL", "OK level=yes lift=down"),
     ("RETRACT", "ERR lift_out"),
-    ("LIFT stow", "level=yes lift=stowing"),
-    ("WAIT 20", "level=yes lift=stowed"),
-  ] {
-    expect fields(send(edit vehicle, line), "level lift") == expected
-  }
+    ("LIFT stow", "OK level=yes lift=stowing"),
+    ("WAIT 20", "OK level=yes lift=stowed"),
+  ])
 }
 
 // A long random search found this stop. The jacks are set by hand to where the floor is only just
@@ -634,12 +636,11 @@ fn stop_on_the_edge_of_level() -> Vehicle {
 
 test "if LEVEL has to stop on the very edge of level, the lift comes back at the second try" {
   var vehicle = stop_on_the_edge_of_level()
-  expect fields(send(edit vehicle, "LEVEL"), "level pitch roll twist")
-    == "level=yes pitch=9.9 roll=9.9 twist=24.9"
+  expect_reply(edit vehicle, "LEVEL", "OK level=yes pitch=9.9 roll=9.9 twist=24.9")
 
-  for expected in ["lift=halted", "lift=stowed"] {
-    for line in ["LEVEL", "LIFT stow"] { expect send(edit vehicle, line).starts_with("OK ") }
-    expect fields(send(edit vehicle, "WAIT 20"), "lift") == expected
+  for expected in ["OK lift=halted", "OK lift=stowed"] {
+    expect_accepted(edit vehicle, ["LEVEL", "LIFT stow"])
+    expect_reply(edit vehicle, "WAIT 20", expected)
   }
 }
 
@@ -668,18 +669,24 @@ fn stop_sunk_past_the_edge() -> Vehicle {
 
 test "LEVEL takes a floor that has sunk under the lift all the way to flat, so one try stows it" {
   var vehicle = stop_sunk_past_the_edge()
-  expect fields(send(edit vehicle, "STATUS"), "level lift") == "level=no lift=down"
-  for line in ["LEVEL", "LIFT stow"] { expect send(edit vehicle, line).starts_with("OK ") }
-  expect fields(send(edit vehicle, "WAIT 20"), "level lift") == "level=yes lift=stowed"
+  expect_replies(edit vehicle, [
+    ("STATUS", "OK level=no lift=down"),
+    ("LEVEL", "OK"),
+    ("LIFT stow", "OK"),
+    ("WAIT 20", "OK level=yes lift=stowed"),
+  ])
 }
 
 test "if a jack's ground washes out under a lowered lift, blocks and LEVEL bring the lift back" {
   var vehicle = vehicle_after(ground_at("FR RR", -150, 0) + ["LEVEL", "LIFT lower", "WAIT 20"])
-  expect fields(send(edit vehicle, "GROUND RR jack -330 0"), "level") == "level=no"
-  expect send(edit vehicle, "LEVEL") == "ERR needs_blocks block=RR:2"
-  for line in ["JACK RR 0", "BLOCKS RR jack 2", "LEVEL", "LIFT stow"] {
-    expect send(edit vehicle, line).starts_with("OK ")
-  }
+  expect_replies(edit vehicle, [
+    ("GROUND RR jack -330 0", "OK level=no"),
+    ("LEVEL", "ERR needs_blocks block=RR:2"),
+    ("JACK RR 0", "OK"),
+    ("BLOCKS RR jack 2", "OK"),
+    ("LEVEL", "OK"),
+    ("LIFT stow", "OK"),
+  ])
 }
 
 // ## Jacks on a floor that isn't level, with the lift out
@@ -771,8 +778,10 @@ test "under the lift, a floor that is only twisted may be tilted up to the limit
 // A kilogram of books lowers the corner just enough for the jack to touch at 286 mm.
 test "under the lift, a roll that grows by too little to show is refused too" {
   var vehicle = vehicle_after(["BOOKS FL 1", "LIFT lower", "WAIT 20", "GROUND FR wheel -30 0"])
-  expect_reply(edit vehicle, "GROUND RR wheel -30 0", "OK roll=15.0")
-  expect_reply(edit vehicle, "JACK FL 286", "ERR lift_out")
+  expect_replies(edit vehicle, [
+    ("GROUND RR wheel -30 0", "OK roll=15.0"),
+    ("JACK FL 286", "ERR lift_out"),
+  ])
 
   var stowed = vehicle_after(["BOOKS FL 1", "GROUND FR wheel -30 0", "GROUND RR wheel -30 0"])
   expect_reply(edit stowed, "JACK FL 286", "OK roll=15.0")
@@ -795,8 +804,10 @@ test "under the lift, a move may tip the floor further on its way to a better pl
 
 test "under the lift, RETRACT is allowed where it rights the floor" {
   var vehicle = vehicle_after(["LEVEL", "LIFT lower", "WAIT 20", "GROUND FL jack 40 0"])
-  expect_reply(edit vehicle, "GROUND RL jack 40 0", "OK level=no roll=19.0")
-  expect_reply(edit vehicle, "RETRACT", "OK level=yes roll=0.0 jacks=0,0,0,0 lift=down")
+  expect_replies(edit vehicle, [
+    ("GROUND RL jack 40 0", "OK level=no roll=19.0"),
+    ("RETRACT", "OK level=yes roll=0.0 jacks=0,0,0,0 lift=down"),
+  ])
 }
 
 test "under the lift, RETRACT may tip the floor further while a jack needs blocks" {
@@ -1228,10 +1239,12 @@ test "under the lift, it can rain until a jack would need a block, and the lift 
 
 test "under the lift, rain may make a short jack shorter" {
   var vehicle = vehicle_after(ground_at("FR RR", -150, 10) + ["LEVEL", "LIFT lower", "WAIT 20"])
-  expect_reply(edit vehicle, "GROUND RR jack -150 100", "OK block=RR:1")
-  expect_reply(edit vehicle, "RAIN 90", "ERR lift_out")
-  expect_reply(edit vehicle, "GROUND FR jack -200 10", "OK block=FR:1,RR:1")
-  expect_reply(edit vehicle, "RAIN 90", "OK lift=down block=FR:2,RR:1")
+  expect_replies(edit vehicle, [
+    ("GROUND RR jack -150 100", "OK block=RR:1"),
+    ("RAIN 90", "ERR lift_out"),
+    ("GROUND FR jack -200 10", "OK block=FR:1,RR:1"),
+    ("RAIN 90", "OK lift=down block=FR:2,RR:1"),
+  ])
 }
 
 test "under the lift, one short jack doesn't let rain take another's reserve" {
@@ -1252,37 +1265,40 @@ test "under the lift, one short jack doesn't let rain take another's reserve" {
 
 test "one millimetre on any jack forbids driving" {
   var vehicle = vehicle_after(["JACK {each(["FL", "FR", "RL", "RR"])} 1"])
-  expect send(edit vehicle, "DRIVE") == "ERR jacks_down"
-  _ = send(edit vehicle, "RETRACT")
-  expect fields(send(edit vehicle, "DRIVE"), "driving") == "driving=yes"
+  expect_replies(edit vehicle, [
+    ("DRIVE", "ERR jacks_down"),
+    ("RETRACT", "OK"),
+    ("DRIVE", "OK driving=yes"),
+  ])
 }
 
 test "a lift that has only just started, or is nearly back, forbids driving" {
   var vehicle = vehicle_after(["LIFT lower"])
   for line in ["WAIT 20", "LIFT stow", "WAIT 19", "WAIT 1"] {
-    expect send(edit vehicle, "DRIVE") == "ERR lift_out"
-    _ = send(edit vehicle, line)
+    expect_reply(edit vehicle, "DRIVE", "ERR lift_out")
+    expect_reply(edit vehicle, line, "OK")
   }
 
-  expect fields(send(edit vehicle, "DRIVE"), "driving") == "driving=yes"
+  expect_reply(edit vehicle, "DRIVE", "OK driving=yes")
 }
 
 test "with the lift out and the jacks down, DRIVE names the lift, which has to come in first" {
   var vehicle = vehicle_after(["LEVEL", "LIFT lower", "WAIT 20"])
-  expect send(edit vehicle, "DRIVE") == "ERR lift_out"
+  expect_reply(edit vehicle, "DRIVE", "ERR lift_out")
 }
 
 test "nothing comes down on the road" {
   var vehicle = vehicle_after(["DRIVE", "GROUND FR jack {each(0, -500)} 0"])
   line = each("JACK FL 1", "LEVEL", "LIFT lower", "BLOCKS FL jack 1")
-  expect send(edit vehicle, line) == "ERR driving"
+  expect_reply(edit vehicle, line, "ERR driving")
 }
 
 test "on the road, the status shows how the vehicle would stand at the next stop" {
   var vehicle = vehicle_after(["DRIVE"])
-  expect fields(send(edit vehicle, "STATUS"), "level lift_use") == "level=yes lift_use=driving"
-  expect fields(send(edit vehicle, "GROUND FL wheel 185 0"), "level driving")
-    == "level=no driving=yes"
+  expect_replies(edit vehicle, [
+    ("STATUS", "OK level=yes lift_use=driving"),
+    ("GROUND FL wheel 185 0", "OK level=no driving=yes"),
+  ])
 }
 
 test "the books come along to the next stop, and the ground and blocks don't" {
