@@ -1,39 +1,9 @@
 // Each command, from its line to its reply.
-import ./protocol
 import ./leveling
-
-fn send(edit vehicle: Vehicle, line: Str) -> Text { run(edit vehicle, protocol.parse(line)) }
-
-fn vehicle_after(lines: [Text]) -> Vehicle {
-  var vehicle = Vehicle.new()
-  expect_accepted(edit vehicle, lines)
-  vehicle
-}
-
-fn expect_accepted(edit vehicle: Vehicle, lines: [Text]) {
-  for line in lines { expect_reply(edit vehicle, line, "OK") }
-}
-
-// A refusal has to match in full and change nothing. Of any other reply, only the given fields are
-// checked.
-fn expect_reply(edit vehicle: Vehicle, line: Str, expected: Str) {
-  before = vehicle
-  reply = send(edit vehicle, line)
-
-  // The line is on both sides so that a failure shows it.
-  expect (line, cut_down(reply, expected)) == (line, expected)
-  if expected.starts_with("ERR ") { expect vehicle == before }
-}
-
-fn expect_replies(edit vehicle: Vehicle, exchanges: [(Str, Str)]) {
-  for (line, expected) in exchanges { expect_reply(edit vehicle, line, expected) }
-}
-
-// Keeps just the fields that `expected` names. A refusal is returned whole.
-fn cut_down(reply: Str, expected: Str) -> Text {
-  if not reply.starts_with("OK ") { return reply }
-  names = expected.words().map(word => word.cut('=').0)
-  reply.words().filter(word => names.has(word.cut('=').0)).join(" ")
+import ./tests/helpers { expect_accepted, expect_replies, expect_reply, send, vehicle_after }
+import ./tests/stops {
+  ground_at, longer_jacks_on_the_low_side, nose_down_under_the_lift, on_the_edge_of_level,
+  sunk_in_the_dip, sunk_past_the_edge, the_dip, the_washout, up_on_its_jacks,
 }
 
 // ## Ground and books
@@ -149,19 +119,8 @@ test "a jack that would twist the frame past its limit doesn't move" {
   ])
 }
 
-fn vehicle_up_on_its_jacks() -> Vehicle {
-  var vehicle = Vehicle.new()
-  for target in 280..=500 by 20 {
-    for corner in ["FL", "FR", "RL", "RR"] {
-      expect_reply(edit vehicle, "JACK {corner} {target}", "OK")
-    }
-  }
-
-  vehicle
-}
-
 test "retracting one jack can twist the frame too, so RETRACT brings them down together" {
-  var vehicle = vehicle_up_on_its_jacks()
+  var vehicle = vehicle_after(up_on_its_jacks)
   expect_replies(edit vehicle, [
     ("SUPPORTS wheel", "OK contact=no,no,no,no"),
     ("JACK RR 0", "ERR twist reach=500,500,500,467 low=FL,RR"),
@@ -191,16 +150,6 @@ test "past the twist limit, RETRACT can be refused where another order of steps 
 }
 
 // ## Settling
-
-// Describes the ground under both the wheel and the jack at each of the corners.
-fn ground_at(corners: Str, height: Int, softness: Int) -> List<Text> {
-  var lines = List<Text>()
-  for corner in corners.words() {
-    for support in ["wheel", "jack"] { lines.push("GROUND {corner} {support} {height} {softness}") }
-  }
-
-  lines
-}
 
 test "soft ground sinks under load, most of the way in five minutes" {
   var vehicle = vehicle_after(ground_at("FL FR RL RR", 0, 10) + ["WAIT 300"])
@@ -251,7 +200,7 @@ test "blocks go in only where there's room, and come out only when they bear not
 }
 
 test "a wheel's blocks come out only while the jacks hold it off them" {
-  var vehicle = vehicle_up_on_its_jacks()
+  var vehicle = vehicle_after(up_on_its_jacks)
   corner = each(["FL", "FR", "RL", "RR"])
   expect_accepted(edit vehicle, ["BLOCKS {corner} wheel 2", "RETRACT"])
 
@@ -262,13 +211,13 @@ test "a wheel's blocks come out only while the jacks hold it off them" {
 }
 
 test "a loaded jack doesn't hold the blocks under the wheel beside it" {
-  var vehicle = vehicle_up_on_its_jacks()
+  var vehicle = vehicle_after(up_on_its_jacks)
   expect_replies(edit vehicle, [
     ("BLOCKS FL wheel 2", "OK"),
     ("SUPPORTS wheel", "OK blocks=2,0,0,0"),
     ("BLOCKS FL wheel 0", "OK"),
   ])
-  expect vehicle == vehicle_up_on_its_jacks()
+  expect vehicle == vehicle_after(up_on_its_jacks)
 }
 
 // The front right and the rear left weigh just the same, so neither of them bears anything.
@@ -322,7 +271,7 @@ test "a block, or a stack of them, spreads the load, so the ground sinks a quart
 }
 
 test "if the wheels' ground would twist the frame, the jacks stay down until a wheel is blocked" {
-  var vehicle = vehicle_up_on_its_jacks()
+  var vehicle = vehicle_after(up_on_its_jacks)
   expect_replies(edit vehicle, [
     ("GROUND FR wheel -220 0", "OK"),
     ("RETRACT", "ERR twist reach=0,143,0,0 low=FR,RL"),
@@ -540,8 +489,7 @@ test "if the ground under a lowered lift turns to mud, LEVEL doesn't wait for bl
 }
 
 test "while the lift is out, a jack that only the frame holds back is refused for twist" {
-  var vehicle = vehicle_up_on_its_jacks()
-  expect_accepted(edit vehicle, ["LIFT lower", "WAIT 20"])
+  var vehicle = vehicle_after(up_on_its_jacks + ["LIFT lower", "WAIT 20"])
   expect_reply(edit vehicle, "JACK RR 0", "ERR twist reach=500,500,500,467 low=FL,RR")
 }
 
@@ -572,7 +520,7 @@ test "while the lift is out, a jack that's short already may lose its blocks" {
 
 // A block under a wheel raises the lowest flat floor, which the rear right jack only just reaches.
 test "while the lift is out, a block that goes in may cost a reserve only if a jack is short" {
-  var vehicle = vehicle_up_on_its_jacks()
+  var vehicle = vehicle_after(up_on_its_jacks)
   expect_replies(edit vehicle, [
     ("LIFT lower", "OK"),
     ("WAIT 20", "OK"),
@@ -602,40 +550,8 @@ test "a lift lowered on the wheels comes back, after jacks and blocks were tried
   ])
 }
 
-// A long random search found this stop. The jacks are set by hand to where the floor is only just
-// level, and every step toward a flat floor would cross some limit.
-fn stop_on_the_edge_of_level() -> Vehicle {
-  vehicle_after([
-    "GROUND FR wheel -2 100",
-    "GROUND RL wheel 4 100",
-    "GROUND RR wheel -3 84",
-    "GROUND FL jack 59 64",
-    "GROUND FR jack 3 30",
-    "GROUND RL jack 13 100",
-    "GROUND RR jack 70 27",
-    "BOOKS FL 337",
-    "BOOKS FR 347",
-    "BOOKS ML 454",
-    "BOOKS MR 290",
-    "BOOKS RL 373",
-    "BOOKS RR 239",
-    "BLOCKS RL jack 1",
-    "LIFT lower",
-    "WAIT 350",
-    // These two jacks would tip the floor, so they're extended over holes.
-    "GROUND FR jack -500 0",
-    "GROUND RL jack -500 0",
-    "JACK FL 166",
-    "JACK FR 190",
-    "JACK RL 101",
-    "GROUND FR jack 3 30",
-    "GROUND RL jack 63 25",  // This is as high and as firm as it was with its block.
-    "JACK RR 91",
-  ])
-}
-
 test "if LEVEL has to stop on the very edge of level, the lift comes back at the second try" {
-  var vehicle = stop_on_the_edge_of_level()
+  var vehicle = vehicle_after(on_the_edge_of_level)
   expect_reply(edit vehicle, "LEVEL", "OK level=yes pitch=9.9 roll=9.9 twist=24.9")
 
   for expected in ["OK lift=halted", "OK lift=stowed"] {
@@ -644,31 +560,8 @@ test "if LEVEL has to stop on the very edge of level, the lift comes back at the
   }
 }
 
-// Here the way to a flat floor first touches level with pitch, roll and twist all at their limits.
-fn stop_sunk_past_the_edge() -> Vehicle {
-  vehicle_after([
-    "GROUND FL wheel -1 0",
-    "GROUND FR wheel -1 100",
-    "GROUND RL wheel 0 100",
-    "GROUND RR wheel -2 84",
-    "GROUND FL jack 161 42",
-    "GROUND FR jack -99 0",
-    "GROUND RL jack -123 100",
-    "GROUND RR jack -17 27",
-    "BOOKS FL 299",
-    "BOOKS FR 346",
-    "BOOKS ML 449",
-    "BOOKS MR 295",
-    "BOOKS RL 332",
-    "BOOKS RR 262",
-    "BLOCKS RL jack 1",
-    "LIFT lower",
-    "WAIT 348",
-  ])
-}
-
 test "LEVEL takes a floor that has sunk under the lift all the way to flat, so one try stows it" {
-  var vehicle = stop_sunk_past_the_edge()
+  var vehicle = vehicle_after(sunk_past_the_edge)
   expect_replies(edit vehicle, [
     ("STATUS", "OK level=no lift=down"),
     ("LEVEL", "OK"),
@@ -691,22 +584,8 @@ test "if a jack's ground washes out under a lowered lift, blocks and LEVEL bring
 
 // ## Jacks on a floor that isn't level, with the lift out
 
-const the_dip: List<Text> = [
-  "GROUND FR wheel -120 10",
-  "GROUND RR wheel -120 10",
-  "GROUND FR jack -130 10",
-  "GROUND RR jack -180 60",
-  "BOOKS RR 400",
-  "BLOCKS RR jack 1",
-]
-
-// README.md's stop, an hour after the lift went down.
-fn sunken_stop() -> Vehicle {
-  vehicle_after(the_dip + ["LEVEL", "LIFT lower", "WAIT 3600"])
-}
-
 test "a floor that has sunk under the lift isn't tipped further until the lift is stowed" {
-  var vehicle = sunken_stop()
+  var vehicle = vehicle_after(sunk_in_the_dip)
   expect_replies(edit vehicle, [
     ("STATUS", "OK level=no pitch=0.9 roll=11.8 jacks=307,440,308,441 lift=down block=none"),
     ("RETRACT", "ERR lift_out"),
@@ -723,11 +602,9 @@ test "a floor that has sunk under the lift isn't tipped further until the lift i
 
 // At 300 mm the pitch would be within its limit, but the roll would be 44.1.
 test "under the lift, a better pitch doesn't excuse a worse roll" {
-  var vehicle = vehicle_after(["LIFT lower", "WAIT 7"])
+  var vehicle = vehicle_after(nose_down_under_the_lift)
   expect_replies(edit vehicle, [
-    ("GROUND FL wheel -100 0", "OK"),
-    ("GROUND FR wheel -100 0", "OK"),
-    ("GROUND RL wheel 50 0", "OK pitch=-22.6 roll=12.5 lift=halted"),
+    ("STATUS", "OK pitch=-22.6 roll=12.5 lift=halted"),
     ("JACK FL 100", "OK pitch=-22.6 roll=12.5 jacks=100,0,0,0"),
     ("JACK FL 300", "ERR lift_out"),
   ])
@@ -746,10 +623,9 @@ test "under the lift, the pitch may not get worse, but a roll may grow within it
 
 // The pitch stays outside its limit, so the floor is never level on the way.
 test "under the lift, the roll may swing to the other side, but no further than it was" {
-  var vehicle = vehicle_after(["LIFT lower", "WAIT 7", "GROUND RL wheel 50 0"])
+  var vehicle = vehicle_after(nose_down_under_the_lift)
   expect_replies(edit vehicle, [
-    ("GROUND FL wheel -100 0", "OK"),
-    ("GROUND FR wheel -100 0", "OK pitch=-22.6 roll=12.5"),
+    ("STATUS", "OK pitch=-22.6 roll=12.5"),
     ("JACK FR 259", "ERR lift_out"),
     ("JACK FR 258", "OK pitch=-12.6 roll=-12.4"),
   ])
@@ -789,14 +665,9 @@ test "under the lift, a roll that grows by too little to show is refused too" {
 
 // RETRACT begins with the longer jacks, which are on the low side.
 test "under the lift, a move may tip the floor further on its way to a better place" {
-  var vehicle = vehicle_up_on_its_jacks()
+  var vehicle = vehicle_after(longer_jacks_on_the_low_side)
   expect_replies(edit vehicle, [
-    ("JACK FR 510", "OK"),
-    ("JACK RR 510", "OK"),
-    ("LIFT lower", "OK"),
-    ("WAIT 20", "OK"),
-    ("GROUND FR jack -40 0", "OK"),
-    ("GROUND RR jack -40 0", "OK level=no roll=15.0"),
+    ("STATUS", "OK level=no roll=15.0"),
     ("JACK FR 509", "ERR lift_out"),
     ("RETRACT", "OK level=yes jacks=0,0,0,0 lift=down"),
   ])
@@ -840,13 +711,8 @@ test "under the lift, one jack that needs a block lets any be drawn up, until it
   ])
 }
 
-// The ground has gone from under the front right, and no stack of blocks would do.
-fn the_washout() -> Vehicle {
-  vehicle_after(["LIFT lower", "WAIT 20", "GROUND FR jack -500 0", "GROUND FR wheel -100 0"])
-}
-
 test "under the lift, no jack is extended to tip the floor further, even while one is short" {
-  var vehicle = the_washout()
+  var vehicle = vehicle_after(the_washout)
   expect_replies(edit vehicle, [
     ("STATUS", "OK pitch=-7.6 roll=25.0 lift=down block=FR:6"),
     ("JACK RL 400", "ERR lift_out"),
@@ -986,7 +852,7 @@ test "a timed LEVEL gives up only where a new one would be refused, and with the
 }
 
 test "a timed LEVEL that the lift holds on the edge of level ends as done" {
-  var vehicle = stop_on_the_edge_of_level()
+  var vehicle = vehicle_after(on_the_edge_of_level)
   expect_replies(edit vehicle, [
     ("LEVEL", "OK level=yes"),
     ("PUMP 100", "OK"),
@@ -1020,7 +886,7 @@ test "with no move running, STOP changes nothing" {
 }
 
 test "a LEVEL can be stopped as soon as the floor is level, to stow the lift" {
-  var vehicle = sunken_stop()
+  var vehicle = vehicle_after(sunk_in_the_dip)
   expect_replies(edit vehicle, [
     ("PUMP 5", "OK level=no roll=11.8 lift=down"),
     ("RETRACT", "ERR lift_out"),
@@ -1036,18 +902,8 @@ test "a LEVEL can be stopped as soon as the floor is level, to stow the lift" {
 
 // ## Timed moves on a floor that isn't level, with the lift out
 
-fn nose_down_under_the_lift() -> Vehicle {
-  vehicle_after([
-    "LIFT lower",
-    "WAIT 7",
-    "GROUND RL wheel 50 0",
-    "GROUND FL wheel -100 0",
-    "GROUND FR wheel -100 0",
-  ])
-}
-
 test "under the lift, no step of a JACK takes the roll outside its limit" {
-  var vehicle = nose_down_under_the_lift()
+  var vehicle = vehicle_after(nose_down_under_the_lift)
   expect_replies(edit vehicle, [
     ("PUMP 10", "OK pitch=-22.6 roll=12.5 lift=halted"),
     ("JACK FR 258", "OK"),
@@ -1056,7 +912,7 @@ test "under the lift, no step of a JACK takes the roll outside its limit" {
 }
 
 test "under the lift, only a JACK that draws up is let off that rule once some jack needs blocks" {
-  var vehicle = nose_down_under_the_lift()
+  var vehicle = vehicle_after(nose_down_under_the_lift)
   expect_replies(edit vehicle, [
     ("PUMP 10", "OK"),
     ("JACK FR 258", "OK block=none"),
@@ -1068,7 +924,7 @@ test "under the lift, only a JACK that draws up is let off that rule once some j
 }
 
 test "under the lift, no step extends a jack to tip the floor further, even while one is short" {
-  var vehicle = the_washout()
+  var vehicle = vehicle_after(the_washout)
   expect_replies(edit vehicle, [
     ("PUMP 10", "OK"),
     ("JACK RL 250", "OK"),
@@ -1081,14 +937,9 @@ test "under the lift, no step extends a jack to tip the floor further, even whil
 
 // The longer jacks would go first, but they're on the low side.
 test "under the lift, a jack that would tip the floor further waits for the others" {
-  var vehicle = vehicle_up_on_its_jacks()
+  var vehicle = vehicle_after(longer_jacks_on_the_low_side)
   expect_replies(edit vehicle, [
-    ("JACK FR 510", "OK"),
-    ("JACK RR 510", "OK"),
-    ("LIFT lower", "OK"),
-    ("WAIT 20", "OK"),
-    ("GROUND FR jack -40 0", "OK"),
-    ("GROUND RR jack -40 0", "OK level=no roll=15.0"),
+    ("STATUS", "OK level=no roll=15.0"),
     ("PUMP 4", "OK"),
     ("RETRACT", "OK"),
     ("WAIT 1", "OK roll=14.0 jacks=498,510,498,510"),
@@ -1098,7 +949,7 @@ test "under the lift, a jack that would tip the floor further waits for the othe
 
 // The books go back before the first step, which leaves the floor on the edge of level.
 test "a LEVEL that began on a floor that wasn't level isn't held at the edge" {
-  var vehicle = stop_on_the_edge_of_level()
+  var vehicle = vehicle_after(on_the_edge_of_level)
   expect_replies(edit vehicle, [
     ("PUMP 100", "OK level=yes"),
     ("BOOKS RR 500", "OK level=no"),

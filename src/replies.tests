@@ -2,7 +2,8 @@
 import ./commands
 import ./protocol { Request }
 
-fn vehicle_after(requests: [Request]) -> Vehicle {
+// Generated requests are often refused, which does no harm, since any vehicle will do here.
+fn vehicle_after_trying(requests: [Request]) -> Vehicle {
   var vehicle = Vehicle.new()
   for request in requests { _ = commands.run(edit vehicle, request) }
 
@@ -24,7 +25,7 @@ fn reads_as(text: Str, amount: Int, unit: Int) -> Bool {
 }
 
 test "the status gives the floor's tilt and twist, with their signs" (requests: List<Request>) {
-  vehicle = vehicle_after(requests)
+  vehicle = vehicle_after_trying(requests)
   reply = status(vehicle)
   [fl, fr, rl, rr] = corners.per_corner(corner => vehicle.chassis.stance().height(corner))
   expect reads_as(field(reply, "pitch"), (fl + fr - rl - rr) / 2, 5 * mm)
@@ -33,7 +34,7 @@ test "the status gives the floor's tilt and twist, with their signs" (requests: 
 }
 
 test "the status says what the interlocks go by" (requests: List<Request>) {
-  vehicle = vehicle_after(requests)
+  vehicle = vehicle_after_trying(requests)
   reply = status(vehicle)
   expect (field(reply, "level") == "yes") == vehicle.chassis.is_level()
   expect (field(reply, "driving") == "yes") == vehicle.is_driving
@@ -45,7 +46,7 @@ test "the status says what the interlocks go by" (requests: List<Request>) {
 }
 
 test "lift_use foretells the answer to LIFT lower" (requests: List<Request>) {
-  vehicle = vehicle_after(requests)
+  vehicle = vehicle_after_trying(requests)
   var tried = copy vehicle
   tried.lower_lift() catch reason {
     expect refusal(vehicle, reason).words().get(1) == field(status(vehicle), "lift_use")
@@ -59,7 +60,7 @@ test "SUPPORTS describes the supports that were asked for" (
   requests: List<Request>,
   support: Support,
 ) {
-  vehicle = vehicle_after(requests)
+  vehicle = vehicle_after_trying(requests)
   reply = supports(vehicle, support)
   for corner in Corner.all {
     load = vehicle.chassis.stance().load(corner, support)
