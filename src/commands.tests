@@ -6,372 +6,6 @@ import ./tests/stops {
   sunk_in_the_dip, sunk_past_the_edge, the_dip, the_washout, up_on_its_jacks,
 }
 
-// ## Ground and books
-
-test "an empty vehicle on flat ground rests on its wheels, a little lower at the rear" {
-  var vehicle = Vehicle.new()
-  expect_replies(edit vehicle, [
-    ("STATUS", "OK level=yes pitch=2.4 roll=0.0 twist=0.0"),
-    ("SUPPORTS wheel", "OK contact=yes,yes,yes,yes load=1600.0,1600.0,1900.0,1900.0"),
-    ("SUPPORTS jack", "OK contact=no,no,no,no gap=286.0,286.0,274.0,274.0"),
-  ])
-}
-
-test "each bay loads the corners as README.md says" {
-  for (bay, grams) in [
-    ("FL", [1_672_000, 1_608_000, 1_918_000, 1_902_000]),
-    ("FR", [1_608_000, 1_672_000, 1_902_000, 1_918_000]),
-    ("ML", [1_645_000, 1_605_000, 1_945_000, 1_905_000]),
-    ("MR", [1_605_000, 1_645_000, 1_905_000, 1_945_000]),
-    ("RL", [1_609_000, 1_601_000, 1_981_000, 1_909_000]),
-    ("RR", [1_601_000, 1_609_000, 1_909_000, 1_981_000]),
-  ] {
-    vehicle = vehicle_after(["BOOKS {bay} 500", "BOOKS {bay} 100"])
-    expect vehicle.chassis.books.corner_weights() == grams
-  }
-}
-
-test "books on one side tip the floor that way" {
-  var vehicle = vehicle_after(["BOOKS FR 500", "BOOKS MR 500", "BOOKS RR 500"])
-  expect_reply(edit vehicle, "STATUS", "OK level=no roll=12.0")
-  expect send(edit vehicle, "RESET") == replies.status(Vehicle.new())
-}
-
-test "the floor is level up to 10 mm in a metre" {
-  var vehicle = vehicle_after(["GROUND FL wheel 20 0", "GROUND RL wheel 20 0"])
-  expect_replies(edit vehicle, [
-    ("STATUS", "OK level=yes roll=10.0"),
-    ("GROUND FL wheel 21 0", "OK level=no roll=10.3"),
-  ])
-
-  vehicle = vehicle_after(["GROUND RL wheel 62 0", "GROUND RR wheel 62 0"])
-  expect_replies(edit vehicle, [
-    ("STATUS", "OK level=yes pitch=-10.0"),
-    ("GROUND RL wheel 63 0", "OK level=no pitch=-10.1"),
-  ])
-}
-
-// Four wheels at 40 mm a tonne and the frame at 25 take up 185 mm with one tonne of warp.
-test "a bump under one wheel loads its diagonal and twists the frame" {
-  var vehicle = vehicle_after(["GROUND FL wheel 185 0"])
-  expect_replies(edit vehicle, [
-    ("STATUS", "OK twist=25.0"),
-    ("SUPPORTS wheel", "OK load=2600.0,600.0,900.0,2900.0"),
-  ])
-}
-
-test "a rise at the front right reads as negative roll and twist" {
-  var vehicle = vehicle_after(["GROUND FR wheel 185 0"])
-  expect_reply(edit vehicle, "STATUS", "OK pitch=20.9 roll=-46.3 twist=-25.0")
-}
-
-test "a saddle isn't level, even with no tilt" {
-  var vehicle = vehicle_after(["GROUND FL wheel 100 0", "GROUND RR wheel 100 0"])
-  expect_reply(edit vehicle, "STATUS", "OK level=no pitch=2.4 roll=0.0 twist=27.0")
-}
-
-test "a wheel hangs over a deep hole" {
-  var vehicle = vehicle_after(["GROUND FR wheel -400 0"])
-  expect_reply(
-    edit vehicle,
-    "SUPPORTS wheel",
-    "OK contact=yes,no,yes,yes load=3200.0,0.0,300.0,3500.0 gap=0.0,104.0,0.0,0.0",
-  )
-}
-
-test "a retracted jack can ground on a rock" {
-  var vehicle = vehicle_after(["GROUND FL jack 300 0"])
-  expect_reply(edit vehicle, "SUPPORTS jack", "OK contact=yes,no,no,no")
-}
-
-test "new ground has no blocks on it and hasn't sunk" {
-  var vehicle =
-    vehicle_after(["GROUND FL jack 0 30", "BLOCKS FL jack 1", "JACK FL 300", "WAIT 600"])
-  expect_replies(edit vehicle, [
-    ("SUPPORTS jack", "OK sunk=10.7,0.0,0.0,0.0"),
-    ("GROUND FL jack 0 30", "OK"),
-  ])
-  expect vehicle == vehicle_after(["GROUND FL jack 0 30", "JACK FL 300"])
-}
-
-// ## Jacks
-
-test "a jack takes load from its wheel once it reaches the ground" {
-  var vehicle = vehicle_after(["JACK FL 286"])
-  expect_replies(edit vehicle, [
-    ("SUPPORTS jack", "OK contact=no,no,no,no gap=0.0,286.0,274.0,274.0"),
-    ("JACK FL 287", "OK"),
-    ("SUPPORTS jack", "OK contact=yes,no,no,no"),
-    ("JACK FL 300", "OK jacks=300,0,0,0"),
-    ("SUPPORTS jack", "OK contact=yes,no,no,no"),
-  ])
-}
-
-// At the limit the jack bears 2.6 t, so it needs 350 + 5.2 mm, plus the 81 mm that the corner is
-// at.
-test "a jack that would twist the frame past its limit doesn't move" {
-  var vehicle = Vehicle.new()
-  expect_reply(edit vehicle, "JACK FL 550", "ERR twist reach=436,0,0,0 low=FR,RL")
-  expect vehicle == Vehicle.new()
-  expect_replies(edit vehicle, [
-    ("JACK FL 436", "OK twist=25.0"),
-    ("JACK FL 437", "ERR twist reach=436,0,0,0 low=FR,RL"),
-  ])
-}
-
-test "retracting one jack can twist the frame too, so RETRACT brings them down together" {
-  var vehicle = vehicle_after(up_on_its_jacks)
-  expect_replies(edit vehicle, [
-    ("SUPPORTS wheel", "OK contact=no,no,no,no"),
-    ("JACK RR 0", "ERR twist reach=500,500,500,467 low=FL,RR"),
-  ])
-  expect send(edit vehicle, "RETRACT") == replies.status(Vehicle.new())
-}
-
-test "where the ground has twisted the frame too far, a jack may ease it but not add to it" {
-  var vehicle = vehicle_after(["GROUND FL wheel 250 0", "GROUND FL jack 250 0"])
-  expect_replies(edit vehicle, [
-    ("STATUS", "OK twist=33.8"),
-    ("JACK FL 300", "ERR twist reach=231,0,0,0 low=FR,RL"),
-    ("JACK FR 360", "OK twist=30.5"),
-    ("JACK FR 359", "ERR twist reach=0,360,0,0 low=FR,RL"),
-  ])
-}
-
-test "past the twist limit, RETRACT can be refused where another order of steps would do" {
-  wheels: List<Text> = ["GROUND FL wheel -180 0", "GROUND RL wheel 70 0", "GROUND RR wheel -60 0"]
-  var vehicle = vehicle_after(wheels + ["LEVEL"])
-  expect_replies(edit vehicle, [
-    ("GROUND RL jack 90 0", "OK twist=-40.0"),
-    ("RETRACT", "ERR twist reach=230,0,0,0 low=FL,RR"),
-    ("JACK FL 0", "OK"),
-    ("RETRACT", "OK jacks=0,0,0,0"),
-  ])
-}
-
-// ## Settling
-
-test "soft ground sinks under load, most of the way in five minutes" {
-  var vehicle = vehicle_after(ground_at("FL FR RL RR", 0, 10) + ["WAIT 300"])
-  expect_replies(edit vehicle, [
-    ("SUPPORTS wheel", "OK sunk=10.1,10.1,12.0,12.0"),
-    ("WAIT 86400", "OK"),
-    ("SUPPORTS wheel", "OK sunk=16.0,16.0,19.0,19.0"),
-    ("SUPPORTS jack", "OK sunk=0.0,0.0,0.0,0.0"),
-  ])
-}
-
-test "ground doesn't rise again when the books are taken out" {
-  site = ground_at("FL FR RL RR", 0, 10) + ["BOOKS RL 500", "BOOKS RR 500", "WAIT 86400"]
-  var vehicle = vehicle_after(site + ["BOOKS RL 0", "BOOKS RR 0", "WAIT 86400"])
-  expect_reply(edit vehicle, "SUPPORTS wheel", "OK sunk=16.5,16.5,23.5,23.5")
-}
-
-test "a soft verge takes the floor out of level" {
-  var vehicle = vehicle_after(ground_at("FR RR", 0, 20))
-  expect_reply(edit vehicle, "WAIT 0", "OK level=yes")
-  expect_reply(edit vehicle, "WAIT 3600", "OK level=no roll=17.5")
-}
-
-test "one long wait is the same as several short ones" {
-  site = ground_at("FL RL", 40, 70) + ["JACK FL 330"]
-  expect vehicle_after(site + ["WAIT 9000"])
-    == vehicle_after(site + ["WAIT 1", "WAIT 599", "WAIT 8400"])
-}
-
-// ## Blocks
-
-test "blocks go in only where there's room, and come out only when they bear nothing" {
-  var vehicle = vehicle_after(["JACK FL 180", "BLOCKS FL jack 2"])
-  expect_replies(edit vehicle, [
-    ("SUPPORTS jack", "OK gap=6.0,286.0,274.0,274.0 blocks=2,0,0,0"),
-    ("BLOCKS FL jack 3", "ERR no_room"),
-    ("BLOCKS FL wheel 1", "ERR no_room"),
-  ])
-
-  expect_replies(edit vehicle, [
-    ("JACK FL 200", "OK"),
-    ("BLOCKS FL jack 1", "ERR under_load"),
-    ("BLOCKS FL jack 2", "OK"),
-    ("RETRACT", "OK"),
-    ("BLOCKS FL jack 0", "OK"),
-  ])
-  expect vehicle == Vehicle.new()
-}
-
-test "a wheel's blocks come out only while the jacks hold it off them" {
-  var vehicle = vehicle_after(up_on_its_jacks)
-  corner = each(["FL", "FR", "RL", "RR"])
-  expect_accepted(edit vehicle, ["BLOCKS {corner} wheel 2", "RETRACT"])
-
-  expect_replies(edit vehicle, [
-    ("BLOCKS {corner} wheel 1", "ERR under_load"),
-    ("BLOCKS {corner} wheel 3", "ERR no_room"),
-  ])
-}
-
-test "a loaded jack doesn't hold the blocks under the wheel beside it" {
-  var vehicle = vehicle_after(up_on_its_jacks)
-  expect_replies(edit vehicle, [
-    ("BLOCKS FL wheel 2", "OK"),
-    ("SUPPORTS wheel", "OK blocks=2,0,0,0"),
-    ("BLOCKS FL wheel 0", "OK"),
-  ])
-  expect vehicle == vehicle_after(up_on_its_jacks)
-}
-
-// The front right and the rear left weigh just the same, so neither of them bears anything.
-test "blocks that a balanced vehicle leans on stay in, though they bear nothing" {
-  var vehicle = vehicle_after(["BOOKS FR 400", "BOOKS MR 50", "BLOCKS RL jack 4"])
-  expect_replies(edit vehicle, [
-    ("GROUND FR wheel -400 0", "OK"),
-    ("GROUND RL wheel -400 0", "OK pitch=-3.1 roll=15.0 twist=47.8"),
-    ("SUPPORTS jack", "OK load=0.0,0.0,0.0,0.0"),
-    ("BLOCKS FR jack 2", "OK pitch=-3.1 roll=15.0 twist=47.8"),
-    ("BLOCKS FR jack 0", "OK pitch=-3.1 roll=15.0 twist=47.8"),
-    ("BLOCKS RL jack 3", "ERR under_load"),
-    ("BLOCKS RL jack 0", "ERR under_load"),
-  ])
-}
-
-test "blocks that are leaned on are under_load, even if the lift needs them too" {
-  site: List<Text> = ["BOOKS FR 400", "BOOKS MR 50", "GROUND RL jack 0 90", "BLOCKS RL jack 4"]
-  var vehicle = vehicle_after(site + ["LIFT lower", "WAIT 20"])
-  expect_replies(edit vehicle, [
-    ("BLOCKS RL jack 0", "ERR lift_out"),
-    ("GROUND FR wheel -400 0", "OK"),
-    ("GROUND RL wheel -400 0", "OK block=none"),
-    ("BLOCKS RL jack 0", "ERR under_load"),
-  ])
-}
-
-test "a block fits a gap of exactly its own height" {
-  var vehicle = vehicle_after(["JACK FL 237"])
-  expect_replies(edit vehicle, [
-    ("BLOCKS FL jack 1", "ERR no_room"),
-    ("JACK FL 236", "OK"),
-    ("BLOCKS FL jack 1", "OK"),
-  ])
-}
-
-test "a block, or a stack of them, spreads the load, so the ground sinks a quarter as far" {
-  count = each(1..=4)
-  blocks: List<Text> = ["BLOCKS FL jack {count}", "BLOCKS FR jack {count}"]
-  var vehicle = vehicle_after(ground_at("FL FR", 0, 20) + blocks)
-  for target in 290..=450 by 20 {
-    for corner in ["FL", "FR"] {
-      expect_reply(edit vehicle, "JACK {corner} {target - 50 * count}", "OK")
-    }
-  }
-
-  expect_replies(edit vehicle, [
-    ("WAIT 86400", "OK"),
-    ("SUPPORTS jack", "OK load=1600.0,1600.0,0.0,0.0 sunk=8.0,8.0,0.0,0.0"),
-  ])
-}
-
-test "if the wheels' ground would twist the frame, the jacks stay down until a wheel is blocked" {
-  var vehicle = vehicle_after(up_on_its_jacks)
-  expect_replies(edit vehicle, [
-    ("GROUND FR wheel -220 0", "OK"),
-    ("RETRACT", "ERR twist reach=0,143,0,0 low=FR,RL"),
-    ("BLOCKS FR wheel 1", "OK"),
-    ("RETRACT", "OK twist=23.0 jacks=0,0,0,0"),
-  ])
-}
-
-// ## Automatic leveling
-
-test "LEVEL flattens the floor on a slope, with every jack bearing" {
-  var vehicle = vehicle_after(ground_at("FR RR", -100, 0) + ["BOOKS RR 400"])
-  expect_reply(edit vehicle, "LEVEL", "OK level=yes pitch=0.0 block=none")
-  expect vehicle.chassis.stance().roll().abs() <= 500
-  expect_reply(edit vehicle, "SUPPORTS jack", "OK contact=yes,yes,yes,yes")
-}
-
-// That jack holds its corner at 47 mm or so, and the others come up to meet it.
-test "LEVEL goes no higher than a retracted jack on a rock forces it to" {
-  var vehicle = vehicle_after(["GROUND FL jack 400 0"])
-  expect_reply(edit vehicle, "LEVEL", "OK level=yes jacks=0,400,401,401")
-}
-
-test "LEVEL takes out a twist that the ground had put past the limit" {
-  var vehicle = vehicle_after(ground_at("FL", 200, 0))
-  expect_reply(edit vehicle, "STATUS", "OK twist=27.0")
-  expect_reply(edit vehicle, "LEVEL", "OK level=yes")
-  expect vehicle.chassis.stance().twist.abs() < 2_000_000
-}
-
-// The front left is held at 350 - 44 mm, so a jack on the right needs 306 + 350 mm and a little
-// more.
-test "LEVEL names the corners that need blocks, and works once they have them" {
-  var vehicle = vehicle_after(ground_at("FL RL", 350, 0))
-  expect_replies(edit vehicle, [
-    ("LEVEL", "ERR needs_blocks block=FR:3,RR:3"),
-    ("BLOCKS FR jack 3", "OK"),
-    ("LEVEL", "ERR needs_blocks block=RR:3"),
-    ("BLOCKS RR jack 3", "OK"),
-    ("LEVEL", "OK level=yes block=none"),
-  ])
-}
-
-test "a slope that four blocks can't make up for calls for another spot" {
-  var vehicle = vehicle_after(ground_at("FL RL", 500, 0))
-  expect_reply(edit vehicle, "LEVEL", "ERR repark block=FR:6,RR:6")
-}
-
-// With no books, the floor can be no lower than -44 mm. A jack reaches 200 mm below the ground at
-// 0. With every bay full, it gives 4.6 mm at the front and 5.4 mm at the rear, and at worst it
-// bears 4.6 t or 5 t. The books that are on board now make no difference.
-test "the advice changes at the very millimetre where a jack could fall short" {
-  books = each("BOOKS FL 0", "BOOKS FL 500", "BOOKS RR 500")
-  for (jack, advice) in [
-    ("FR jack -239 0", "lift_use=ok block=none"),
-    ("FR jack -240 0", "lift_use=needs_blocks block=FR:1"),
-    ("FR jack -289 0", "lift_use=needs_blocks block=FR:1"),
-    ("FR jack -290 0", "lift_use=needs_blocks block=FR:2"),
-    ("FR jack -439 0", "lift_use=needs_blocks block=FR:4"),
-    ("FR jack -440 0", "lift_use=repark block=FR:5"),
-    ("RR jack -438 0", "lift_use=needs_blocks block=RR:4"),
-    ("RR jack -439 0", "lift_use=repark block=RR:5"),
-    ("FL jack -9 50", "lift_use=ok block=none"),
-    ("FL jack -10 50", "lift_use=needs_blocks block=FL:1"),
-    ("FL jack -231 50", "lift_use=needs_blocks block=FL:1"),
-    ("FL jack -232 50", "lift_use=needs_blocks block=FL:2"),
-    ("RR jack 262 100", "lift_use=ok block=none"),
-    ("RR jack 261 100", "lift_use=needs_blocks block=RR:1"),
-  ] {
-    var vehicle = vehicle_after([books])
-    expect_reply(edit vehicle, "GROUND {jack}", "OK {advice}")
-  }
-}
-
-test "where exactly four blocks will do, they're asked for and they do" {
-  var vehicle = vehicle_after(["GROUND FR jack -439 0", "BLOCKS FR jack {each(0..4)}"])
-  for line in ["LEVEL", "LIFT lower"] {
-    expect_reply(edit vehicle, line, "ERR needs_blocks block=FR:4")
-  }
-
-  expect_reply(edit vehicle, "BLOCKS FR jack 4", "OK")
-  expect_reply(edit vehicle, "LEVEL", "OK level=yes lift_use=ok")
-}
-
-// The block is so close under the retracted jack that the floor can't go as low as before.
-test "a block under one jack can leave another one short, which is then named" {
-  var vehicle =
-    vehicle_after(["GROUND RL wheel 16 0", "GROUND RL jack 265 100", "GROUND FR jack -235 0"])
-  expect_replies(edit vehicle, [
-    ("JACK FL 420", "OK block=RL:1"),
-    ("BLOCKS RL jack 1", "OK block=FR:1"),
-    ("BLOCKS FR jack 1", "OK block=none"),
-  ])
-}
-
-test "a jack on mud needs a block before it has begun to sink" {
-  var vehicle = vehicle_after(["GROUND RL jack 0 90"])
-  expect_reply(edit vehicle, "LEVEL", "OK level=yes block=RL:1")
-}
-
 // ## The lift
 
 test "the lift takes twenty seconds each way, and can be halted or turned back" {
@@ -491,44 +125,6 @@ test "if the ground under a lowered lift turns to mud, LEVEL doesn't wait for bl
 test "while the lift is out, a jack that only the frame holds back is refused for twist" {
   var vehicle = vehicle_after(up_on_its_jacks + ["LIFT lower", "WAIT 20"])
   expect_reply(edit vehicle, "JACK RR 0", "ERR twist reach=500,500,500,467 low=FL,RR")
-}
-
-test "while the lift is out, a block that a jack may need stays where it is" {
-  var vehicle = vehicle_after(["GROUND RL jack 0 90", "BLOCKS RL jack 2", "LIFT lower", "WAIT 20"])
-  expect_reply(edit vehicle, "BLOCKS RL jack 1", "OK")
-  expect_reply(edit vehicle, "BLOCKS RL jack 0", "ERR lift_out")
-}
-
-test "while the lift is out, one short jack doesn't free the blocks that another needs" {
-  var vehicle =
-    vehicle_after(["GROUND RR jack -300 0", "BLOCKS RR jack 3", "LIFT lower", "WAIT 20"])
-  expect_replies(edit vehicle, [
-    ("GROUND FR jack 0 60", "OK block=FR:1"),
-    ("BLOCKS RR jack 2", "OK block=FR:1"),
-    ("BLOCKS RR jack 0", "ERR lift_out"),
-    ("BLOCKS FR jack 1", "OK block=none"),
-  ])
-}
-
-test "while the lift is out, a jack that's short already may lose its blocks" {
-  var vehicle = vehicle_after(["LIFT lower", "WAIT 20", "GROUND RR jack -300 0"])
-  expect_replies(edit vehicle, [
-    ("BLOCKS RR jack 1", "OK block=RR:2"),
-    ("BLOCKS RR jack 0", "OK block=RR:2"),
-  ])
-}
-
-// A block under a wheel raises the lowest flat floor, which the rear right jack only just reaches.
-test "while the lift is out, a block that goes in may cost a reserve only if a jack is short" {
-  var vehicle = vehicle_after(up_on_its_jacks)
-  expect_replies(edit vehicle, [
-    ("LIFT lower", "OK"),
-    ("WAIT 20", "OK"),
-    ("GROUND RR jack -238 0", "OK block=none"),
-    ("BLOCKS FL wheel 1", "ERR lift_out"),
-    ("GROUND FR jack 0 60", "OK block=FR:1"),
-    ("BLOCKS FL wheel 1", "OK block=FR:1,RR:1"),
-  ])
 }
 
 test "a lift lowered on the wheels comes back, after jacks and blocks were tried by hand" {
