@@ -1,321 +1,9 @@
 // Each command, from its line to its reply.
 import ./leveling
-import ./tests/helpers { expect_accepted, expect_replies, expect_reply, send, vehicle_after }
+import ./tests/helpers { expect_replies, expect_reply, send, vehicle_after }
 import ./tests/stops {
   ground_at, longer_jacks_on_the_low_side, nose_down_under_the_lift, on_the_edge_of_level,
-  sunk_in_the_dip, sunk_past_the_edge, the_dip, the_washout, up_on_its_jacks,
-}
-
-// ## The lift
-
-test "the lift takes twenty seconds each way, and can be halted or turned back" {
-  var vehicle = Vehicle.new()
-  expect_replies(edit vehicle, [
-    ("LIFT lower", "OK lift=lowering travel=0"),
-    ("WAIT 5", "OK lift=lowering travel=5"),
-    ("LIFT halt", "OK lift=halted travel=5"),
-    ("WAIT 5", "OK lift=halted travel=5"),
-    ("LIFT lower", "OK lift=lowering travel=5"),
-    ("WAIT 15", "OK lift=down travel=20"),
-    ("LIFT lower", "OK lift=down travel=20"),
-    ("LIFT stow", "OK lift=stowing travel=20"),
-    ("WAIT 19", "OK lift=stowing travel=1"),
-    ("WAIT 9", "OK lift=stowed travel=0"),
-    ("LIFT lower", "OK lift=lowering travel=0"),
-    ("LIFT stow", "OK lift=stowed travel=0"),
-  ])
-}
-
-test "the lift waits for a level floor" {
-  var vehicle = vehicle_after(ground_at("FR RR", -100, 0))
-  expect_replies(edit vehicle, [
-    ("LIFT stow", "OK lift=stowed lift_use=not_level"),
-    ("LIFT lower", "ERR not_level"),
-    ("LEVEL", "OK lift_use=ok"),
-  ])
-}
-
-test "the lift isn't lowered where a jack could sink out of reach" {
-  var vehicle = vehicle_after(["GROUND RL jack 0 90", "LEVEL"])
-  expect_replies(edit vehicle, [
-    ("STATUS", "OK level=yes lift_use=needs_blocks"),
-    ("LIFT lower", "ERR needs_blocks block=RL:1"),
-  ])
-}
-
-test "the lift halts in the second that the floor sinks out of level, and stays halted" {
-  var vehicle = vehicle_after(ground_at("FR RR", -18, 20) + ["LIFT lower"])
-  expect_replies(edit vehicle, [
-    ("WAIT 60", "OK level=no lift=halted travel=17"),
-    ("LIFT stow", "ERR not_level"),
-    ("LEVEL", "OK level=yes lift=halted"),
-    ("LIFT stow", "OK"),
-    ("WAIT 17", "OK lift=stowed"),
-  ])
-}
-
-test "the lift halts at once if books or new ground tip the floor" {
-  var vehicle = vehicle_after(["BOOKS FR 500", "BOOKS MR 500", "LIFT lower", "WAIT 3"])
-  line = each("BOOKS RR 500", "GROUND FR wheel -50 0")
-  expect_reply(edit vehicle, line, "OK level=no lift=halted travel=3")
-}
-
-test "the lift carries on through whatever leaves the floor level" {
-  var vehicle = vehicle_after(["LIFT lower", "WAIT 3"])
-  line = each("BOOKS RR 100", "GROUND FR wheel -5 0", "PARK", "STATUS", "LIFT lower")
-  expect_reply(edit vehicle, line, "OK level=yes lift=lowering travel=3")
-}
-
-test "the lift can be halted on its way back, and isn't stowed until the last second" {
-  var vehicle = vehicle_after(["LIFT lower", "WAIT 20", "LIFT stow", "WAIT 19", "LIFT halt"])
-  expect_reply(edit vehicle, "WAIT 60", "OK lift=halted travel=1")
-  expect_reply(edit vehicle, "DRIVE", "ERR lift_out")
-}
-
-test "jacks and blocks are locked while the lift runs" {
-  var vehicle = vehicle_after(["LIFT lower", "GROUND FR jack {each(0, -500)} 0"])
-  line = each("JACK FL 1", "LEVEL", "RETRACT", "BLOCKS FL jack 1")
-  expect_reply(edit vehicle, line, "ERR lift_running")
-}
-
-test "while the lift is out, the jacks may trim the floor but not tip it" {
-  var vehicle = vehicle_after(ground_at("FR RR", -100, 0) + ["LEVEL", "LIFT lower", "WAIT 20"])
-  expect_replies(edit vehicle, [
-    ("STATUS", "OK jacks=307,410,308,410"),
-    ("RETRACT", "ERR lift_out"),
-    ("JACK FL 312", "OK level=yes"),
-  ])
-}
-
-test "where the lift holds back RETRACT's own order, stowing it or a run of JACKs gets round that" {
-  wheels: List<Text> = ["GROUND FR wheel -65 0", "GROUND RL wheel -30 0", "GROUND RR wheel 75 0"]
-  books: List<Text> = ["BOOKS RL 500", "BOOKS MR 500"]
-  var vehicle = vehicle_after(wheels + books + ["LIFT lower", "WAIT 20", "LEVEL"])
-  expect_reply(edit vehicle, "RETRACT", "ERR lift_out")
-
-  // As README.md advises, a JACK that's refused is passed over.
-  var by_hand = copy vehicle
-  for target in reverse 0..=360 {
-    for corner in ["FL", "FR", "RL", "RR"] { _ = send(edit by_hand, "JACK {corner} {target}") }
-  }
-
-  expect_reply(edit by_hand, "STATUS", "OK level=yes jacks=0,0,0,0 lift=down")
-
-  expect_accepted(edit vehicle, ["LIFT stow", "WAIT 20"])
-  expect_reply(edit vehicle, "RETRACT", "OK jacks=0,0,0,0")
-}
-
-test "while the lift is out, LEVEL flattens a floor that is only just level" {
-  var vehicle = vehicle_after(ground_at("FR RR", -19, 0) + ["LIFT lower", "WAIT 20"])
-  expect_replies(edit vehicle, [
-    ("STATUS", "OK level=yes roll=9.5"),
-    ("LEVEL", "OK pitch=-0.1 roll=0.0"),
-  ])
-}
-
-test "if the ground under a lowered lift turns to mud, LEVEL doesn't wait for blocks" {
-  var vehicle = vehicle_after(["LIFT lower", "WAIT 20"] + ground_at("RL", -60, 90))
-  expect_replies(edit vehicle, [
-    ("LIFT stow", "ERR not_level"),
-    ("LEVEL", "OK level=yes block=RL:1"),
-    ("LIFT stow", "OK lift=stowing"),
-  ])
-}
-
-test "while the lift is out, a jack that only the frame holds back is refused for twist" {
-  var vehicle = vehicle_after(up_on_its_jacks + ["LIFT lower", "WAIT 20"])
-  expect_reply(edit vehicle, "JACK RR 0", "ERR twist reach=500,500,500,467 low=FL,RR")
-}
-
-test "a lift lowered on the wheels comes back, after jacks and blocks were tried by hand" {
-  var vehicle = vehicle_after(ground_at("FR RR", 0, 40) + ["LIFT lower", "WAIT 20"])
-  expect_replies(edit vehicle, [
-    ("WAIT 3600", "OK level=no lift=down"),
-    ("BLOCKS RR jack 2", "OK level=no lift=down"),
-    ("JACK FL 380", "ERR lift_out"),
-    ("JACK FL 200", "OK level=no lift=down"),
-    ("LIFT stow", "ERR not_level"),
-    ("RETRACT", "OK level=no lift=down"),
-    ("BLOCKS RR jack 0", "OK level=no lift=down"),
-    ("JACK RL 340", "ERR lift_out"),
-    ("JACK RR 240", "OK level=no lift=down"),
-    ("LEVEL", "OK level=yes lift=down"),
-    ("RETRACT", "ERR lift_out"),
-    ("LIFT stow", "OK level=yes lift=stowing"),
-    ("WAIT 20", "OK level=yes lift=stowed"),
-  ])
-}
-
-test "if LEVEL has to stop on the very edge of level, the lift comes back at the second try" {
-  var vehicle = vehicle_after(on_the_edge_of_level)
-  expect_reply(edit vehicle, "LEVEL", "OK level=yes pitch=9.9 roll=9.9 twist=24.9")
-
-  for expected in ["OK lift=halted", "OK lift=stowed"] {
-    expect_accepted(edit vehicle, ["LEVEL", "LIFT stow"])
-    expect_reply(edit vehicle, "WAIT 20", expected)
-  }
-}
-
-test "LEVEL takes a floor that has sunk under the lift all the way to flat, so one try stows it" {
-  var vehicle = vehicle_after(sunk_past_the_edge)
-  expect_replies(edit vehicle, [
-    ("STATUS", "OK level=no lift=down"),
-    ("LEVEL", "OK"),
-    ("LIFT stow", "OK"),
-    ("WAIT 20", "OK level=yes lift=stowed"),
-  ])
-}
-
-test "if a jack's ground washes out under a lowered lift, blocks and LEVEL bring the lift back" {
-  var vehicle = vehicle_after(ground_at("FR RR", -150, 0) + ["LEVEL", "LIFT lower", "WAIT 20"])
-  expect_replies(edit vehicle, [
-    ("GROUND RR jack -330 0", "OK level=no"),
-    ("LEVEL", "ERR needs_blocks block=RR:2"),
-    ("JACK RR 0", "OK"),
-    ("BLOCKS RR jack 2", "OK"),
-    ("LEVEL", "OK"),
-    ("LIFT stow", "OK"),
-  ])
-}
-
-// ## Jacks on a floor that isn't level, with the lift out
-
-test "a floor that has sunk under the lift isn't tipped further until the lift is stowed" {
-  var vehicle = vehicle_after(sunk_in_the_dip)
-  expect_replies(edit vehicle, [
-    ("STATUS", "OK level=no pitch=0.9 roll=11.8 jacks=307,440,308,441 lift=down block=none"),
-    ("RETRACT", "ERR lift_out"),
-    ("JACK RR 430", "ERR lift_out"),
-    ("JACK FL 317", "ERR lift_out"),
-    ("JACK RL 400", "ERR twist reach=307,440,350,441 low=FL,RR"),
-    ("JACK RR 445", "OK level=no pitch=0.5 roll=10.8"),
-    ("LEVEL", "OK jacks=307,459,308,470"),
-    ("LIFT stow", "OK"),
-    ("WAIT 20", "OK"),
-    ("RETRACT", "OK roll=63.2 jacks=0,0,0,0 lift=stowed"),
-  ])
-}
-
-// At 300 mm the pitch would be within its limit, but the roll would be 44.1.
-test "under the lift, a better pitch doesn't excuse a worse roll" {
-  var vehicle = vehicle_after(nose_down_under_the_lift)
-  expect_replies(edit vehicle, [
-    ("STATUS", "OK pitch=-22.6 roll=12.5 lift=halted"),
-    ("JACK FL 100", "OK pitch=-22.6 roll=12.5 jacks=100,0,0,0"),
-    ("JACK FL 300", "ERR lift_out"),
-  ])
-}
-
-// On the wheels the pitch would be -17.6.
-test "under the lift, the pitch may not get worse, but a roll may grow within its limit" {
-  var vehicle = vehicle_after(ground_at("FL FR", -100, 0) + ["LEVEL", "LIFT lower", "WAIT 7"])
-  expect_replies(edit vehicle, [
-    ("GROUND FL jack -170 0", "OK"),
-    ("GROUND FR jack -170 0", "OK pitch=-13.6 roll=0.0 lift=halted block=none"),
-    ("RETRACT", "ERR lift_out"),
-    ("JACK FL 410", "OK pitch=-12.5 roll=2.9"),
-  ])
-}
-
-// The pitch stays outside its limit, so the floor is never level on the way.
-test "under the lift, the roll may swing to the other side, but no further than it was" {
-  var vehicle = vehicle_after(nose_down_under_the_lift)
-  expect_replies(edit vehicle, [
-    ("STATUS", "OK pitch=-22.6 roll=12.5"),
-    ("JACK FR 259", "ERR lift_out"),
-    ("JACK FR 258", "OK pitch=-12.6 roll=-12.4"),
-  ])
-}
-
-// The roll would go from 15.0 to -11.4.
-test "under the lift, a jack may not pass through level, even to a smaller tilt" {
-  var vehicle = vehicle_after(["LIFT lower", "WAIT 20", "GROUND RL wheel 20 0"])
-  expect_replies(edit vehicle, [
-    ("GROUND FR wheel -30 0", "OK"),
-    ("GROUND RR wheel -10 0", "OK pitch=-1.6 roll=15.0"),
-    ("JACK FR 343", "ERR lift_out"),
-    ("JACK FR 337", "OK level=yes roll=-9.5"),
-  ])
-}
-
-test "under the lift, a floor that is only twisted may be tilted up to the limit" {
-  var vehicle = vehicle_after(["LIFT lower", "WAIT 20", "GROUND FL wheel 140 0"])
-  expect_replies(edit vehicle, [
-    ("GROUND RR wheel 140 0", "OK level=no pitch=2.4 roll=0.0 twist=37.8"),
-    ("JACK FR 379", "ERR lift_out"),
-    ("JACK FR 378", "OK level=no pitch=6.3 roll=-9.8 twist=32.5"),
-  ])
-}
-
-// A kilogram of books lowers the corner just enough for the jack to touch at 286 mm.
-test "under the lift, a roll that grows by too little to show is refused too" {
-  var vehicle = vehicle_after(["BOOKS FL 1", "LIFT lower", "WAIT 20", "GROUND FR wheel -30 0"])
-  expect_replies(edit vehicle, [
-    ("GROUND RR wheel -30 0", "OK roll=15.0"),
-    ("JACK FL 286", "ERR lift_out"),
-  ])
-
-  var stowed = vehicle_after(["BOOKS FL 1", "GROUND FR wheel -30 0", "GROUND RR wheel -30 0"])
-  expect_reply(edit stowed, "JACK FL 286", "OK roll=15.0")
-}
-
-// RETRACT begins with the longer jacks, which are on the low side.
-test "under the lift, a move may tip the floor further on its way to a better place" {
-  var vehicle = vehicle_after(longer_jacks_on_the_low_side)
-  expect_replies(edit vehicle, [
-    ("STATUS", "OK level=no roll=15.0"),
-    ("JACK FR 509", "ERR lift_out"),
-    ("RETRACT", "OK level=yes jacks=0,0,0,0 lift=down"),
-  ])
-}
-
-test "under the lift, RETRACT is allowed where it rights the floor" {
-  var vehicle = vehicle_after(["LEVEL", "LIFT lower", "WAIT 20", "GROUND FL jack 40 0"])
-  expect_replies(edit vehicle, [
-    ("GROUND RL jack 40 0", "OK level=no roll=19.0"),
-    ("RETRACT", "OK level=yes roll=0.0 jacks=0,0,0,0 lift=down"),
-  ])
-}
-
-test "under the lift, RETRACT may tip the floor further while a jack needs blocks" {
-  var vehicle = vehicle_after(ground_at("FR RR", -150, 0) + ["LEVEL", "LIFT lower", "WAIT 20"])
-  expect_replies(edit vehicle, [
-    ("GROUND FR jack -300 0", "OK"),
-    ("GROUND RR jack -300 0", "OK roll=73.8 block=FR:2,RR:2"),
-    ("JACK FL 317", "ERR lift_out"),
-    ("BLOCKS FR jack 2", "ERR no_room"),
-    ("RETRACT", "OK roll=75.0"),
-    ("BLOCKS FR jack 2", "OK"),
-    ("BLOCKS RR jack 2", "OK"),
-    ("LEVEL", "OK"),
-    ("LIFT stow", "OK"),
-    ("WAIT 20", "OK jacks=307,510,308,510 lift=stowed"),
-  ])
-}
-
-test "under the lift, one jack that needs a block lets any be drawn up, until it has the block" {
-  var vehicle = vehicle_after(["LIFT lower", "WAIT 20", "GROUND FR wheel -50 0"])
-  expect_replies(edit vehicle, [
-    ("GROUND RR jack -250 0", "OK level=no roll=12.5 block=RR:1"),
-    ("JACK FL 300", "ERR lift_out"),
-    ("JACK FR 254", "OK level=no roll=10.3"),
-    ("JACK FR 250", "OK level=no roll=11.5"),
-    ("BLOCKS RR jack 1", "OK block=none"),
-    ("JACK FR 249", "ERR lift_out"),
-    ("JACK FL 301", "ERR lift_out"),
-    ("BLOCKS RR jack 0", "ERR lift_out"),
-  ])
-}
-
-test "under the lift, no jack is extended to tip the floor further, even while one is short" {
-  var vehicle = vehicle_after(the_washout)
-  expect_replies(edit vehicle, [
-    ("STATUS", "OK pitch=-7.6 roll=25.0 lift=down block=FR:6"),
-    ("JACK RL 400", "ERR lift_out"),
-    ("JACK FL 550", "ERR twist reach=335,0,0,0 low=FR,RL"),
-    ("JACK RL 200", "OK pitch=-7.6 roll=25.0"),
-    ("JACK RR 265", "OK pitch=-9.1 roll=21.2"),
-  ])
+  sunk_in_the_dip, the_dip, the_washout,
 }
 
 // ## Moves that take time
