@@ -1,12 +1,12 @@
-// Each command, from its line to its reply.
-import ./leveling
-import ./tests/helpers { expect_replies, expect_reply, send, vehicle_after }
-import ./tests/stops {
-  ground_at, longer_jacks_on_the_low_side, nose_down_under_the_lift, on_the_edge_of_level,
-  sunk_in_the_dip, the_dip, the_washout,
+// Moves that take time. timed_moves_model.tests compares them with a model too.
+import ../leveling
+import ../replies
+import ../vehicle { Vehicle }
+import ./helpers { expect_replies, expect_reply, send, vehicle_after }
+import ./stops {
+  longer_jacks_on_the_low_side, nose_down_under_the_lift, on_the_edge_of_level, sunk_in_the_dip,
+  the_dip, the_washout,
 }
-
-// ## Moves that take time
 
 test "above speed 0, a jack moves only as the seconds pass" {
   var vehicle = Vehicle.new()
@@ -184,7 +184,7 @@ test "a LEVEL can be stopped as soon as the floor is level, to stow the lift" {
   ])
 }
 
-// ## Timed moves on a floor that isn't level, with the lift out
+// ## On a floor that isn't level, with the lift out
 
 test "under the lift, no step of a JACK takes the roll outside its limit" {
   var vehicle = vehicle_after(nose_down_under_the_lift)
@@ -256,229 +256,5 @@ test "under the lift, a LEVEL may tip the floor further, and be stopped there" {
     ("STOP", "OK roll=-20.1 move=stopped"),
     ("LEVEL", "OK"),
     ("WAIT 600", "OK level=yes move=done"),
-  ])
-}
-
-// ## Rain
-
-test "rain doesn't soften paving" {
-  var vehicle = Vehicle.new()
-  for line in ["RAIN 0", "RAIN 100", "WAIT 3600"] {
-    expect send(edit vehicle, line)
-      == "OK level=yes pitch=2.4 roll=0.0 twist=0.0 jacks=0,0,0,0 lift=stowed travel=0 lift_use=ok block=none driving=no"
-  }
-
-  expect_reply(edit vehicle, "SUPPORTS wheel", "OK sunk=0.0,0.0,0.0,0.0")
-}
-
-test "showers add up, and the ground sinks only as time passes" {
-  var vehicle = vehicle_after(["GROUND FL wheel 0 10", "RAIN 15"])
-  expect_replies(edit vehicle, [
-    ("RAIN 5", "OK level=yes roll=0.0"),
-    ("WAIT 3600", "OK level=no pitch=-1.7 roll=-10.3 twist=-5.6"),
-    ("SUPPORTS wheel", "OK sunk=41.3,0.0,0.0,0.0"),
-  ])
-}
-
-test "softness stops at 100" {
-  var vehicle = vehicle_after(["GROUND FL wheel 0 90", "RAIN 50", "WAIT 3600"])
-  expect_reply(edit vehicle, "SUPPORTS wheel", "OK sunk=103.9,0.0,0.0,0.0")
-  expect vehicle == vehicle_after(["GROUND FL wheel 0 100", "WAIT 3600"])
-}
-
-test "the block advice goes by the new softness at once" {
-  var vehicle = vehicle_after(the_dip)
-  expect_replies(edit vehicle, [
-    ("STATUS", "OK block=none"),
-    ("RAIN 30", "OK roll=63.2 lift_use=needs_blocks block=FR:1,RR:2"),
-    ("BLOCKS FR jack 1", "OK"),
-    ("BLOCKS RR jack 2", "OK"),
-    ("LEVEL", "OK level=yes jacks=307,390,308,391 lift_use=ok block=none"),
-  ])
-}
-
-test "rain leaves the blocks and the ruts, and the ground sinks on from there" {
-  var vehicle = vehicle_after(the_dip + ["LEVEL", "WAIT 3600"])
-  expect_replies(edit vehicle, [
-    ("RAIN 5", "OK roll=11.8"),
-    ("SUPPORTS jack", "OK sunk=0.0,19.4,0.0,28.8 blocks=0,0,0,1"),
-    ("WAIT 3600", "OK roll=14.9"),
-    ("SUPPORTS jack", "OK sunk=0.0,27.4,0.0,33.1 blocks=0,0,0,1"),
-  ])
-}
-
-test "the lift carries on through a shower" {
-  var vehicle = vehicle_after(["GROUND RR jack 0 10", "LEVEL", "LIFT lower", "WAIT 5"])
-  expect_replies(edit vehicle, [
-    ("RAIN 10", "OK lift=lowering travel=5"),
-    ("WAIT 15", "OK lift=down"),
-    ("WAIT 3600", "OK level=yes roll=1.9 twist=-5.8"),
-  ])
-}
-
-test "a move carries on through a shower" {
-  var vehicle = vehicle_after(the_dip + ["PUMP 10", "LEVEL", "WAIT 10"])
-  expect_replies(edit vehicle, [
-    ("RAIN 5", "OK jacks=0,50,0,50 move=running target=307,440,308,441"),
-    ("WAIT 200", "OK level=yes jacks=307,443,308,447 move=done"),
-  ])
-}
-
-test "on the road, it rains on the next stop's ground as that has been described so far" {
-  on_the_road: List<Text> = ["DRIVE", "GROUND FL wheel 0 10", "RAIN 20", "GROUND FR wheel 0 10"]
-  var vehicle = vehicle_after(on_the_road + ["PARK", "WAIT 3600"])
-  expect_reply(edit vehicle, "SUPPORTS wheel", "OK sunk=43.7,17.4,0.0,0.0")
-}
-
-test "new ground and the next stop have none of the earlier rain" {
-  shower = ground_at("FL", 0, 10) + ["RAIN 20"]
-  expect vehicle_after(shower + ground_at("FL", 0, 10)) == vehicle_after(ground_at("FL", 0, 10))
-  expect vehicle_after(shower + ["DRIVE", "PARK"]) == Vehicle.new()
-}
-
-test "a shower that would strand the lift is refused until the lift is stowed" {
-  var vehicle = vehicle_after(ground_at("FR RR", -150, 10) + ["LEVEL"])
-  expect_replies(edit vehicle, [
-    ("LIFT lower", "OK lift=lowering travel=0"),
-    ("RAIN 90", "ERR lift_out"),
-    ("WAIT 20", "OK lift=down"),
-    ("RAIN 90", "ERR lift_out"),
-    ("LIFT stow", "OK"),
-    ("WAIT 19", "OK lift=stowing travel=1"),
-    ("RAIN 90", "ERR lift_out"),
-    ("WAIT 1", "OK lift=stowed"),
-    ("RAIN 90", "OK lift_use=needs_blocks"),
-    ("WAIT 3600", "OK level=no"),
-    ("LEVEL", "ERR needs_blocks block=FR:2,RR:2"),
-  ])
-}
-
-test "under the lift, it can rain until a jack would need a block, and the lift comes back" {
-  site = ground_at("FR RR", -150, 10) + ["LEVEL"]
-  var stowed = vehicle_after(site)
-  expect_reply(edit stowed, "RAIN 7", "OK block=none")
-  expect_reply(edit stowed, "RAIN 1", "OK block=RR:1")
-
-  var vehicle = vehicle_after(site + ["LIFT lower", "WAIT 20"])
-  expect_replies(edit vehicle, [
-    ("RAIN 8", "ERR lift_out"),
-    ("RAIN 7", "OK block=none"),
-    ("RAIN 1", "ERR lift_out"),
-    ("RAIN 0", "OK"),
-    ("WAIT 86400", "OK level=no"),
-    ("LEVEL", "OK level=yes"),
-    ("LIFT stow", "OK"),
-    ("WAIT 20", "OK lift=stowed"),
-  ])
-}
-
-test "under the lift, rain may make a short jack shorter" {
-  var vehicle = vehicle_after(ground_at("FR RR", -150, 10) + ["LEVEL", "LIFT lower", "WAIT 20"])
-  expect_replies(edit vehicle, [
-    ("GROUND RR jack -150 100", "OK block=RR:1"),
-    ("RAIN 90", "ERR lift_out"),
-    ("GROUND FR jack -200 10", "OK block=FR:1,RR:1"),
-    ("RAIN 90", "OK lift=down block=FR:2,RR:1"),
-  ])
-}
-
-test "under the lift, one short jack doesn't let rain take another's reserve" {
-  site: List<Text> = ["GROUND RR wheel -180 0", "GROUND RR jack -180 10"]
-  var vehicle = vehicle_after(site + ["LEVEL", "LIFT lower", "WAIT 20"])
-  expect_replies(edit vehicle, [
-    ("GROUND FR jack 0 60", "OK block=FR:1"),
-    ("RAIN 90", "ERR lift_out"),
-    ("RAIN 1", "OK block=FR:1"),
-    ("WAIT 3600", "OK level=yes roll=8.6"),
-    ("LIFT stow", "OK"),
-    ("WAIT 20", "OK"),
-    ("RAIN 90", "OK lift=stowed block=FR:1,RR:2"),
-  ])
-}
-
-// ## Driving
-
-test "one millimetre on any jack forbids driving" {
-  var vehicle = vehicle_after(["JACK {each(["FL", "FR", "RL", "RR"])} 1"])
-  expect_replies(edit vehicle, [
-    ("DRIVE", "ERR jacks_down"),
-    ("RETRACT", "OK"),
-    ("DRIVE", "OK driving=yes"),
-  ])
-}
-
-test "a lift that has only just started, or is nearly back, forbids driving" {
-  var vehicle = vehicle_after(["LIFT lower"])
-  for line in ["WAIT 20", "LIFT stow", "WAIT 19", "WAIT 1"] {
-    expect_reply(edit vehicle, "DRIVE", "ERR lift_out")
-    expect_reply(edit vehicle, line, "OK")
-  }
-
-  expect_reply(edit vehicle, "DRIVE", "OK driving=yes")
-}
-
-test "with the lift out and the jacks down, DRIVE names the lift, which has to come in first" {
-  var vehicle = vehicle_after(["LEVEL", "LIFT lower", "WAIT 20"])
-  expect_reply(edit vehicle, "DRIVE", "ERR lift_out")
-}
-
-test "nothing comes down on the road" {
-  var vehicle = vehicle_after(["DRIVE", "GROUND FR jack {each(0, -500)} 0"])
-  line = each("JACK FL 1", "LEVEL", "LIFT lower", "BLOCKS FL jack 1")
-  expect_reply(edit vehicle, line, "ERR driving")
-}
-
-test "on the road, the status shows how the vehicle would stand at the next stop" {
-  var vehicle = vehicle_after(["DRIVE"])
-  expect_replies(edit vehicle, [
-    ("STATUS", "OK level=yes lift_use=driving"),
-    ("GROUND FL wheel 185 0", "OK level=no driving=yes"),
-  ])
-}
-
-test "the books come along to the next stop, and the ground and blocks don't" {
-  first_stop = ground_at("FL", 50, 30) + ["BOOKS RL 200", "BLOCKS FR jack 1", "WAIT 600"]
-  next_stop = ground_at("RR", -40, 10)
-  expect vehicle_after(first_stop + ["DRIVE"] + next_stop + ["DRIVE", "WAIT 600", "PARK"])
-    == vehicle_after(next_stop + ["BOOKS RL 200"])
-}
-
-// ## Starting again
-
-test "RESET gives a new vehicle from any state" {
-  stranded =
-    ground_at("FR RR", -150, 10) + ["LEVEL", "LIFT lower", "WAIT 5", "GROUND RR jack -500 0"]
-  running: List<Text> = ["BOOKS ML 300", "BLOCKS FL jack 1", "LEVEL", "LIFT lower", "WAIT 5"]
-  on_the_road: List<Text> = ["DRIVE", "GROUND FL wheel 400 0"]
-  moving: List<Text> = ["PUMP 10", "JACK FL 25", "WAIT 1"]
-  var vehicle = vehicle_after(each(stranded, running, on_the_road, moving))
-  expect send(edit vehicle, "RESET")
-    == "OK level=yes pitch=2.4 roll=0.0 twist=0.0 jacks=0,0,0,0 lift=stowed travel=0 lift_use=ok block=none driving=no"
-  expect vehicle == Vehicle.new()
-}
-
-// ## A whole stop
-
-test "the stop in README.md" {
-  var vehicle = Vehicle.new()
-  expect_replies(edit vehicle, [
-    ("GROUND FR wheel -120 10", "OK level=no"),
-    ("GROUND RR wheel -120 10", "OK roll=60.0"),
-    ("GROUND FR jack -130 10", "OK lift_use=not_level"),
-    ("GROUND RR jack -180 60", "OK lift_use=needs_blocks block=RR:1"),
-    ("BOOKS RR 400", "OK roll=63.2"),
-    ("LIFT lower", "ERR needs_blocks block=RR:1"),
-    ("BLOCKS RR jack 1", "OK block=none"),
-    ("LEVEL", "OK level=yes jacks=307,440,308,441 lift_use=ok"),
-    ("LIFT lower", "OK lift=lowering"),
-    ("WAIT 3600", "OK level=no roll=11.8 lift=down"),
-    ("LIFT stow", "ERR not_level"),
-    ("RETRACT", "ERR lift_out"),
-    ("LEVEL", "OK level=yes jacks=307,459,308,470"),
-    ("LIFT stow", "OK lift=stowing"),
-    ("WAIT 20", "OK lift=stowed"),
-    ("DRIVE", "ERR jacks_down"),
-    ("RETRACT", "OK jacks=0,0,0,0"),
-    ("DRIVE", "OK driving=yes"),
   ])
 }
