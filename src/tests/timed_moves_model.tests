@@ -1,13 +1,14 @@
 // Compares timed moves with a plain model of their rules, on ground that changes under them.
-import ./books { Bay, BayKg }
-import ./chassis { Chassis, stroke_mm }
-import ./commands
-import ./corners { Corner, mm, per_corner }
-import ./ground { HeightMm, Patch, Rainfall, Softness, Support }
-import ./leveling
-import ./protocol { Request }
-import ./statics { Stance }
-import ./vehicle { Vehicle }
+import ../books { Bay, BayKg }
+import ../chassis { Chassis, Extension, stroke_mm }
+import ../commands
+import ../corners { Corner, mm, per_corner }
+import ../ground { HeightMm, Patch, Rainfall, Softness, Support }
+import ../leveling
+import ../protocol { Request }
+import ../pump { Ending, Speed }
+import ../statics { Stance }
+import ../vehicle { Vehicle }
 
 data Model {
   chassis: Chassis,
