@@ -49,6 +49,15 @@ test "the floor is level up to 10 mm in a metre" {
   ])
 }
 
+test "the rules go by finer values than the readings" {
+  var vehicle = vehicle_after(["GROUND FL wheel 20 0", "GROUND RL wheel 20 0"])
+  expect_replies(edit vehicle, [
+    ("STATUS", "OK level=yes roll=10.0"),
+    ("BOOKS FR 5", "OK level=no roll=10.0"),
+    ("LIFT lower", "ERR not_level"),
+  ])
+}
+
 // Four wheels at 40 mm a tonne and the frame at 25 take up 185 mm with one tonne of warp.
 test "a bump under one wheel loads its diagonal and twists the frame" {
   var vehicle = vehicle_after(["GROUND FL wheel 185 0"])

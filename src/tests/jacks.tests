@@ -2,7 +2,7 @@
 import ../replies
 import ../vehicle { Vehicle }
 import ./helpers { expect_replies, expect_reply, send, vehicle_after }
-import ./stops { up_on_its_jacks }
+import ./stops { ground_at, up_on_its_jacks }
 
 test "a jack takes load from its wheel once it reaches the ground" {
   var vehicle = vehicle_after(["JACK FL 286"])
@@ -54,5 +54,13 @@ test "past the twist limit, RETRACT can be refused where another order of steps 
     ("RETRACT", "ERR twist reach=230,0,0,0 low=FL,RR"),
     ("JACK FL 0", "OK"),
     ("RETRACT", "OK jacks=0,0,0,0"),
+  ])
+}
+
+test "with a corner in the air the twist can't grow, so even the high corner's jack may extend" {
+  var vehicle = vehicle_after(ground_at("FL", 300, 0))
+  expect_replies(edit vehicle, [
+    ("STATUS", "OK pitch=32.8 twist=40.0"),
+    ("JACK FL 550", "OK pitch=97.1 twist=40.0 jacks=550,0,0,0"),
   ])
 }

@@ -24,6 +24,26 @@ test "LEVEL takes out a twist that the ground had put past the limit" {
   expect vehicle.chassis.stance().twist.abs() < 2_000_000
 }
 
+test "LEVEL is accepted where the jacks can't come back" {
+  var vehicle = vehicle_after(["GROUND FR wheel -300 0", "GROUND RL wheel -300 0"])
+  expect_replies(edit vehicle, [
+    ("LEVEL", "OK"),
+    ("BLOCKS FR wheel 4", "OK"),
+    ("BLOCKS RL wheel 4", "OK level=yes jacks=307,310,310,308"),
+    ("RETRACT", "ERR twist reach=0,228,228,0 low=FR,RL"),
+    ("DRIVE", "ERR jacks_down"),
+  ])
+}
+
+test "JACK can make a floor level that LEVEL refuses" {
+  var vehicle = vehicle_after(ground_at("FR", -260, 0))
+  expect_replies(edit vehicle, [
+    ("LEVEL", "ERR needs_blocks block=FR:1"),
+    ("JACK FR 550", "OK level=yes"),
+    ("LIFT lower", "ERR needs_blocks block=FR:1"),
+  ])
+}
+
 // ## Block advice
 
 // The front left is held at 350 - 44 mm, so a jack on the right needs 306 + 350 mm and a little
@@ -94,4 +114,12 @@ test "a block under one jack can leave another one short, which is then named" {
 test "a jack on mud needs a block before it has begun to sink" {
   var vehicle = vehicle_after(["GROUND RL jack 0 90"])
   expect_reply(edit vehicle, "LEVEL", "OK level=yes block=RL:1")
+}
+
+test "an advised block may not fit, once the wheel beside it has sunk" {
+  var vehicle = vehicle_after(ground_at("RR", 280, 100))
+  expect_replies(edit vehicle, [
+    ("WAIT 3600", "OK jacks=0,0,0,0 lift_use=needs_blocks block=RR:1"),
+    ("BLOCKS RR jack 1", "ERR no_room"),
+  ])
 }

@@ -1,7 +1,7 @@
 // When the lift runs, and how it's brought back from a floor that has gone out of level.
 import ../vehicle { Vehicle }
 import ./helpers { expect_accepted, expect_replies, expect_reply, vehicle_after }
-import ./stops { ground_at, on_the_edge_of_level, sunk_past_the_edge }
+import ./stops { ground_at, on_the_edge_of_level, sunk_past_the_edge, the_washout }
 
 // ## Running and halting
 
@@ -134,5 +134,32 @@ test "if a jack's ground washes out under a lowered lift, blocks and LEVEL bring
     ("BLOCKS RR jack 2", "OK"),
     ("LEVEL", "OK"),
     ("LIFT stow", "OK"),
+  ])
+}
+
+test "GROUND can strand the lift, and free it again" {
+  var vehicle = vehicle_after(the_washout)
+  expect_replies(edit vehicle, [
+    ("LIFT stow", "ERR not_level"),
+    ("LEVEL", "ERR repark block=FR:6"),
+    ("DRIVE", "ERR lift_out"),
+    ("GROUND FR jack 0 0", "OK"),
+    ("LEVEL", "OK"),
+    ("LIFT stow", "OK"),
+    ("WAIT 20", "OK jacks=307,310,308,308 lift=stowed"),
+  ])
+}
+
+test "wheels can sink faster than slow jacks catch them, but the lift still comes back" {
+  var vehicle = vehicle_after(["GROUND FR wheel 0 100", "GROUND RR wheel 0 100"])
+  expect_replies(edit vehicle, [
+    ("LIFT lower", "OK"),
+    ("WAIT 20", "OK"),
+    ("PUMP 1", "OK"),
+    ("LEVEL", "OK"),
+    ("WAIT 600", "OK roll=64.9 jacks=149,151,149,151 lift=down move=running"),
+    ("WAIT 3600", "OK level=yes jacks=307,310,308,310 move=done"),
+    ("LIFT stow", "OK"),
+    ("WAIT 20", "OK lift=stowed"),
   ])
 }

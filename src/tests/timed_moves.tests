@@ -109,6 +109,11 @@ test "a timed LEVEL follows the ground as it sinks" {
   ])
 }
 
+test "the ground sinks on after a move is done" {
+  var vehicle = vehicle_after(the_dip + ["PUMP 100", "LEVEL"])
+  expect_reply(edit vehicle, "WAIT 3600", "OK level=no roll=11.8 jacks=307,440,308,441 move=done")
+}
+
 test "a timed LEVEL ends if a jack's ground washes out, and works again with blocks" {
   var vehicle = vehicle_after(["PUMP 10", "LEVEL", "WAIT 10"])
   expect_replies(edit vehicle, [
