@@ -1,6 +1,5 @@
 // Whole stops on generated ground, for what no single claim covers.
 import ./chassis { stroke_mm }
-import ./lift { Travel }
 import ./commands
 import ./corners { mm, per_corner }
 import ./ground { HeightMm, Softness }
@@ -156,6 +155,9 @@ test "a lift comes back after the books were carried off on it" {
 type TrimMm = Int where -15 <= it <= 15
 type Setup = on_wheels | by_hand(trims: [TrimMm; 4]) | leveled
 
+// Most waits outlast whatever is running. One this short can leave the lift or a move partway.
+type ShortWait = Int where 0 <= it <= 20
+
 // What a caller may do while the lift is out. Only GROUND can take the reserve away.
 type Meddling =
   | jack(Corner, Extension)
@@ -166,7 +168,7 @@ type Meddling =
   | books(Bay, BayKg)
   | rain(Rainfall)
   | wait(Seconds)
-  | pause(Travel)
+  | pause(ShortWait)
   | lower
   | halt
 
@@ -227,17 +229,20 @@ fn with_lift_down(stop: Stop, setup: Setup) -> Vehicle? {
   vehicle
 }
 
-test "a lift comes back however it was lowered, and whatever was done while it was out" (
+test "a lift comes back at any speed, however it was lowered and whatever was done meanwhile" (
   stop: Stop,
   trims: [TrimMm; 4],
+  speed: Speed,
   meddlings: Meddlings,
 ) {
   setup = each(Setup.on_wheels, :by_hand(trims), :leveled)
   var vehicle = with_lift_down(stop, setup) else return
+  vehicle.set_speed(each(0, speed))  // Moves are made another way at 0, so it's always tried.
   for meddling in meddlings {
     _ = commands.run(edit vehicle, request_for(vehicle, meddling))
   }
 
+  vehicle.stop()
   bring_lift_back(edit vehicle)
   expect vehicle.lift.is_stowed()
 }
@@ -253,24 +258,6 @@ test "a lift comes back after the heaviest rain that may fall on it" (
   vehicle.wait(3_600)
   for bay in Bay.all { vehicle.load_books(bay, bays[Int(bay)]) }
 
-  bring_lift_back(edit vehicle)
-  expect vehicle.lift.is_stowed()
-}
-
-test "a lift comes back at any speed, wherever a move was stopped" (
-  stop: Stop,
-  trims: [TrimMm; 4],
-  speed: Speed,
-  meddlings: Meddlings,
-) {
-  setup = each(Setup.on_wheels, :by_hand(trims), :leveled)
-  var vehicle = with_lift_down(stop, setup) else return
-  vehicle.set_speed(speed)
-  for meddling in meddlings {
-    _ = commands.run(edit vehicle, request_for(vehicle, meddling))
-  }
-
-  vehicle.stop()
   bring_lift_back(edit vehicle)
   expect vehicle.lift.is_stowed()
 }
