@@ -1,7 +1,7 @@
 // The bookmobile as callers see it, and the interlocks between its parts.
 must not panic
 
-part timed_moves, proofs/vehicle
+part vehicle/jacks, vehicle/steps, vehicle/timed_moves, proofs/vehicle
 
 import ./books { Bay, BayKg }
 import ./chassis { Chassis, Extension, spares_frame }
@@ -92,10 +92,6 @@ pub spec fn spares_rider(before: Vehicle, after: Vehicle) -> Bool {
       and not leveling.has_reserve(before.chassis))
     or ((now.pitch().abs() <= 10_000 or now.pitch().abs() <= was.pitch().abs())
       and (now.roll().abs() <= 10_000 or now.roll().abs() <= was.roll().abs()))
-}
-
-spec fn only_draws_up(from: [Extension; 4], to: [Extension; 4]) -> Bool {
-  every i in 0..4 { to[i] <= from[i] }
 }
 
 // All that rain may do. Nothing moves, no load shifts, and no ground gets harder or softer
@@ -350,27 +346,6 @@ pub fn Vehicle.halt_lift(edit self) {
   @lift.halt()
 }
 
-// Jacks and blocks are left alone during a move, on the road, and while someone may be riding the
-// lift.
-fn Vehicle.check_at_rest(self) fails Refusal {
-  @check_no_move()
-  if @is_driving { fail Refusal.driving }
-  if @lift.is_running() { fail Refusal.lift_running }
-}
-
-spec fn Vehicle.is_at_rest(self) -> Bool {
-  not @move.is_running() and not @is_driving and not @lift.is_running()
-}
-
-// A lift that's out relies on each jack's reserve to get back.
-fn Vehicle.check_reserve_is_kept(self, changed: Chassis) fails Refusal {
-  loses_reserve = Corner.all.any(corner => {
-    leveling.jack_has_reserve(@chassis, corner) and not leveling.jack_has_reserve(changed, corner)
-  })
-
-  if loses_reserve and not @lift.is_stowed() { fail Refusal.lift_out }
-}
-
 // ## Blocks
 
 // Blocks are slid in and out by hand, so they never lift the vehicle or drop it.
@@ -415,90 +390,31 @@ pub fn Vehicle.set_blocks(edit self, corner: Corner, support: Support, blocks: B
   @chassis = changed
 }
 
-// ## Jacks
+// ## Checks that several commands share
 
-// With the lift stowed, a move that ends within the frame's limit is never refused.
-spec fn Vehicle.is_free_to_reach(self, jacks: [Extension; 4]) -> Bool {
-  @is_at_rest() and @lift.is_stowed() and @chassis.can_rest_at(jacks)
+fn Vehicle.check_no_move(self) fails Refusal {
+  if @move.is_running() { fail Refusal.jacks_moving }
 }
 
-// Whether the jacks can get there a millimetre at a time, sparing the frame and any level floor
-// under the lift.
-spec fn Vehicle.can_step_to(self, jacks: [Extension; 4]) -> Bool {
-  if not @is_at_rest() { return false }
-  var trial = self
-  trial.move_toward(jacks)
-  trial.chassis.jacks == jacks
+// Jacks and blocks are left alone during a move, on the road, and while someone may be riding the
+// lift.
+fn Vehicle.check_at_rest(self) fails Refusal {
+  @check_no_move()
+  if @is_driving { fail Refusal.driving }
+  if @lift.is_running() { fail Refusal.lift_running }
 }
 
-// Beyond that, a move is refused only for the rider's sake.
-spec fn Vehicle.may_reach(self, jacks: [Extension; 4]) -> Bool {
-  @can_step_to(jacks)
-    and spares_rider(self, Vehicle { ..self, chassis: @chassis.with_jacks(jacks) })
+spec fn Vehicle.is_at_rest(self) -> Bool {
+  not @move.is_running() and not @is_driving and not @lift.is_running()
 }
 
-// At speed 0 the jacks are there at once. Otherwise they haven't moved yet.
-spec fn Vehicle.sent_to(self, jacks: [Extension; 4]) -> Vehicle {
-  require @is_at_rest() and goes_one_way(@chassis.jacks, jacks)
+// A lift that's out relies on each jack's reserve to get back.
+fn Vehicle.check_reserve_is_kept(self, changed: Chassis) fails Refusal {
+  loses_reserve = Corner.all.any(corner => {
+    leveling.jack_has_reserve(@chassis, corner) and not leveling.jack_has_reserve(changed, corner)
+  })
 
-  if @speed == 0 {
-    return Vehicle { ..self, chassis: @chassis.with_jacks(jacks) }
-  }
-
-  Vehicle {
-    ..self,
-    move: if jacks == @chassis.jacks { :ended(:done) } else { :running(:by_hand, jacks) },
-  }
-}
-
-pub fn Vehicle.move_jack(edit self, corner: Corner, target: Extension) fails Refusal {
-  spec wanted = (old @chassis).with_jack(corner, target)
-  claim if (old self).is_free_to_reach(wanted.jacks) { succeeds }
-  claim succeeds == (old self).may_reach(wanted.jacks)
-  claim if succeeds { self == (old self).sent_to(wanted.jacks) } else { self == old self }
-
-  var targets = copy @chassis.jacks
-  targets[Int(corner)] = target
-  @move_jacks(targets)
-}
-
-pub fn Vehicle.retract(edit self) fails Refusal {
-  claim if (old self).is_free_to_reach([0; 4]) { succeeds }
-  claim succeeds == (old self).may_reach([0; 4])
-  claim if succeeds { self == (old self).sent_to([0; 4]) } else { self == old self }
-
-  @move_jacks([0; 4])
-}
-
-pub fn Vehicle.level(edit self) fails Refusal {
-  // The reserve is all that it takes, wherever the jacks are and whether or not the lift is out.
-  claim if (old self).is_at_rest() and leveling.has_reserve(old @chassis) { succeeds }
-  claim succeeds == ((old self).is_at_rest() and leveling.plan(old @chassis) is not none)
-  claim if succeeds and @speed == 0 { @chassis.is_level() }
-  claim if fails { self == old self }
-  claim if fails :repark { leveling.is_beyond_blocks(@chassis) }
-  claim if fails :needs_blocks { leveling.can_be_blocked(@chassis) }
-
-  // Above speed 0, it only sets out.
-  claim if succeeds and @speed > 0 {
-    @chassis == old @chassis
-      and (@move.kind() == :level(@chassis.is_level()) or @has_leveled(began_level: false))
-  }
-
-  // It settles for less than flat only if the lift was out and could already run.
-  claim if succeeds and @speed == 0 { @chassis.stance().is_flat() or (old self).holds_lift_level() }
-
-  @check_at_rest()
-  targets = leveling.plan(@chassis) else fail @site_refusal()
-  if @speed > 0 {
-    return @aim(:level(began_level: @chassis.is_level()), targets)
-  }
-
-  // With the lift out, the jacks may stop short so as to keep a floor that is already level. One
-  // that isn't has nothing to keep, and mustn't be held at the edge where it first becomes level.
-  var moved = if @chassis.is_level() { copy self } else { @without_lift() }
-  moved.move_toward(targets)
-  @chassis = moved.chassis
+  if loses_reserve and not @lift.is_stowed() { fail Refusal.lift_out }
 }
 
 // What to do about a site where some jack has no reserve.
@@ -514,108 +430,4 @@ fn Vehicle.site_refusal(self) -> Refusal {
   })
 
   if needs_too_many { :repark } else { :needs_blocks }
-}
-
-// The whole move is tried on a copy first, so the jacks set out only if they could go all the way.
-fn Vehicle.move_jacks(edit self, targets: [Extension; 4]) fails Refusal {
-  proved require goes_one_way(@chassis.jacks, targets)
-
-  @check_at_rest()
-  var trial = copy self
-  trial.move_toward(targets)
-  if trial.chassis.jacks != targets { fail trial.obstacle(targets) }
-  if @tips_rider_further(trial.chassis) { fail Refusal.lift_out }
-  if @speed == 0 { self = trial } else { @aim(:by_hand, targets) }
-}
-
-// Moves the jacks until each is at its target or can't go on.
-fn Vehicle.move_toward(edit self, targets: [Extension; 4]) {
-  require not @lift.is_running() and not @is_driving and not @move.is_running()
-
-  claim terminates
-  claim @chassis == (old @chassis).with_jacks(@chassis.jacks)
-  claim if (old @chassis).can_rest_at(targets) { @chassis.jacks == targets or @holds_lift_level() }
-
-  loop {
-    decreases chassis.travel(@chassis.jacks, targets)
-
-    // What each step keeps, the whole move keeps.
-    invariant spares_frame(old @chassis, @chassis) and not @tips_lift(old @chassis, @chassis)
-
-    @chassis = @next_step(targets) else return
-  }
-}
-
-// The jack with the furthest to go moves first, unless it has to wait for the others. If the move
-// `may_end_here`, the step is also held to the rule on where a move ends.
-fn Vehicle.next_step(self, targets: [Extension; 4], may_end_here: Bool = false) -> Chassis? {
-  claim if result is some(next) {
-    spares_frame(@chassis, next)
-      and not @tips_lift(@chassis, next)
-      and not (may_end_here and @tips_rider_further(next))
-      and chassis.travel(@chassis.jacks, next.jacks) == 1
-      and is_on_the_way(@chassis.jacks, next.jacks, targets)
-      and next.site == @chassis.site
-      and next.books == @chassis.books
-      and chassis.travel(next.jacks, targets) < chassis.travel(@chassis.jacks, targets)
-  }
-
-  claim if result is none {
-    every corner: Corner { not @may_step(corner, targets[Int(corner)], may_end_here) }
-  }
-
-  // The jacks never jam on the way to a place where the frame is within its limit.
-  claim if result is none and not may_end_here and @chassis.can_rest_at(targets) {
-    @chassis.jacks == targets or @holds_lift_level()
-  }
-
-  proof chassis.some_jack_can_move(@chassis, targets)
-  jacks = @chassis.jacks
-  order = Corner.all.sorted_by(each => -(targets[Int(each)] - jacks[Int(each)]).abs())
-  for at, corner in order {
-    invariant every tried in order[..at] { not @may_step(tried, targets[Int(tried)], may_end_here) }
-
-    target = targets[Int(corner)]
-    var next = copy @chassis
-    if jacks[Int(corner)] != target
-        and next.nudge(corner, target)
-        and not @tips_lift(@chassis, next)
-        and not (may_end_here and @tips_rider_further(next)) {
-      proof chassis.nudge_gets_nearer(@chassis, corner, targets)
-      return next
-    }
-  }
-
-  none
-}
-
-spec fn Vehicle.may_step(self, corner: Corner, target: Extension, may_end_here: Bool) -> Bool {
-  next = @chassis.nudged(corner, target)
-  @chassis.can_nudge(corner, target)
-    and not @tips_lift(@chassis, next)
-    and not (may_end_here and @tips_rider_further(next))
-}
-
-fn Vehicle.tips_lift(self, before: Chassis, after: Chassis) -> Bool {
-  not @lift.is_stowed() and before.is_level() and not after.is_level()
-}
-
-// While one lacks its reserve, the jacks may be drawn up for blocks, however that tips the floor.
-fn Vehicle.tips_rider_further(self, after: Chassis) -> Bool {
-  extends_a_jack = Corner.all.any(corner => after.jacks[Int(corner)] > @chassis.jacks[Int(corner)])
-  not @lift.is_stowed()
-    and (extends_a_jack or leveling.has_reserve(@chassis))
-    and after.stance().tilts_worse_than(@chassis.stance())
-}
-
-// Only then may the jacks stop short for the lift's sake.
-spec fn Vehicle.holds_lift_level(self) -> Bool { not @lift.is_stowed() and @chassis.is_level() }
-
-fn Vehicle.without_lift(self) -> Vehicle { Vehicle { ..self, lift: Lift.new() } }
-
-// Why the jacks have stopped short of their targets.
-fn Vehicle.obstacle(self, targets: [Extension; 4]) -> Refusal {
-  // With the lift stowed, only the frame could hold them back.
-  if @without_lift().next_step(targets) is not none { return :lift_out }
-  :twist(@chassis.jacks, @chassis.stance().low_diagonal())
 }

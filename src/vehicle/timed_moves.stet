@@ -13,10 +13,6 @@ pub spec fn keeps_step_rules(before: Vehicle, after: Vehicle) -> Bool {
     and (before.move is not :running(:by_hand, _) or spares_rider(before, after))
 }
 
-spec fn goes_one_way(from: [Extension; 4], to: [Extension; 4]) -> Bool {
-  only_draws_up(from, to) or only_draws_up(to, from)
-}
-
 // Where the jacks would be heading if the ground stayed as it is.
 spec fn Vehicle.heading(self) -> [Extension; 4]? {
   match @move {
@@ -69,10 +65,6 @@ pub fn Vehicle.stop(edit self) {
   if @move.is_running() { @move = :ended(:stopped) }
 }
 
-fn Vehicle.check_no_move(self) fails Refusal {
-  if @move.is_running() { fail Refusal.jacks_moving }
-}
-
 // A move is done as soon as every jack is at its target.
 fn Vehicle.aim(edit self, kind: Kind, targets: [Extension; 4]) {
   proved require @speed > 0 and not @lift.is_running() and not @is_driving
@@ -121,10 +113,6 @@ spec fn stays_on_course(before: Vehicle, after: Vehicle) -> Bool {
     and is_on_the_way(before.chassis.jacks, after.chassis.jacks, targets)
 }
 
-spec fn is_on_the_way(from: [Extension; 4], now: [Extension; 4], to: [Extension; 4]) -> Bool {
-  every i in 0..4 { from[i] <= now[i] <= to[i] or to[i] <= now[i] <= from[i] }
-}
-
 // A LEVEL works out its targets afresh, or ends if there are none.
 fn Vehicle.follow_ground(edit self) {
   :running(:level(began_level), _) = @move else return
@@ -132,46 +120,5 @@ fn Vehicle.follow_ground(edit self) {
     @aim(:level(began_level), targets)
   } else {
     @move = :ended(if @site_refusal() is :repark { :repark } else { :needs_blocks })
-  }
-}
-
-// Takes the step that's due, or ends the move if no jack may.
-fn Vehicle.take_step(edit self) {
-  proved require @move is :running(_, wanted) and @heading() == wanted
-
-  claim ends_level(old self, self)
-  claim if @move is :running(_, wanted) {
-    @heading() == wanted and @steps_left() < (old self).steps_left()
-  }
-
-  // One jack moves a millimetre at most, by the rules, on the ground as it is now.
-  claim keeps_step_rules(old self, self)
-  claim chassis.travel(old @chassis.jacks, @chassis.jacks) <= 1
-  claim only_the_move_differs(old self, self)
-
-  // Nothing but those rules holds the jacks back.
-  claim if old @move is :running(_, wanted) and @chassis == old @chassis {
-    every corner: Corner {
-      nudged = (old @chassis).nudged(corner, wanted[Int(corner)])
-      nudged == old @chassis
-        or not keeps_step_rules(old self, Vehicle { ..old self, chassis: nudged })
-    }
-  }
-
-  :running(kind, targets) = @move else return
-  step = match kind {
-    :by_hand => @next_step(targets, may_end_here: true)
-    :level(true) => @next_step(targets)
-    :level(false) => @without_lift().next_step(targets)
-  }
-
-  if step is some(next) {
-    proof leveling.plan_ignores_the_jacks(@chassis, next)
-    @chassis = next
-    @aim(kind, targets)
-  } else if kind is :level(_) {
-    @move = :ended(:done)  // Only a level floor under the lift can hold it short of flat.
-  } else {
-    @move = :ended(if @obstacle(targets) is :lift_out { :lift_out } else { :twist })
   }
 }
