@@ -1,4 +1,4 @@
-// The wheelchair lift's platform and motor. vehicle.stet decides when it may run.
+// The wheelchair lift's platform and motor. The vehicle decides when it may run.
 must not panic
 
 // It takes this many seconds to go from stowed to the ground, or back.

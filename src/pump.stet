@@ -1,4 +1,4 @@
-// The pump's speed, and the move that it's working on. vehicle.stet decides when it may run.
+// The pump's speed, and the move that it's working on. The vehicle decides when it may run.
 must not panic
 
 import ./chassis { Extension }

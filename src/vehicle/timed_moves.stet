@@ -1,18 +1,6 @@
 // Moves that take time. A command only aims the jacks, and they step as the seconds pass.
 part of vehicle
 
-// The rules for a step of the move that's running in `before`. They also hold across several steps,
-// so long as the ground and the books stay the same.
-pub spec fn keeps_step_rules(before: Vehicle, after: Vehicle) -> Bool {
-  spares_frame(before.chassis, after.chassis)
-    // A level floor under the lift stays level, unless a LEVEL began on one that wasn't.
-    and (not before.holds_lift_level()
-      or after.chassis.is_level()
-      or before.move is :running(:level(false), _))
-    // JACK and RETRACT can be stopped anywhere.
-    and (before.move is not :running(:by_hand, _) or spares_rider(before, after))
-}
-
 // Where the jacks would be heading if the ground stayed as it is.
 spec fn Vehicle.heading(self) -> [Extension; 4]? {
   match @move {
