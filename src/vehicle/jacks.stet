@@ -11,7 +11,7 @@ spec fn Vehicle.is_free_to_reach(self, jacks: [Extension; 4]) -> Bool {
 spec fn Vehicle.can_step_to(self, jacks: [Extension; 4]) -> Bool {
   if not @is_at_rest() { return false }
   var trial = self
-  trial.move_toward(jacks)
+  trial.move_toward(jacks, :frame_and_level)
   trial.chassis.jacks == jacks
 }
 
@@ -63,10 +63,11 @@ pub fn Vehicle.level(edit self) fails Refusal {
   claim if fails :repark { leveling.is_beyond_blocks(@chassis) }
   claim if fails :needs_blocks { leveling.can_be_blocked(@chassis) }
 
-  // Above speed 0, it only sets out.
+  // Above speed 0, it only sets out, unless the jacks already hold the floor flat.
   claim if succeeds and @speed > 0 {
     @chassis == old @chassis
-      and (@move.kind() == :level(@chassis.is_level()) or @has_leveled(began_level: false))
+      and (@move.kind() == :level(@chassis.is_level())
+        or (@move == :ended(:done) and @chassis.stance().is_flat()))
   }
 
   // It settles for less than flat only if the lift was out and could already run.
@@ -74,25 +75,19 @@ pub fn Vehicle.level(edit self) fails Refusal {
 
   @check_at_rest()
   targets = leveling.plan(@chassis) else fail @site_refusal()
-  if @speed > 0 {
-    return @aim(:level(began_level: @chassis.is_level()), targets)
-  }
-
-  // With the lift out, the jacks may stop short so as to keep a floor that is already level. One
-  // that isn't has nothing to keep, and mustn't be held at the edge where it first becomes level.
-  var moved = if @chassis.is_level() { copy self } else { @without_lift() }
-  moved.move_toward(targets)
-  @chassis = moved.chassis
+  kind = Kind.level(began_level: @chassis.is_level())
+  if @speed == 0 { @move_toward(targets, step_rules(kind, :at_once)) } else { @aim(kind, targets) }
 }
 
-// The whole move is tried on a copy first, so the jacks set out only if they could go all the way.
+// Whatever the speed, the whole move is first made at once on a copy, so the jacks set out only if
+// they could go all the way.
 fn Vehicle.move_jacks(edit self, targets: [Extension; 4]) fails Refusal {
   proved require goes_one_way(@chassis.jacks, targets)
 
   @check_at_rest()
   var trial = copy self
-  trial.move_toward(targets)
+  trial.move_toward(targets, step_rules(:by_hand, :at_once))
   if trial.chassis.jacks != targets { fail trial.obstacle(targets) }
-  if @tips_rider_further(trial.chassis) { fail Refusal.lift_out }
+  if @breaks_tilt_rule(trial.chassis) { fail Refusal.lift_out }
   if @speed == 0 { self = trial } else { @aim(:by_hand, targets) }
 }
