@@ -4,8 +4,8 @@ must not panic
 import ./protocol { Request }
 import ./replies
 import ./vehicle {
-  Refusal, Vehicle, keeps_each_reserve, keeps_interlocks, keeps_reserve, keeps_step_rules,
-  only_softens, spares_rider,
+  Refusal, Vehicle, no_new_short_jack_under_lift, keeps_interlocks, no_first_short_jack_under_lift,
+  keeps_step_rules, only_softens, spares_rider,
 }
 
 // Returns the reply, which for most requests is the status that they leave.
@@ -22,7 +22,7 @@ pub fn run(edit vehicle: Vehicle, request: Request) -> Text {
     keeps_interlocks(old vehicle, vehicle) and spares_rider(old vehicle, vehicle)
   }
 
-  claim request is :ground(_, _, _) or keeps_reserve(old vehicle, vehicle)
+  claim request is :ground(_, _, _) or no_first_short_jack_under_lift(old vehicle, vehicle)
   claim if request is :rain(_) { only_softens(old vehicle, vehicle) }
 
   // A block that's put in can raise the lowest flat floor, and so leave another jack short.
@@ -30,7 +30,7 @@ pub fn run(edit vehicle: Vehicle, request: Request) -> Text {
     and count > (old vehicle).chassis.site.patch(corner, support).blocks
   claim request is :ground(_, _, _) | :reset
     or adds_blocks
-    or keeps_each_reserve(old vehicle, vehicle)
+    or no_new_short_jack_under_lift(old vehicle, vehicle)
 
   // The ground never dries. Only rain changes its softness, unless it's replaced or left behind.
   claim vehicle.chassis.site.softness() == (old vehicle).chassis.site.softness()

@@ -56,8 +56,8 @@ pub fn jack_has_reserve(chassis: Chassis, corner: Corner) -> Bool {
   shortfall(chassis, corner, chassis.site.patch(corner, :jack)) <= 0
 }
 
-// Whether each jack that had its reserve still has it.
-pub spec fn no_jack_falls_short(before: Chassis, after: Chassis) -> Bool {
+// Whether each jack that had its reserve still has it, wherever the lift is.
+pub spec fn no_new_short_jack(before: Chassis, after: Chassis) -> Bool {
   Corner.all.all(corner => jack_has_reserve(after, corner) or not jack_has_reserve(before, corner))
 }
 
@@ -112,7 +112,7 @@ fn shortfall(chassis: Chassis, corner: Corner, patch: Patch) -> Int {
 
 // Sinking never uses up a jack's reserve, so a site that has it can always be planned for.
 pub proof fn settling_keeps_the_reserve(before: Chassis) {
-  claim no_jack_falls_short(before, settled(before))
+  claim no_new_short_jack(before, settled(before))
 
   after = settled(before)
   prove every corner: Corner {

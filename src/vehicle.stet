@@ -39,11 +39,14 @@ pub type Vehicle {
     keeps_interlocks(old self, self)
   }
 
-  // Only new ground can take away the jacks' reserve.
-  claim every method except [set_ground] { keeps_reserve(old self, self) }
+  // The lift goes out only while no jack is short, and then only new ground can make a first one
+  // short.
+  claim every method except [set_ground] { no_first_short_jack_under_lift(old self, self) }
 
-  // Each jack keeps its own, even while another is short. set_blocks has its own claim on that.
-  claim every method except [set_ground, set_blocks] { keeps_each_reserve(old self, self) }
+  // Once one is short, a block that goes in can make another short too, as new ground can.
+  claim every method except [set_ground, set_blocks] {
+    no_new_short_jack_under_lift(old self, self)
+  }
 
   // The ground never dries.
   claim every method except [rain, set_ground, drive] {

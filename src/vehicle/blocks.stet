@@ -15,12 +15,12 @@ pub fn Vehicle.set_blocks(edit self, corner: Corner, support: Support, blocks: B
       and (extra >= 0 or are_loose)
       and extra * 50_000_000 <= before.gap(corner, support)
       and ((old @lift).is_stowed()
-        or leveling.no_jack_falls_short(before, wanted)
+        or leveling.no_new_short_jack(before, wanted)
         or (extra > 0 and not leveling.has_reserve(before))))
   claim if succeeds { self == Vehicle { ..old self, chassis: wanted } } else { self == old self }
 
   // Taking blocks out leaves every jack the reserve that it had.
-  claim if extra <= 0 { keeps_each_reserve(old self, self) }
+  claim if extra <= 0 { no_new_short_jack_under_lift(old self, self) }
 
   // No corner moves by as much as 0.01 mm, however twisted the frame is.
   claim @chassis.stance().is_still_at(before.stance())

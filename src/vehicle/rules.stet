@@ -17,16 +17,17 @@ pub spec fn keeps_interlocks(before: Vehicle, after: Vehicle) -> Bool {
       or after.chassis.is_level())
 }
 
-// The lift goes out only with a reserve, which is kept for as long as it's out.
-pub spec fn keeps_reserve(before: Vehicle, after: Vehicle) -> Bool {
+// A jack is short if it lacks its reserve. The lift is never out with a short jack, unless it was
+// already. In that case this rule says nothing about the other jacks.
+pub spec fn no_first_short_jack_under_lift(before: Vehicle, after: Vehicle) -> Bool {
   after.lift.is_stowed()
     or leveling.has_reserve(after.chassis)
     or (not before.lift.is_stowed() and not leveling.has_reserve(before.chassis))
 }
 
-// While the lift is out, a jack that has its reserve keeps it.
-pub spec fn keeps_each_reserve(before: Vehicle, after: Vehicle) -> Bool {
-  before.lift.is_stowed() or leveling.no_jack_falls_short(before.chassis, after.chassis)
+// While the lift is out, a jack that has its reserve keeps it, even if another is short.
+pub spec fn no_new_short_jack_under_lift(before: Vehicle, after: Vehicle) -> Bool {
+  before.lift.is_stowed() or leveling.no_new_short_jack(before.chassis, after.chassis)
 }
 
 // While the lift is out, the jacks leave the pitch and the roll each within 10 mm per metre, or

@@ -56,7 +56,7 @@ pub fn Vehicle.wait(edit self, seconds: Seconds) {
     }
 
     // The reserve lasts, so a LEVEL always has somewhere to go.
-    invariant leveling.no_jack_falls_short(old @chassis, @chassis)
+    invariant leveling.no_new_short_jack(old @chassis, @chassis)
     invariant if second == 0 { self == old self }
     invariant if second == 1 { ends_level(old self, self) }  // This is for WAIT 1.
 
@@ -82,7 +82,7 @@ fn Vehicle.tick(edit self) {
 
   // The lift moves only in a second that both begins and ends with a level floor.
   claim @lift.travel == old @lift.travel or ((old @chassis).is_level() and @chassis.is_level())
-  claim leveling.no_jack_falls_short(old @chassis, @chassis)
+  claim leveling.no_new_short_jack(old @chassis, @chassis)
 
   // A lift never starts by itself, or turns back.
   claim (old @lift).is_running() or @lift == old @lift

@@ -21,7 +21,7 @@ pub fn Vehicle.set_ground(edit self, corner: Corner, support: Support, patch: Pa
 pub fn Vehicle.rain(edit self, rainfall: Rainfall) fails Refusal {
   spec wanted = (old @chassis).after_rain(rainfall)
   claim fails
-    == (not (old @lift).is_stowed() and not leveling.no_jack_falls_short(old @chassis, wanted))
+    == (not (old @lift).is_stowed() and not leveling.no_new_short_jack(old @chassis, wanted))
   claim if succeeds { self == Vehicle { ..old self, chassis: wanted } } else { self == old self }
 
   var soaked = copy @chassis
