@@ -44,7 +44,7 @@ pub type Vehicle {
   claim every method except [set_ground] { no_first_short_jack_under_lift(old self, self) }
 
   // Once one is short, a block that goes in can make another short too, as new ground can.
-  claim every method except [set_ground, set_blocks] {
+  claim every method except [set_ground, set_blocks, put_blocks_in] {
     no_new_short_jack_under_lift(old self, self)
   }
 

@@ -1,39 +1,46 @@
 // What moving a block or a jack does to the stance.
 part of chassis
 
-// Blocks that fit can go in without moving the floor. So can blocks that bear nothing come out, if
-// the frame is within its limit.
-pub proof fn idle_blocks_move_nothing(
+// Blocks that fit can go in without moving the floor, however twisted the frame is.
+pub proof fn blocks_that_fit_move_nothing(
   before: Chassis,
   corner: Corner,
   support: Support,
   blocks: Blocks,
 ) {
-  spec extra = blocks - before.site.patch(corner, support).blocks
+  spec added = blocks - before.site.patch(corner, support).blocks
 
-  require extra >= 0 or before.stance().load(corner, support) == 0
-  require extra * ground.block_height <= before.gap(corner, support)
+  require 0 <= added * ground.block_height <= before.gap(corner, support)
 
   spec after = before.with_blocks(corner, support, blocks)
-  claim if extra >= 0 or before.stance().twist.abs() <= statics.twist_limit {
-    after.stance().is_still_at(before.stance())
-  }
+  claim after.stance().is_still_at(before.stance())
 
-  prove every i in 0..4 {
-    statics.only_idle_supports_differ(
-      before.footings()[i],
-      after.footings()[i],
-      before.stance().corners[i],
-    )
-  }
+  statics.filling_gaps_moves_nothing(
+    before.footings(),
+    after.footings(),
+    before.books.corner_weights(),
+  )
+}
 
-  if extra >= 0 {
-    statics.filling_gaps_moves_nothing(
-      before.footings(),
-      after.footings(),
-      before.books.corner_weights(),
-    )
-  } else if before.stance().twist.abs() <= statics.twist_limit {
+// Blocks that bear nothing can come out without moving the floor, if the frame is within its limit.
+pub proof fn loose_blocks_move_nothing(
+  before: Chassis,
+  corner: Corner,
+  support: Support,
+  blocks: Blocks,
+) {
+  require blocks < before.site.patch(corner, support).blocks
+
+  spec stance = before.stance()
+  spec after = before.with_blocks(corner, support, blocks)
+  spec are_loose = stance.load(corner, support) == 0 and stance.twist.abs() <= statics.twist_limit
+  claim if are_loose { after.stance().is_still_at(stance) }
+
+  if are_loose {
+    prove every i in 0..4 {
+      statics.only_idle_supports_drop(before.footings()[i], after.footings()[i], stance.corners[i])
+    }
+
     statics.idle_supports_move_nothing(
       before.footings(),
       after.footings(),

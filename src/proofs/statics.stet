@@ -48,24 +48,20 @@ proof fn rests_on_every_corner(footings: [Footing; 4], weights: [CornerWeight; 4
   misfit_falls(footings, weights, warp - 1, warp)
 }
 
-pub spec fn only_idle_supports_differ(before: Footing, after: Footing, was: CornerStance) -> Bool {
-  is_idle_change(before.wheel, after.wheel, was.wheel_load, was.height)
-    and is_idle_change(before.jack, after.jack, was.jack_load, was.height)
-}
-
-// The ground under a support can be lowered if it bears nothing, or raised until it touches.
-spec fn is_idle_change(from: Int, to: Int, load: Int, height: Int) -> Bool {
-  to == from or (to < from and load == 0) or from < to <= height
+// The ground under each support is as it was, or is lowered where that support bears nothing.
+pub spec fn only_idle_supports_drop(before: Footing, after: Footing, was: CornerStance) -> Bool {
+  (after.wheel == before.wheel or (after.wheel < before.wheel and was.wheel_load == 0))
+    and (after.jack == before.jack or (after.jack < before.jack and was.jack_load == 0))
 }
 
 proof fn holds_as_before(before: Footing, after: Footing, was: CornerStance, load: Load) {
   require load > 0
     and was.wheel_load == before.wheel_share(load)
     and was.jack_load == load - was.wheel_load
-  require 0 <= was.height - before.height_under(load) <= 185
-  require only_idle_supports_differ(before, after, was)
+  require only_idle_supports_drop(before, after, was)
 
-  claim (after.height_under(load) - before.height_under(load)).abs() <= 200
+  // A wheel whose share was rounded down to nothing may still have held the corner a nanometre up.
+  claim 0 <= before.height_under(load) - after.height_under(load) <= 1
 }
 
 pub proof fn idle_supports_move_nothing(
@@ -77,7 +73,7 @@ pub proof fn idle_supports_move_nothing(
 
   require stance.twist.abs() <= twist_limit
   require every i in 0..4 {
-    only_idle_supports_differ(before[i], after[i], stance.corners[i])
+    only_idle_supports_drop(before[i], after[i], stance.corners[i])
   }
 
   claim solve(after, weights).is_still_at(stance)
