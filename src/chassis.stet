@@ -99,6 +99,8 @@ pub spec fn Chassis.after_rain(self, rainfall: Rainfall) -> Chassis {
 }
 
 pub fn Chassis.set_blocks(edit self, corner: Corner, support: Support, blocks: Blocks) {
+  claim self == (old self).with_blocks(corner, support, blocks)
+
   @site.patch(corner, support).blocks = blocks
 }
 

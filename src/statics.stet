@@ -207,6 +207,8 @@ pub spec fn Stance.is_still_at(self, before: Stance) -> Bool {
 }
 
 pub fn Stance.has_moved_from(self, before: Stance) -> Bool {
+  claim result == not @is_still_at(before)
+
   Corner.all.any(corner => (@height(corner) - before.height(corner)).abs() >= still_limit)
 }
 

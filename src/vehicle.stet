@@ -104,6 +104,8 @@ spec fn Vehicle.is_at_rest(self) -> Bool {
 
 // A lift that's out relies on each jack's reserve to get back.
 fn Vehicle.check_reserve_is_kept(self, changed: Chassis) fails Refusal {
+  claim succeeds == (@lift.is_stowed() or leveling.no_new_short_jack(@chassis, changed))
+
   loses_reserve = Corner.all.any(corner => {
     leveling.jack_has_reserve(@chassis, corner) and not leveling.jack_has_reserve(changed, corner)
   })

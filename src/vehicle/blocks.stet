@@ -40,6 +40,8 @@ fn Vehicle.put_blocks_in(edit self, corner: Corner, support: Support, blocks: Bl
     fails Refusal {
   proved require @is_at_rest() and blocks >= @chassis.site.patch(corner, support).blocks
 
+  claim succeeds == (old self).may_put_blocks_in(corner, support, blocks)
+
   added = blocks - @chassis.site.patch(corner, support).blocks
   if added * ground.block_height > @chassis.gap(corner, support) { fail Refusal.no_room }
 
@@ -74,6 +76,8 @@ spec fn Vehicle.may_take_blocks_out(
 fn Vehicle.take_blocks_out(edit self, corner: Corner, support: Support, blocks: Blocks)
     fails Refusal {
   proved require @is_at_rest() and blocks < @chassis.site.patch(corner, support).blocks
+
+  claim succeeds == (old self).may_take_blocks_out(corner, support, blocks)
 
   proof chassis.loose_blocks_move_nothing(@chassis, corner, support, blocks)
   var changed = copy @chassis
