@@ -150,6 +150,13 @@ pub fn Chassis.settle(edit self) {
   }
 }
 
+// The same chassis once the ground has sunk for one second.
+pub spec fn Chassis.settled(self) -> Chassis {
+  var after = self
+  after.settle()
+  after
+}
+
 spec fn Chassis.lowest_jack_surface(self, corner: Corner) -> Int {
   @site.patch(corner, :jack).final_surface(statics.greatest_load(full_weights, corner))
 }

@@ -109,19 +109,3 @@ fn shortfall(chassis: Chassis, corner: Corner, patch: Patch) -> Int {
     - statics.jack_squeeze(full_weights[Int(corner)])
   floor_height(chassis, empty_weights) - held_at
 }
-
-// Sinking never uses up a jack's reserve, so a site that has it can always be planned for.
-pub proof fn settling_keeps_the_reserve(before: Chassis) {
-  claim no_new_short_jack(before, settled(before))
-
-  after = settled(before)
-  prove every corner: Corner {
-    weight = empty_weights[Int(corner)]
-    lowest_at(after, corner, weight) <= lowest_at(before, corner, weight)
-  }
-}
-
-pub fn settled(take chassis: Chassis) -> Chassis {
-  chassis.settle()
-  chassis
-}

@@ -1,4 +1,4 @@
-// Why the planned extensions make the floor flat.
+// Why the planned extensions make the floor flat, and why a reserve lasts.
 part of leveling
 
 proof fn plan_is_flat(chassis: Chassis, targets: [Extension; 4]) {
@@ -35,4 +35,15 @@ pub proof fn plan_ignores_the_jacks(before: Chassis, after: Chassis) {
   require before.site == after.site and before.books == after.books
 
   claim plan(before) == plan(after)
+}
+
+// Sinking never uses up a jack's reserve, so a site that has it can always be planned for.
+pub proof fn settling_keeps_the_reserve(before: Chassis) {
+  claim no_new_short_jack(before, before.settled())
+
+  after = before.settled()
+  prove every corner: Corner {
+    weight = empty_weights[Int(corner)]
+    lowest_at(after, corner, weight) <= lowest_at(before, corner, weight)
+  }
 }

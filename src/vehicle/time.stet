@@ -94,7 +94,7 @@ fn Vehicle.tick(edit self) {
   }
 
   // The second's steps are judged by the ground as it is once it has settled.
-  spec settled = leveling.settled(old @chassis)
+  spec settled = (old @chassis).settled()
   claim @chassis == settled.with_jacks(@chassis.jacks)
   claim if (old @move).is_running() {
     keeps_step_rules(Vehicle { ..old self, chassis: settled }, self)
