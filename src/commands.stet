@@ -4,8 +4,8 @@ must not panic
 import ./protocol { Request }
 import ./replies
 import ./vehicle {
-  Refusal, Vehicle, no_new_short_jack_under_lift, keeps_interlocks, no_first_short_jack_under_lift,
-  keeps_step_rules, only_softens, spares_rider,
+  Refusal, Vehicle, ground_has_sunk, no_new_short_jack_under_lift, keeps_interlocks,
+  no_first_short_jack_under_lift, keeps_step_rules, only_softens, spares_rider,
 }
 
 // Returns the reply, which for most requests is the status that they leave.
@@ -16,8 +16,7 @@ pub fn run(edit vehicle: Vehicle, request: Request) -> Text {
   claim if request is :reset {
     vehicle == Vehicle.new()
   } else if runs_a_move {
-    keeps_step_rules(old vehicle, vehicle)
-      or vehicle.chassis.site.sunk() > (old vehicle).chassis.site.sunk()
+    keeps_step_rules(old vehicle, vehicle) or ground_has_sunk(old vehicle, vehicle)
   } else {
     keeps_interlocks(old vehicle, vehicle) and spares_rider(old vehicle, vehicle)
   }

@@ -15,8 +15,7 @@ pub fn wait_for_the_move(edit vehicle: Vehicle) {
 
   claim (old vehicle).move.is_running() or vehicle == old vehicle
   claim vehicle.is_driving == old vehicle.is_driving
-  claim if had_reserve { leveling.has_reserve(vehicle.chassis) }
-  claim vehicle.chassis.site.sunk() >= (old vehicle).chassis.site.sunk()
+  claim ground_only_settles(old vehicle, vehicle)
 
   while vehicle.move.is_running() {
     // The ground has only so far to sink, and in any other second the jacks get nearer.
@@ -24,7 +23,7 @@ pub fn wait_for_the_move(edit vehicle: Vehicle) {
       8 * 700_000_000 - vehicle.chassis.site.sunk(),
       if vehicle.move.is_running() { vehicle.steps_left() + 1 } else { 0 },
     )
-    invariant if had_reserve { leveling.has_reserve(vehicle.chassis) }
+    invariant ground_only_settles(old vehicle, vehicle)
     invariant ends_level(old vehicle, vehicle)
 
     vehicle.wait(1)
@@ -40,7 +39,7 @@ pub fn try_to_stow(edit vehicle: Vehicle) fails Refusal {
   claim succeeds and not vehicle.is_driving and leveling.has_reserve(vehicle.chassis)
 
   // The lift is back unless the ground has sunk further, which it can't do for ever.
-  claim vehicle.lift.is_stowed() or vehicle.chassis.site.sunk() > (old vehicle).chassis.site.sunk()
+  claim vehicle.lift.is_stowed() or ground_has_sunk(old vehicle, vehicle)
 
   vehicle.stop()
   vehicle.halt_lift()

@@ -4,71 +4,21 @@ part of vehicle
 pub type Seconds = Int where 0 <= it <= 86_400
 
 pub fn Vehicle.wait(edit self, seconds: Seconds) {
-  // A lift never starts by itself, or turns back.
-  claim not @lift.is_running() or @lift.motor == old @lift.motor
-  claim (old @lift).is_running() or @lift == old @lift
-
-  // Nothing but sinking ground can hold up a lift that is on its way back.
-  claim if (old @lift).motor is :stowing and seconds >= old @lift.travel {
-    @lift.is_stowed() or @chassis.site.sunk() > (old @chassis).site.sunk()
-  }
-
-  // Waiting moves a jack only by the steps of a running move, and never starts or resumes one.
-  claim never uses Chassis.nudge except [Vehicle.take_step]
-  claim (old @move).is_running() or (@chassis.jacks == old @chassis.jacks and @move == old @move)
+  claim ground_only_settles(old self, self)
+  claim lift_carries_on(old self, self, seconds)
+  claim move_carries_on(old self, self, seconds)
+  claim leveling_carries_on(old self, self, seconds)
   claim (old @move).is_running() or keeps_interlocks(old self, self)
-
-  // However long the wait, only sinking ground can do what a step may not.
-  claim keeps_step_rules(old self, self) or @chassis.site.sunk() > (old @chassis).site.sunk()
-
-  // A move gets nearer its end unless the ground sinks, which it can't do for ever.
-  claim if @move.is_running() and @chassis.site.sunk() <= (old @chassis).site.sunk() {
-    @steps_left() <= (old self).steps_left() - seconds
-  }
-
-  claim @chassis.site.sunk() >= (old @chassis).site.sunk()
-  claim if leveling.has_reserve(old @chassis) { leveling.has_reserve(@chassis) }
-
-  // In a longer wait, the floor may sink again after a LEVEL has ended.
-  claim if seconds == 1 { ends_level(old self, self) }
-  claim if (old self).is_leveling() and leveling.has_reserve(old @chassis) {
-    @is_leveling() or @move == :ended(:done)
-  }
+  claim never uses Chassis.nudge except [Vehicle.take_step]
 
   if @is_driving { return }  // Nothing stands on the next stop's ground yet.
   for second in 0..seconds {
-    invariant @chassis.site.sunk() >= (old @chassis).site.sunk()
-    invariant (old @lift).is_running() or @lift == old @lift  // No second starts the lift,
-    invariant not @lift.is_running() or @lift.motor == old @lift.motor  // or turns it back.
-
-    // While the ground stays put, the seconds' steps add up.
-    invariant (old @move).is_running()
-      or (@chassis.jacks == old @chassis.jacks and @move == old @move)
-    invariant if (old @move).is_running() and @chassis.site.sunk() == (old @chassis).site.sunk() {
-      only_the_move_differs(old self, self)
-    }
-
-    invariant keeps_step_rules(old self, self) or @chassis.site.sunk() > (old @chassis).site.sunk()
-
-    // Each of those seconds brings the jacks at least a step nearer.
-    invariant if @move.is_running() and @chassis.site.sunk() == (old @chassis).site.sunk() {
-      @steps_left() <= (old self).steps_left() - second
-    }
-
-    // The reserve lasts, so a LEVEL always has somewhere to go.
-    invariant leveling.no_new_short_jack(old @chassis, @chassis)
+    // What holds of the whole wait holds of the seconds so far.
+    invariant ground_only_settles(old self, self)
+      and lift_carries_on(old self, self, second)
+      and move_carries_on(old self, self, second)
+      and leveling_carries_on(old self, self, second)
     invariant if second == 0 { self == old self }
-    invariant if second == 1 { ends_level(old self, self) }  // This is for WAIT 1.
-
-    // In a longer wait, such a LEVEL is either still running or done.
-    invariant if (old self).is_leveling() and leveling.has_reserve(old @chassis) {
-      @is_leveling() or @move == :ended(:done)
-    }
-
-    invariant if (old @lift).motor is :stowing
-        and @chassis.site.sunk() == (old @chassis).site.sunk() {
-      @lift.is_stowed() or (@lift.motor is :stowing and @lift.travel == old @lift.travel - second)
-    }
 
     before = self
     @tick()
@@ -80,18 +30,13 @@ pub fn Vehicle.wait(edit self, seconds: Seconds) {
 fn Vehicle.tick(edit self) {
   require not @is_driving
 
+  claim ground_only_settles(old self, self)
+  claim lift_carries_on(old self, self, 1)
+  claim move_carries_on(old self, self, 1)
+  claim leveling_carries_on(old self, self, 1)
+
   // The lift moves only in a second that both begins and ends with a level floor.
   claim @lift.travel == old @lift.travel or ((old @chassis).is_level() and @chassis.is_level())
-  claim leveling.no_new_short_jack(old @chassis, @chassis)
-
-  // A lift never starts by itself, or turns back.
-  claim (old @lift).is_running() or @lift == old @lift
-  claim not @lift.is_running() or @lift.motor == old @lift.motor
-
-  // Only sinking ground holds up a lift that is on its way back.
-  claim if (old @lift).motor is :stowing and @chassis.site.sunk() == (old @chassis).site.sunk() {
-    @lift.is_stowed() or (@lift.motor is :stowing and @lift.travel == old @lift.travel - 1)
-  }
 
   // The second's steps are judged by the ground as it is once it has settled.
   spec settled = (old @chassis).settled()
@@ -100,12 +45,7 @@ fn Vehicle.tick(edit self) {
     keeps_step_rules(Vehicle { ..old self, chassis: settled }, self)
       and only_the_move_differs(Vehicle { ..old self, chassis: settled }, self)
   } else {
-    @chassis == settled and @move == old @move
-  }
-
-  claim ends_level(old self, self)
-  claim if @move.is_running() and @chassis.site.sunk() == (old @chassis).site.sunk() {
-    @steps_left() < (old self).steps_left()
+    @chassis == settled
   }
 
   proof leveling.settling_keeps_the_reserve(@chassis)
@@ -113,4 +53,54 @@ fn Vehicle.tick(edit self) {
   if not @chassis.is_level() { @lift.halt() }
   @lift.advance()
   @advance_move()
+}
+
+// ## What a wait may do
+
+// The ground can't do this for ever, so what only it can hold up gets done in the end.
+pub spec fn ground_has_sunk(before: Vehicle, after: Vehicle) -> Bool {
+  after.chassis.site.sunk() > before.chassis.site.sunk()
+}
+
+// The ground never rises, and its sinking takes no jack's reserve.
+spec fn ground_only_settles(before: Vehicle, after: Vehicle) -> Bool {
+  after.chassis.site.sunk() >= before.chassis.site.sunk()
+    and leveling.no_new_short_jack(before.chassis, after.chassis)
+}
+
+spec fn lift_carries_on(before: Vehicle, after: Vehicle, seconds: Int) -> Bool {
+  // A lift never starts by itself, or turns back.
+  (before.lift.is_running() or after.lift == before.lift)
+    and (not after.lift.is_running() or after.lift.motor == before.lift.motor)
+    // Only sinking ground can hold up one that is on its way back.
+    and (before.lift.motor is not :stowing
+      or ground_has_sunk(before, after)
+      or after.lift.is_stowed()
+      or (after.lift.motor is :stowing and after.lift.travel == before.lift.travel - seconds))
+}
+
+spec fn move_carries_on(before: Vehicle, after: Vehicle, seconds: Int) -> Bool {
+  // Only a running move moves a jack, and waiting never starts or resumes one.
+  if not before.move.is_running() {
+    return after.chassis.jacks == before.chassis.jacks
+      and after.move == before.move
+      and (ground_has_sunk(before, after) or after.chassis == before.chassis)
+  }
+
+  // While the ground stays put, the steps together keep the rules that each one does, and every
+  // second brings the jacks at least a step nearer.
+  ground_has_sunk(before, after)
+    or (keeps_step_rules(before, after)
+      and only_the_move_differs(before, after)
+      and (not after.move.is_running() or after.steps_left() <= before.steps_left() - seconds))
+}
+
+spec fn leveling_carries_on(before: Vehicle, after: Vehicle, seconds: Int) -> Bool {
+  // With the reserve, a LEVEL is either still running or done.
+  (not before.is_leveling()
+      or not leveling.has_reserve(before.chassis)
+      or after.is_leveling()
+      or after.move == :ended(:done))
+    // The floor is level in the second that it's done. In a longer wait, it may sink again.
+    and (seconds != 1 or ends_level(before, after))
 }
