@@ -3,7 +3,7 @@ must not panic
 
 import ./corners { Corner, kg, per_corner }
 
-const empty_front_corner = 1_600 * kg
+pub const empty_front_corner = 1_600 * kg
 const empty_rear_corner = 1_900 * kg
 
 pub type BayKg = Int where 0 <= it <= 500

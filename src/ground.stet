@@ -26,7 +26,9 @@ pub type Softness = Int where 0 <= it <= max_softness
 pub type Rainfall = Int where 0 <= it <= 100
 
 // The softest ground under the greatest load sinks this far.
-type Sinkage = Int where 0 <= it <= 700 * mm
+const max_sinkage = 700 * mm
+
+type Sinkage = Int where 0 <= it <= max_sinkage
 
 // The ground under one wheel or one jack, and the blocks on it.
 pub type Patch {
@@ -82,9 +84,12 @@ pub type Site { wheels: [Patch; 4] = [Patch {}; 4], jacks: [Patch; 4] = [Patch {
 
 pub fn Site.new() -> Site { Site {} }
 
-// How far all the ground has sunk, added up. It can't grow for ever, since each patch has a limit.
+// A site has a patch under each of four wheels and four jacks, so it can't sink for ever.
+pub const max_total_sinkage = 8 * max_sinkage
+
+// How far all the ground has sunk, added up.
 pub spec fn Site.sunk(self) -> Int {
-  claim result <= 8 * 700 * mm
+  claim result <= max_total_sinkage
 
   Corner.all.sum(corner => @wheels[Int(corner)].sunk + @jacks[Int(corner)].sunk)
 }

@@ -57,6 +57,7 @@ spec fn winding(from: [Extension; 4], to: [Extension; 4]) -> Int {
     + max(from[2] - to[2], 0)
 }
 
+// The twist changes, either way, by no more than the jacks wind it.
 proof fn twist_follows_jacks(before: Chassis, after: Chassis) {
   require before.site == after.site and before.books == after.books
 
@@ -86,6 +87,7 @@ pub proof fn some_jack_can_move(now: Chassis, targets: [Extension; 4]) {
   step_is_between(now, targets, :rear_right)
 }
 
+// The twist follows the jacks over one jack's step, and again over the rest of the way.
 proof fn step_is_between(now: Chassis, targets: [Extension; 4], corner: Corner) {
   spec next = now.nudged(corner, targets[Int(corner)])
   spec end = now.with_jacks(targets)
@@ -96,7 +98,7 @@ proof fn step_is_between(now: Chassis, targets: [Extension; 4], corner: Corner) 
     <= end.stance().twist - next.stance().twist
     <= winding(next.jacks, targets) * mm
 
-  twist_follows_jacks(now, next)  // First the step, and then the rest of the way.
+  twist_follows_jacks(now, next)
   twist_follows_jacks(next, end)
 }
 

@@ -21,6 +21,7 @@ proof fn plan_is_flat(chassis: Chassis, targets: [Extension; 4]) {
   )
 }
 
+// At its planned extension, a jack holds its own corner at the floor's height, or just above.
 proof fn holds_at_floor_height(chassis: Chassis, corner: Corner, extension: Extension) {
   spec height = floor_height(chassis, chassis.books.corner_weights())
 
@@ -28,7 +29,7 @@ proof fn holds_at_floor_height(chassis: Chassis, corner: Corner, extension: Exte
 
   claim 0
     <= chassis.footing_at(corner, extension).height_under(chassis.weight(corner)) - height
-    <= mm + 100
+    <= statics.most_overshoot
 }
 
 pub proof fn plan_ignores_the_jacks(before: Chassis, after: Chassis) {

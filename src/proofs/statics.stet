@@ -1,23 +1,39 @@
 // How the stance answers to a change in what the vehicle stands on.
 part of statics
 
+// A gram of warp takes at least `frame_give` off the misfit. It takes the most when all four
+// corners stand on their wheels alone, since a wheel gives more than a jack does.
+const most_misfit_per_gram = frame_give + 4 * wheel_give
+
+// The warp is a whole number of grams, so it can leave up to a gram's misfit.
+const rounding_misfit = most_misfit_per_gram
+
+// This many grams of warp take that up, even if nothing gives but the frame.
+const rounding_warp = rounding_misfit.ceil_div(frame_give)
+
+// An extension is rounded up to a millimetre, so a jack can hold its corner that much too high. A
+// tenth of a micrometre more covers rounding the wheel's load to a gram.
+pub const most_overshoot = mm + 100
+
 // A corner sags under more load, and by no more than its wheel alone would.
 proof fn sags(footing: Footing, from: Load, to: Load) {
   spec drop = footing.height_under(from) - footing.height_under(to)
-  claim min((to - from) * 40, 0) <= drop <= max((to - from) * 40, 0)
+  claim min((to - from) * wheel_give, 0) <= drop <= max((to - from) * wheel_give, 0)
 }
 
+// More warp leaves less misfit.
 proof fn misfit_falls(footings: [Footing; 4], weights: [CornerWeight; 4], less: Int, more: Int) {
   require less <= more and is_possible(less, weights) and is_possible(more, weights)
 
-  claim (more - less) * 25
+  claim (more - less) * frame_give
     <= misfit_at(less, footings, weights) - misfit_at(more, footings, weights)
-    <= (more - less) * 185
+    <= (more - less) * most_misfit_per_gram
 
-  sags(footings[0], weights[0] + less, weights[0] + more)  // One diagonal gains load,
-  sags(footings[3], weights[3] + less, weights[3] + more)  // and sinks.
-  sags(footings[1], weights[1] - more, weights[1] - less)  // The other diagonal sheds that load,
-  sags(footings[2], weights[2] - more, weights[2] - less)  // and rises.
+  // One diagonal gains load and sinks, and the other sheds that load and rises.
+  sags(footings[0], weights[0] + less, weights[0] + more)
+  sags(footings[3], weights[3] + less, weights[3] + more)
+  sags(footings[1], weights[1] - more, weights[1] - less)
+  sags(footings[2], weights[2] - more, weights[2] - less)
 }
 
 // The misfit at any guess says which way the true warp lies, and how far off it can be.
@@ -25,24 +41,25 @@ proof fn warp_is_near(footings: [Footing; 4], weights: [CornerWeight; 4], guess:
   require is_possible(guess, weights)
 
   spec warp = find_warp(footings, weights)
-  claim warp <= guess or (warp - 1 - guess) * 25 < misfit_at(guess, footings, weights)
-  claim warp >= guess or misfit_at(guess, footings, weights) <= (warp - guess) * 25
+  claim warp <= guess or (warp - 1 - guess) * frame_give < misfit_at(guess, footings, weights)
+  claim warp >= guess or misfit_at(guess, footings, weights) <= (warp - guess) * frame_give
 
   if warp > guess { misfit_falls(footings, weights, guess, warp - 1) }
   if warp < guess { misfit_falls(footings, weights, warp, guess) }
 }
 
-// Within the twist limit no corner hangs, so only rounding is left of the misfit.
+// No corner hangs while the warp is less than the lightest can weigh, as it is within the twist
+// limit. So only rounding is left of the misfit.
 proof fn rests_on_every_corner(footings: [Footing; 4], weights: [CornerWeight; 4]) {
   spec warp = find_warp(footings, weights)
   spec stance = solve(footings, weights)
 
-  require warp.abs() < 1_600 * kg
+  require warp.abs() < books.empty_front_corner
 
-  claim -185 <= misfit_at(warp, footings, weights) <= 0
+  claim -rounding_misfit <= misfit_at(warp, footings, weights) <= 0
   claim every corner: Corner {
     load = weights[Int(corner)] + diagonal_sign(corner) * warp
-    0 <= stance.height(corner) - footings[Int(corner)].height_under(load) <= 185
+    0 <= stance.height(corner) - footings[Int(corner)].height_under(load) <= rounding_misfit
   }
 
   misfit_falls(footings, weights, warp - 1, warp)
@@ -54,6 +71,7 @@ pub spec fn only_idle_supports_drop(before: Footing, after: Footing, was: Corner
     and (after.jack == before.jack or (after.jack < before.jack and was.jack_load == 0))
 }
 
+// Without its idle supports, a corner holds the same load at the same height.
 proof fn holds_as_before(before: Footing, after: Footing, was: CornerStance, load: Load) {
   require load > 0
     and was.wheel_load == before.wheel_share(load)
@@ -86,7 +104,7 @@ pub proof fn idle_supports_move_nothing(
   holds_as_before(before[2], after[2], stance.corners[2], weights[2] - warp)
   holds_as_before(before[3], after[3], stance.corners[3], weights[3] + warp)
   warp_is_near(after, weights, warp)
-  prove (moved - warp).abs() <= 40
+  prove (moved - warp).abs() <= rounding_warp
   rests_on_every_corner(after, weights)
   sags(after[0], weights[0] + warp, weights[0] + moved)
   sags(after[1], weights[1] - warp, weights[1] - moved)
@@ -100,6 +118,7 @@ pub spec fn only_fills_gaps(before: Footing, after: Footing, height: Int) -> Boo
     and before.jack <= after.jack <= max(before.jack, height)
 }
 
+// Filling the gaps under a corner can't lift it above where it was.
 proof fn holds_no_higher(before: Footing, after: Footing, height: Int, load: Load) {
   require before.height_under(load) <= height and only_fills_gaps(before, after, height)
 
@@ -133,7 +152,7 @@ pub proof fn filling_gaps_moves_nothing(
   if moved != warp {
     misfit_falls(before, weights, warp - 1, warp)
     misfit_falls(after, weights, moved, warp)
-    prove warp - 8 <= moved < warp
+    prove warp - rounding_warp <= moved < warp
     sags(after[0], weights[0] + warp, weights[0] + moved)
     sags(after[1], weights[1] - warp, weights[1] - moved)
     sags(after[2], weights[2] - warp, weights[2] - moved)
@@ -166,13 +185,19 @@ pub proof fn twist_follows_jacks(
   require every i in 0..4 { before[i].wheel == after[i].wheel }
 
   claim solve(after, weights).twist - solve(before, weights).twist
-    <= winding(before, after).ceil_div(25) * 25
+    <= winding(before, after).ceil_div(frame_give) * frame_give
 
   warp = find_warp(before, weights)
-  lifts(before[0], after[0], weights[0] + warp)
-  lifts(before[1], after[1], weights[1] - warp)  // The warp unloads this diagonal.
-  lifts(before[2], after[2], weights[2] - warp)  // All four corners count alike.
-  lifts(before[3], after[3], weights[3] + warp)
+
+  // At the old warp, each jack adds no more to the misfit than it has moved.
+  prove misfit_at(warp, after, weights) - misfit_at(warp, before, weights)
+      <= winding(before, after) by {
+    lifts(before[0], after[0], weights[0] + warp)
+    lifts(before[1], after[1], weights[1] - warp)
+    lifts(before[2], after[2], weights[2] - warp)
+    lifts(before[3], after[3], weights[3] + warp)
+  }
+
   warp_is_near(after, weights, warp)
 }
 
@@ -184,14 +209,16 @@ pub proof fn even_corners_are_flat(
   height: Int,
 ) {
   require every i in 0..4 {
-    0 <= footings[i].height_under(weights[i]) - height <= mm + 100
+    0 <= footings[i].height_under(weights[i]) - height <= most_overshoot
   }
 
   claim solve(footings, weights).is_flat()
 
   warp = find_warp(footings, weights)
   warp_is_near(footings, weights, 0)
-  prove warp.abs() <= 81 * kg
+
+  // At worst both corners of one diagonal overshoot, and the frame alone takes that up.
+  prove warp.abs() <= (2 * most_overshoot).ceil_div(frame_give)
   rests_on_every_corner(footings, weights)
   sags(footings[0], weights[0], weights[0] + warp)
   sags(footings[1], weights[1], weights[1] - warp)

@@ -20,7 +20,7 @@ pub fn wait_for_the_move(edit vehicle: Vehicle) {
   while vehicle.move.is_running() {
     // The ground has only so far to sink, and in any other second the jacks get nearer.
     decreases (
-      8 * 700_000_000 - vehicle.chassis.site.sunk(),
+      ground.max_total_sinkage - vehicle.chassis.site.sunk(),
       if vehicle.move.is_running() { vehicle.steps_left() + 1 } else { 0 },
     )
     invariant ground_only_settles(old vehicle, vehicle)
