@@ -87,7 +87,7 @@ pub proof fn some_jack_can_move(now: Chassis, targets: [Extension; 4]) {
   step_is_between(now, targets, :rear_right)
 }
 
-// The twist follows the jacks over one jack's step, and again over the rest of the way.
+// Bounds the twist after one jack's step, by the twist now and the twist at the targets.
 proof fn step_is_between(now: Chassis, targets: [Extension; 4], corner: Corner) {
   spec next = now.nudged(corner, targets[Int(corner)])
   spec end = now.with_jacks(targets)
@@ -98,6 +98,7 @@ proof fn step_is_between(now: Chassis, targets: [Extension; 4], corner: Corner) 
     <= end.stance().twist - next.stance().twist
     <= winding(next.jacks, targets) * mm
 
+  // The first claim is about the step, and the second about the rest of the way.
   twist_follows_jacks(now, next)
   twist_follows_jacks(next, end)
 }

@@ -29,11 +29,10 @@ proof fn misfit_falls(footings: [Footing; 4], weights: [CornerWeight; 4], less: 
     <= misfit_at(less, footings, weights) - misfit_at(more, footings, weights)
     <= (more - less) * most_misfit_per_gram
 
-  // One diagonal gains load and sinks, and the other sheds that load and rises.
-  sags(footings[0], weights[0] + less, weights[0] + more)
-  sags(footings[3], weights[3] + less, weights[3] + more)
-  sags(footings[1], weights[1] - more, weights[1] - less)
-  sags(footings[2], weights[2] - more, weights[2] - less)
+  sags(footings[0], weights[0] + less, weights[0] + more)  // One diagonal gains load,
+  sags(footings[3], weights[3] + less, weights[3] + more)  // and sinks.
+  sags(footings[1], weights[1] - more, weights[1] - less)  // The other diagonal sheds that load,
+  sags(footings[2], weights[2] - more, weights[2] - less)  // and rises.
 }
 
 // The misfit at any guess says which way the true warp lies, and how far off it can be.
@@ -189,15 +188,11 @@ pub proof fn twist_follows_jacks(
 
   warp = find_warp(before, weights)
 
-  // At the old warp, each jack adds no more to the misfit than it has moved.
-  prove misfit_at(warp, after, weights) - misfit_at(warp, before, weights)
-      <= winding(before, after) by {
-    lifts(before[0], after[0], weights[0] + warp)
-    lifts(before[1], after[1], weights[1] - warp)
-    lifts(before[2], after[2], weights[2] - warp)
-    lifts(before[3], after[3], weights[3] + warp)
-  }
-
+  // At the old warp, the misfit grows by no more than the winding.
+  lifts(before[0], after[0], weights[0] + warp)  // It grows as this diagonal's jacks extend,
+  lifts(before[3], after[3], weights[3] + warp)  // and raise their corners,
+  lifts(before[1], after[1], weights[1] - warp)  // and as the other's draw up,
+  lifts(before[2], after[2], weights[2] - warp)  // and lower theirs.
   warp_is_near(after, weights, warp)
 }
 

@@ -80,7 +80,8 @@ spec fn lift_carries_on(before: Vehicle, after: Vehicle, seconds: Int) -> Bool {
 }
 
 spec fn move_carries_on(before: Vehicle, after: Vehicle, seconds: Int) -> Bool {
-  // Only a running move moves a jack, and waiting never starts or resumes one.
+  // Waiting never starts or resumes a move. Without one, no jack moves, and only sinking changes
+  // the chassis.
   if not before.move.is_running() {
     return after.chassis.jacks == before.chassis.jacks
       and after.move == before.move
