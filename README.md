@@ -1,18 +1,50 @@
 # Bookmobile Leveling Jacks
 
-A TCP server that simulates a bookmobile's four leveling jacks, for a control tablet to be tested against. You describe the ground and the books, and work the jacks and the wheelchair lift. It works out contact, load sharing, tilt and twist as the ground settles, and says whether the lift can be used or which corner needs a block.
+This TCP server simulates a bookmobile's four leveling jacks, so that its control tablet can be tested without the vehicle. You describe the ground and the books, and work the jacks and the wheelchair lift. The server works out contact, load sharing, tilt and twist as the ground settles, and says whether the lift can be used or which corner needs a block.
+
+## Running it
+Build the server, and start it:
 
     stet build
     tmp/main --listen 127.0.0.1:9000
 
-Then, from bash in another terminal:
+Then run this from bash in another terminal. It parks on a slope where the right side is 100 mm lower, and asks for the lift, which is refused. It then levels the vehicle and lowers the lift, which takes 20 simulated seconds.
 
-    exec 3<>/dev/tcp/127.0.0.1/9000; echo STATUS >&3; head -n 1 <&3
+    exec 3<>/dev/tcp/127.0.0.1/9000
+    send() { echo "$*" >&3; head -n 1 <&3; }
+    send RESET
+    send GROUND FR wheel -100 0
+    send GROUND FR jack -100 0
+    send GROUND RR wheel -100 0
+    send GROUND RR jack -100 0
+    send LIFT lower
+    send LEVEL
+    send LIFT lower
+    send WAIT 20
 
-All connections share one vehicle, which is kept in memory. There's no sign-in, so listen only where you trust the callers.
+It prints one reply for each request:
 
-## A stop
-The right side is in a dip, with mud under the rear jack. Replies are cut down to the fields that matter.
+    OK level=yes pitch=2.4 roll=0.0 twist=0.0 jacks=0,0,0,0 lift=stowed travel=0 lift_use=ok block=none driving=no
+    OK level=no pitch=-7.6 roll=25.0 twist=13.5 jacks=0,0,0,0 lift=stowed travel=0 lift_use=not_level block=none driving=no
+    OK level=no pitch=-7.6 roll=25.0 twist=13.5 jacks=0,0,0,0 lift=stowed travel=0 lift_use=not_level block=none driving=no
+    OK level=no pitch=2.4 roll=50.0 twist=0.0 jacks=0,0,0,0 lift=stowed travel=0 lift_use=not_level block=none driving=no
+    OK level=no pitch=2.4 roll=50.0 twist=0.0 jacks=0,0,0,0 lift=stowed travel=0 lift_use=not_level block=none driving=no
+    ERR not_level
+    OK level=yes pitch=0.0 roll=-0.2 twist=-0.7 jacks=307,410,308,410 lift=stowed travel=0 lift_use=ok block=none driving=no
+    OK level=yes pitch=0.0 roll=-0.2 twist=-0.7 jacks=307,410,308,410 lift=lowering travel=0 lift_use=ok block=none driving=no
+    OK level=yes pitch=0.0 roll=-0.2 twist=-0.7 jacks=307,410,308,410 lift=down travel=20 lift_use=ok block=none driving=no
+
+All connections share one vehicle, which is kept in memory, so tests that run side by side need a server each. There's no sign-in, so listen only where you trust the callers.
+
+## Level, flat and reserve
+The *pitch* is the floor's slope from front to rear, and the *roll* is its slope from side to side. The *twist* is how far one diagonal's corners stand above the other's.
+
+- The floor is **level** when the pitch and the roll are within 10 mm per metre, and the twist is within the frame's limit of 25 mm. The lift runs only on a level floor.
+- The floor is **flat** when all three are within a quarter of those limits. `LEVEL` aims for that, which leaves the ground some room to sink.
+- A jack has its **reserve** if it's long enough to hold the floor flat after its ground has finished sinking, with any load of books. One that isn't is **short**, and needs blocks under it. The lift isn't lowered while any jack is short. "The reserve" gives the exact sum.
+
+## A whole stop
+Here the right side is in a dip, with mud under the rear jack. Each request is shown beside its reply, which is cut down to the fields that matter.
 
     GROUND FR wheel -120 10    OK level=no
     GROUND RR wheel -120 10    OK roll=60.0
@@ -32,6 +64,8 @@ The right side is in a dip, with mud under the rear jack. Replies are cut down t
     DRIVE                      ERR jacks_down
     RETRACT                    OK jacks=0,0,0,0
     DRIVE                      OK driving=yes
+
+The lift can be lowered while the vehicle stands on wheels that will sink. They may sink faster than slow jacks can catch them, so the floor can tilt far out of level before the lift comes back.
 
 ## The protocol
 Each request is a line of up to 256 bytes, and gets one line in reply. Case matters, and numbers in requests are whole. The corners are `FL`, `FR`, `RL` and `RR`, and a list of four values is in that order.
@@ -69,7 +103,7 @@ Every request but `SUPPORTS` is answered with the status, unless it's refused:
 | `ERR needs_blocks block=…` | A jack is too short, or could be once its ground has sunk or the books have changed |
 | `ERR repark block=…` | The same, and four blocks wouldn't be enough |
 | `ERR not_level` | The lift needs a level floor |
-| `ERR lift_out` | The lift isn't stowed, and this would drive off with it, could strand it, or would tip a floor that isn't level further |
+| `ERR lift_out` | The lift isn't stowed, and this would drive off with it, could strand it on a floor that can't be leveled, or would tip a floor that isn't level further |
 | `ERR lift_running` | Jacks and blocks wait until the lift has stopped |
 | `ERR jacks_moving` | A move is running, so wait for it or `STOP` it |
 | `ERR jacks_down` | A jack isn't at zero |
@@ -101,7 +135,7 @@ In each second the ground settles, a `LEVEL` works out its targets afresh, and t
 - With the lift out, it doesn't take a level floor out of level, unless the move is a `LEVEL` that began on a floor that wasn't level.
 - With the lift out, a step of a `JACK` or `RETRACT` doesn't leave the pitch or the roll outside its limit and further from zero, unless it draws a jack up while some jack needs blocks.
 
-When a `JACK` or `RETRACT` is accepted, only the place where it would end is held to the third rule. So it can end as `lift_out` though nothing has changed, even before its first step.
+When a `JACK` or `RETRACT` is accepted, only the place where it would end is held to the third rule. So it can end as `lift_out` though nothing has changed, even before its first step. A `LEVEL` isn't held to that rule at all, so on its way to flat it can tip a floor that isn't level much further, even with the lift out.
 
 | `move` | Meaning |
 |-|-|
@@ -126,9 +160,6 @@ While the lift is out, a shower that would take the reserve from any jack that h
 - Its corners are 5 m by 2 m apart, each with a wheel and a jack side by side. Empty, it has 1,600 kg on each front corner and 1,900 kg on each rear one.
 - For each tonne, a wheel gives 40 mm and a jack 2 mm. A retracted jack is 350 mm above the bottom of an unloaded wheel.
 - The frame twists 25 mm when each corner of one diagonal gains a tonne, and **25 mm is its limit**.
-- The floor is **level** when pitch and roll are within 10 mm per metre, and the twist is within its limit.
-- It's **flat** when all three are within a quarter of those limits.
-- A jack has its **reserve** if it's long enough by the sum under "The reserve", which allows for sinking and for any load of books.
 - Each second, soft ground sinks a 300th of what it has left to sink, and it never rises again. A block is 50 mm high, and ground under blocks sinks a quarter as far.
 
 The bays are 0.2 m in from each side. While the frame isn't twisted, the corners bear these shares of a bay's books. A twist adds the same load to both corners of one diagonal, and takes it off the other two.

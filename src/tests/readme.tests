@@ -1,6 +1,19 @@
-// The whole stop that README.md shows.
+// The stops that README.md shows.
 import ../vehicle { Vehicle }
-import ./helpers { expect_replies }
+import ./helpers { expect_replies, send }
+
+const readme: Str = embed "../../README.md"
+
+test "README.md's first example prints just what it shows" {
+  var vehicle = Vehicle.new(), printed = ""
+  for line in readme.lines() {
+    request = line.strip_prefix("    send ") else continue
+    printed.add("    {send(edit vehicle, request)}\n")
+  }
+
+  expect printed.contains(" lift=down ")
+  expect readme.contains("\n\n{printed}\n")
+}
 
 test "the stop in README.md" {
   var vehicle = Vehicle.new()
