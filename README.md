@@ -204,52 +204,50 @@ With every wheel on hard ground at 0, the floor is -44. On four blocks, `GROUND 
 This sets a full vehicle's reach against an empty one's floor, though it can't be both at once. So even on hard ground, it can ask for a few millimetres more than the books can call for. That margin is meant.
 
 ## What's proved
-These hold for the simulated vehicle, whatever commands it's given, apart from `RESET`. That swaps the vehicle for a new one at any time, so across it a caller can see the lift and the jacks jump home. The new vehicle is proved to be empty and parked on flat, hard ground, with its jacks at zero, its lift stowed and its speed at 0.
+`stet prove --thorough` proves these of the simulated vehicle, whatever commands it's given, apart from `RESET`. That swaps in the new vehicle that the table of requests describes, with its jacks at zero and its lift stowed, so a caller can see them jump home.
 
 **The spec's three rules**
 - Jacks move a millimetre at a time, and no step twists the frame past its limit. If the ground has already done that, no step makes it worse. Each step is checked before it's taken.
-- The lift runs only while the floor is level, and it can always be told to stow on a level floor if no move is running.
+- The lift runs only while the floor is level and no move is running, and then it can always be told to stow.
 - The vehicle can drive exactly when every jack is at zero, the lift is stowed and no move is running, and they stay that way until it parks.
 
 **The lift can be brought back, unless `GROUND` strands it**
-- While the lift is out, a jack command at `PUMP 0` that begins on a level floor leaves it level.
-- While the lift is out, no jack command at `PUMP 0` ends with the pitch or the roll outside its limit and further from zero than it began. That rule refuses no other move. While any jack needs blocks, `RETRACT` and a `JACK` that draws up are let off it, so that blocks can be fitted. A `JACK` that extends never is.
-- `LIFT lower` is accepted only where every jack has its reserve. While it's out they keep that reserve, however the ground settles, whatever rain is accepted and whatever books are loaded or carried off. Only `GROUND` can take it away, and then the lift can be stranded.
-- Even while another jack is short, one that has its reserve keeps it for as long as the lift is out, however the ground settles, the rain falls, the books change or blocks are taken out. Only `GROUND`, or putting blocks in while a jack is short, can take it.
-- While every jack has its reserve, `LEVEL` is always accepted, wherever the jacks start from, if the vehicle is parked and neither the lift nor a move is running. Left to run, it makes the floor level. It makes it flat too, unless the lift is out and the floor was level already.
-- So while the lift is out with that reserve, you can always try to bring it back, at any speed, and nothing in the try is refused: `STOP`, `LIFT halt`, `LEVEL`, `WAIT 1` until no move is running, `LIFT stow` and `WAIT 20`. That stows the lift unless the ground sinks meanwhile, which it can't do for ever. How many tries soft ground takes is only tested.
+- While the lift is out, a jack command at `PUMP 0` leaves a level floor level. Nor does it end with the pitch or the roll outside its limit and further from zero, unless it only draws jacks up while some jack is short. That rule refuses no other move.
+- `LIFT lower` is accepted only where every jack has its reserve. While the lift is out, only `GROUND` can take a jack's reserve, or putting blocks in once another jack is short.
+- While every jack has its reserve, nothing in this try is refused, at any speed: `STOP`, `LIFT halt`, `LEVEL`, `WAIT 1` until no move is running, `LIFT stow` and `WAIT 20`. It brings back a lift that's out unless the ground sinks meanwhile, which it can't do for ever.
 
-**Moves that take time**
-- Each step keeps the three rules under "Moves that take time". When a step is due, some jack takes it unless those rules hold back every one that isn't at its target.
-- While a move is running, the lift doesn't run and the vehicle doesn't drive. While none is, waiting moves no jack, and only `JACK`, `LEVEL` and `RETRACT` start one.
-- `STOP` ends a running move as `stopped`, and changes nothing else. `PUMP` is refused exactly when a move is running.
-- At any speed, a move that's left to run comes to an end, though the proof gives no useful limit on when. If every jack has its reserve, a `LEVEL` ends as `done`, and the floor is level in that second.
+**Moves**
+- While every jack has its reserve, `LEVEL` is accepted if the vehicle is parked and neither the lift nor a move is running. Left to run, it ends as `done`, and the floor is level in that second. It's flat too, unless the lift is out and the floor began level.
+- On a parked vehicle with the lift stowed and no move running, `JACK` and `RETRACT` are never refused if the frame would end within its limit.
+- When they succeed at `PUMP 0`, `JACK` has moved just its own jack to the target, `RETRACT` has brought every jack to zero, and `LEVEL` has left the floor level. Above 0 they only start a move, whose steps come during `WAIT`. Nothing else moves a jack or starts a move.
+- Each of those steps keeps the three rules under "Moves that take time". When one is due, some jack takes it unless those rules hold back every jack that isn't at its target.
+- A move that's left to run comes to an end, though the proof gives no useful limit on when. `STOP` ends it as `stopped`, and changes nothing else. `PUMP` is refused exactly when a move is running.
 
 **Rain**
-- `RAIN` adds its number to the softness under every wheel and jack, up to 100 and leaving paving at 0, and changes nothing else. So the floor, the jacks, the lift, the loads and any move are just as they were, and no ground gets harder.
+- `RAIN` adds its number to the softness under every wheel and jack, up to 100 and leaving paving at 0, and changes nothing else. Besides it, only `GROUND` and `DRIVE` change the softness.
 - It's refused exactly when the lift is out and the shower would take the reserve from a jack that has it.
-- The ground never dries. Only `RAIN`, `GROUND`, `DRIVE` and `RESET` change its softness.
 
 **Loads and blocks**
 - The wheels and jacks carry exactly the weight of the vehicle and its books, and none pulls on the ground.
 - The heights, twist and loads are the ones that the springs and the bays above give, to within a micrometre, on any ground.
 - Blocks come out only when they bear nothing, and go in only where they fit. `BLOCKS` never moves a corner by as much as 0.01 mm, however twisted the frame is. That's checked each time blocks come out, and only on a frame past its limit can it hold in blocks that bear nothing.
-- Blocks are advised for a jack exactly when it lacks its reserve. A count of up to four is the fewest that give that jack one. `LEVEL` and `LIFT lower` say `repark` only if no stack would do for some jack, and `needs_blocks` only if each jack that's short has a stack that would.
+- Blocks are advised for a jack exactly when it's short. A count of up to four is the fewest that give that jack its reserve. `LEVEL` and `LIFT lower` say `repark` only if no stack would do for some jack, and `needs_blocks` only if each short jack has a stack that would.
 
 **Commands**
-- On a parked vehicle with the lift stowed and no move running, `JACK` and `RETRACT` are never refused if the frame would end within its limit. Where the wheels alone would twist it further, the jacks may have to stay down.
-- When they succeed at `PUMP 0`, `JACK` has moved just its own jack to the target, `RETRACT` has brought every jack to zero, and `LEVEL` has left the floor level. Above 0, no jack has moved yet.
-- Nothing else moves a jack, but for `WAIT` during a move. Only `LIFT` starts the lift, `LIFT halt` always stops it, and only `DRIVE` and `PARK` start and end a drive.
+- Only `LIFT` starts the lift, `LIFT halt` always stops it, and only `DRIVE` and `PARK` start and end a drive.
 - A command that isn't answered with `OK` changes nothing.
 - Every command ends. Parsing it, carrying it out and writing its reply never overflow or panic.
 
 ## What's only tested
-- The proofs stop at the vehicle. That a line is parsed into the right request and sent to the right part of the vehicle, and that the reply describes the result, is tested. So are the limits on a connection, and callers acting at the same time.
-- That a `JACK` or `RETRACT` whose own order of steps is safe is accepted on a level floor with the lift out, or where it would leave the frame past its limit but no worse. There, the proofs show only that unsafe moves are refused. `RETRACT` doesn't look for another order.
-- That the reserve is judged by just the sum under "The reserve". The proofs show only that it's enough.
-- That the pitch and the roll are the slopes that the corners' heights give. Whether those heights count as level is proved.
-- That four tries bring the lift back, whether it was lowered on the wheels, on jacks set by hand or after `LEVEL`, and after `JACK`, `RETRACT`, `BLOCKS`, `BOOKS` and `RAIN` were used while it was out, at any speed.
-- That `LEVEL`, with the lift stowed, brings the corners within 2 mm of each other, and that following the advice for several jacks at once is enough. NOTES.md has a rare exception to the second.
-- That a timed `JACK` or `RETRACT` takes the jacks where they were sent, which jack steps next, how many steps a second has, and the word that a move ends with, apart from a `LEVEL` that has its reserve. Those are compared with a plain model.
-- That `GROUND` and `BOOKS` change only the place that they name, and that `DRIVE` keeps the books and leaves the stop's ground and its rain behind.
-- How far and how fast the ground sinks, before or after rain, and which reason the other refusals give.
+The proofs stop at the vehicle, and leave out some things about it too. `stet test --thorough --scripts` tests these:
+
+- A line is parsed into the right request and sent to the right part of the vehicle, and the reply describes the result. A connection keeps to its limits, and callers can act at the same time.
+- A `JACK` or `RETRACT` whose own order of steps is safe is accepted on a level floor with the lift out, or where it would leave the frame past its limit but no worse. There, the proofs show only that unsafe moves are refused.
+- The reserve is judged by just the sum under "The reserve". The proofs show only that it's enough.
+- The pitch and the roll are the slopes that the corners' heights give. Whether those heights count as level is proved.
+- Four tries bring the lift back on soft ground, at any speed. That's tested with the lift lowered on the wheels, on jacks set by hand and after `LEVEL`, and with `JACK`, `RETRACT`, `BLOCKS`, `BOOKS` and `RAIN` used while it's out.
+- With the lift stowed, `LEVEL` brings the corners within 2 mm of each other.
+- Following the advice for several jacks at once is enough, but for a rare exception that NOTES.md gives.
+- A timed `JACK` or `RETRACT` takes the jacks where they were sent. That's compared with a plain model, as are which jack steps next, how many steps a second has, and the word that a move ends with, apart from a `LEVEL` that has its reserve.
+- `GROUND` and `BOOKS` change only the place that they name, and `DRIVE` keeps the books and leaves the stop's ground and its rain behind.
+- The ground sinks as far and as fast as this page says, before or after rain, and the other refusals give the right reason.
