@@ -103,7 +103,7 @@ Every request but `SUPPORTS` is answered with the status, unless it's refused:
 | `ERR needs_blocks block=…` | A jack is too short, or could be once its ground has sunk or the books have changed |
 | `ERR repark block=…` | The same, and four blocks wouldn't be enough |
 | `ERR not_level` | The lift needs a level floor |
-| `ERR lift_out` | The lift isn't stowed, and this would drive off with it, could strand it on a floor that can't be leveled, or would tip a floor that isn't level further |
+| `ERR lift_out` | The lift isn't stowed, and this would drive off with it, could strand it on a floor that can't be leveled, or would tip the floor out of level or further from it |
 | `ERR lift_running` | Jacks and blocks wait until the lift has stopped |
 | `ERR jacks_moving` | A move is running, so wait for it or `STOP` it |
 | `ERR jacks_down` | A jack isn't at zero |
@@ -214,7 +214,7 @@ This sets a full vehicle's reach against an empty one's floor, though it can't b
 **The lift can be brought back, unless `GROUND` strands it**
 - While the lift is out, a jack command at `PUMP 0` leaves a level floor level. Nor does it end with the pitch or the roll outside its limit and further from zero, unless it only draws jacks up while some jack is short. That rule refuses no other move.
 - `LIFT lower` is accepted only where every jack has its reserve. While the lift is out, only `GROUND` can take a jack's reserve, or putting blocks in once another jack is short.
-- While every jack has its reserve, nothing in this try is refused, at any speed: `STOP`, `LIFT halt`, `LEVEL`, `WAIT 1` until no move is running, `LIFT stow` and `WAIT 20`. It brings back a lift that's out unless the ground sinks meanwhile, which it can't do for ever.
+- While the lift is out and every jack has its reserve, nothing in this try is refused, at any speed: `STOP`, `LIFT halt`, `LEVEL`, `WAIT 1` until no move is running, `LIFT stow` and `WAIT 20`. It stows the lift unless the ground sinks meanwhile, which it can't do for ever.
 
 **Moves**
 - While every jack has its reserve, `LEVEL` is accepted if the vehicle is parked and neither the lift nor a move is running. Left to run, it ends as `done`, and the floor is level in that second. It's flat too, unless the lift is out and the floor began level.
