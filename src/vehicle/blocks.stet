@@ -80,15 +80,18 @@ fn Vehicle.take_blocks_out(edit self, corner: Corner, support: Support, blocks: 
   claim succeeds == (old self).may_take_blocks_out(corner, support, blocks)
 
   proof chassis.loose_blocks_move_nothing(@chassis, corner, support, blocks)
-  var changed = copy @chassis
-  changed.set_blocks(corner, support, blocks)
-
-  // Past the twist limit the vehicle can balance on two corners, and lean on blocks with no load.
-  stance = @chassis.stance()
-  if stance.load(corner, support) > 0 or changed.stance().has_moved_from(stance) {
-    fail Refusal.under_load
-  }
-
+  changed = slide_out(@chassis, corner, support, blocks) else fail Refusal.under_load
   @check_reserve_is_kept(changed)
   @chassis = changed
+}
+
+// The chassis with just `blocks` left in the stack, or none if the others aren't loose.
+fn slide_out(before: Chassis, corner: Corner, support: Support, blocks: Blocks) -> Chassis? {
+  stance = before.stance()
+  if stance.load(corner, support) > 0 { return none }
+  var after = copy before
+  after.set_blocks(corner, support, blocks)
+
+  // Past the twist limit the vehicle can balance on two corners, and lean on blocks with no load.
+  if after.stance().has_moved_from(stance) { none } else { after }
 }
